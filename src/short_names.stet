@@ -1,0 +1,108 @@
+// The rule by which Windows 95 clips a long name to eight letters and three.
+import unicode
+
+const max_name_bytes = 255  // Linux can't store a longer name.
+const never_in_names = ascii_set("\\/:*?\"<>|")
+const only_in_long_names = ascii_set("+,;=[]")
+
+// How many digits follow the tilde. At least one of the eight letters is left for the stem.
+type DigitCount = Int where 1 <= it <= 6
+
+// A clipped name, in capitals. It doesn't hold the number after the tilde, so no code that works
+// with one can tell REPORT~1.DOC from REPORT~2.DOC.
+pub data Clipped { stem: Text, digit_count: DigitCount, extension: Text }
+
+// Two names with the same key can't share a folder on the disks that these files came from.
+pub fn key(name: Str) -> Text {
+  if name.is_ascii() { name.lower_ascii() } else { unicode.fold_simple(unicode.nfc(name)) }
+}
+
+fn is_short_char(c: Char) -> Bool {
+  byte = u8.of(Int(c)) else return true
+  byte > ' ' and byte != '.' and not never_in_names.has(byte) and not only_in_long_names.has(byte)
+}
+
+// Returns the stem and the extension of a name that fits eight and three as it stands.
+fn short_parts(name: Str) -> (Str, Str)? {
+  (stem, after_dot) = name.cut('.')
+  extension = after_dot else ""
+  if not (1 <= stem.char_count() <= 8 and extension.char_count() <= 3) { return none }
+  for c in stem.chars {
+    if not is_short_char(c) { return none }
+  }
+
+  for c in extension.chars {
+    if not is_short_char(c) { return none }
+  }
+
+  (stem, extension)
+}
+
+// The first `count` characters of `text` as a short name spells them.
+fn squeeze(text: Str, count: Int) -> Text {
+  var squeezed = "", size = 0
+  for c in text.chars {
+    if size == count { break }
+    if c is ' ' | '.' { continue }
+    squeezed.push_char(if is_short_char(c) { unicode.upper_char(c) } else { '_' })
+    size += 1
+  }
+
+  squeezed
+}
+
+// Reads a name such as REPORT~1.DOC, in either case. Returns none if it isn't clipped.
+pub fn Clipped.read(name: Str) -> Clipped? {
+  if not name.has('~') { return none }
+  composed = unicode.nfc(name)
+  (base, extension) = try short_parts(composed)
+  (stem, some(number)) = base.cut_last('~') else return none
+  if stem.is_empty() or number.starts_with("0") or number.parse_digits(10) is none { return none }
+  Clipped {
+    stem: squeeze(stem, 6),
+    digit_count: try DigitCount.of(number.size),
+    extension: squeeze(extension, 3),
+  }
+}
+
+// Whether both Windows and Linux could have a file of this name, and Windows would clip it.
+pub fn is_long_name(name: Str) -> Bool {
+  // A name from a catalog can't lead out of its folder.
+  claim if result {
+    name != "" and name != "." and name != ".." and not name.has('/')
+  }
+
+  if name.is_empty() or name.size > max_name_bytes { return false }
+  if name.starts_with(" ") or name.ends_with(" ") or name.ends_with(".") { return false }
+  if name.bytes.any(byte => byte == '/' or never_in_names.has(byte)) { return false }
+  for c in name.chars {
+    if c.is_unsafe_to_print() or c == '\u{fffd}' { return false }
+  }
+
+  short_parts(name) is none
+}
+
+// Returns the clipped forms of a name: one for each number of digits, or none at all if it isn't
+// a long name.
+pub fn shorten(name: Str) -> List<Clipped> {
+  claim if not result.is_empty() { is_long_name(name) }
+
+  if not is_long_name(name) { return [] }
+  composed = unicode.nfc(name)
+  start = composed.bytes.find_where(byte => byte != '.' and byte != ' ') else return []
+  (stem, extension) = composed[start..].cut_last('.')
+  var forms = List<Clipped>()
+  for digit_count in 1..=6 {
+    forms.push(Clipped {
+      stem: squeeze(stem, 7 - digit_count),
+      digit_count,
+      extension: squeeze(extension else "", 3),
+    })
+  }
+
+  forms
+}
+
+pub fn shortens_to(long_name: Str, found_name: Str) -> Bool {
+  Clipped.read(found_name) is some(clipped) and shorten(long_name).has(clipped)
+}

@@ -1,0 +1,66 @@
+test shortens_to {
+  "Annual Report.doc", "ANNUAL~1.DOC"    => true
+  "Annual Report.doc", "annual~7.doc"    => true
+  "Annual Report.doc", "ANNUA~10.DOC"    => true
+  "Annual Report.doc", "ANNUA~1.DOC"     => false
+  "Annual Report.doc", "ANNUAL~1.TXT"    => false
+  "Annual Report.doc", "ANNUAL~1"        => false
+  "Program Files", "PROGRA~1"            => true
+  "index.html", "INDEX~1.HTM"            => true
+  "a b.txt", "AB~1.TXT"                  => true
+  "v1.2.notes.txt", "V12NOT~1.TXT"       => true
+  ".profile", "PROFIL~1"                 => true
+  "C++ [old].cpp", "C___OL~1.CPP"        => true
+  "Bob's tune.mid", "BOB'ST~1.MID"       => true
+  "Café menu.txt", "CAFÉME~1.TXT"        => true
+  "Cafe\u{301} menu.txt", "CAFÉME~1.TXT" => true
+  "Café menu.txt", "CAFEME~1.TXT"        => false
+  "~backup copy.tmp", "~BACKU~1.TMP"     => true
+  "Report.doc", "REPORT~1.DOC"           => false  // It fits as it is, so it gets no tilde.
+  "REPORT~2.DOC", "REPORT~1.DOC"         => false
+}
+
+test "only a short name with a tilde and a number is clipped" {
+  name = each(
+    "README.TXT",
+    "~1.TXT",
+    "A~.TXT",
+    "A~0.TXT",
+    "A~1B.TXT",
+    "TOOLONG~1.TXT",
+    "A B~1",
+    "A~1.HTML",
+  )
+  expect Clipped.read(name) is none
+}
+
+test "the digit is forgotten" {
+  expect Clipped.read("REPORT~{each(1..=9)}.DOC")
+    == Clipped { stem: "REPORT", digit_count: 1, extension: "DOC" }
+}
+
+test "a name that no disk could hold has no clipped form" {
+  name = each(
+    "",
+    "..",
+    "...",
+    "../outside here",
+    "a\\long name",
+    "what now?.txt",
+    "bell\u{7} rings.txt",
+    "ends in a dot.",
+  )
+  expect shorten(name).is_empty()
+}
+
+test "a name can be as long as Linux allows" {
+  expect shortens_to("a".repeat(255), "AAAAAA~1")
+  expect not shortens_to("a".repeat(256), "AAAAAA~1")
+}
+
+test "every clipped form reads back" (name: Text) {
+  for form in shorten("{name} x") {
+    dot = if form.extension.is_empty() { "" } else { "." }
+    expect Clipped.read("{form.stem}~{"1".repeat(form.digit_count)}{dot}{form.extension}") == form
+  }
+}
