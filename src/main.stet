@@ -1,19 +1,21 @@
 // longnames FOLDER
 import cli
 import io
-import ./short_names { Clipped }
+import ./source { Source }
 
-// Lists the clipped names in a folder of recovered files.
+// Lists the clipped names in a tree of recovered files.
 data Options { folder: cli.File }
 
 Options is cli.Cli { folder as "FOLDER" }
 
 fn main() -> u8 {
   options = cli.read<Options>("longnames") catch e { return cli.report(e) }
-  names = io.list_names(options.folder.path()) catch e { return io.report(2, "longnames: {e}") }
-  for name in names {
-    if Clipped.read(name) is not none { Console.print(name) }
+  source = Source.open(options.folder.path()) catch e { return io.report(2, "longnames: {e}") }
+  for entry in source.tree.entries {
+    if entry.clipped is not none { Console.print(entry.path) }
   }
+
+  for path in source.left_out { Console.print("left out: {path}") }
 
   0
 }

@@ -1,0 +1,21 @@
+fn sample() -> Tree {
+  var tree = Tree.new()
+  tree.add("A", :folder, 0)
+  tree.add("A/ANNUAL~1.DOC", :file, 5)
+  tree.add("A/ANNUA~12.DOC", :file, 6)
+  tree.add("ANNUAL.DOC", :file, 7)
+  tree.add("annual~3.doc", :file, 8)
+  tree
+}
+
+test "entries know their folders" {
+  tree = sample()
+  expect tree.entries[top].children == [1, 4, 5]
+  expect tree.entries[2].parent == 1 and tree.entries[2].depth == 2
+  expect tree.entries[2].name == "ANNUAL~1.DOC"
+}
+
+test "a long name finds every entry that it could have been clipped to" {
+  expect sample().clipped_from("Annual Report.doc") == [2, 5, 3]
+  expect sample().clipped_from("Annual Report.txt").is_empty()
+}
