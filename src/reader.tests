@@ -1,0 +1,20 @@
+fn read_all(file_name: Str, text: Str) -> List<Reference> {
+  var reader = Reader.new(file_name), found = List<Reference>()
+  for line in text.lines() { found.append(reader.read(line)) }
+  found
+}
+
+fn paths(file_name: Str, text: Str) -> List<Text> {
+  read_all(file_name, text).map(reference => reference.path())
+}
+
+test "an M3U playlist is known by its name or its first line" {
+  expect paths("PARTY.M3U", "Back in Black, live.mp3\n") == ["Back in Black, live.mp3"]
+  expect paths("LIST", "#EXTM3U\n#EXTINF:1,Not a file.mp3\nC:\\Music\\A song.mp3")
+    == ["/Music/A song.mp3"]
+}
+
+test "a PLS playlist gives its files and not its titles" {
+  expect paths("X", "[playlist]\nFile1=E=MC2 remix.mp3\nTitle1=Not a file.mp3")
+    == ["E=MC2 remix.mp3"]
+}

@@ -1,0 +1,55 @@
+// What a line of text says about one file or folder.
+import ./tree { Kind }
+
+const max_path_bytes = 4096  // No system of the time had longer paths, and nor does Linux.
+
+pub const slashes = ascii_set("/\\")
+
+pub data Reference {
+  is_rooted: Bool,      // The path starts at the top of some disk, and not beside the text.
+  folders: List<Text>,  // ".." can only come first.
+  name: Text,
+  kind: Kind? = none,  // none if the text doesn't say
+}
+
+pub fn starts_with_drive(path: Str) -> Bool {
+  path.size >= 2 and path[0].is_letter() and path[1] == ':'
+}
+
+// Returns a path without its drive or its URL's scheme, and whether it's rooted.
+fn strip_root(path: Str) -> (Str, Bool) {
+  if path.cut_text("://") is (_, some(rest)) {
+    local = rest.trim_prefix("localhost").trim_prefix("/")
+    has_drive = starts_with_drive(local) or local.get(1) == '|'
+    return (if has_drive { local[2..] } else { local }, true)
+  }
+
+  if starts_with_drive(path) { (path[2..], true) } else { (path, path.find_in(slashes) == 0) }
+}
+
+// Reads a whole path, as DOS, Windows, Unix or a URL spells it. Returns none if it names nothing.
+pub fn Reference.of_path(path: Str, kind: Kind? = none) -> Reference? {
+  if path.size > max_path_bytes { return none }
+  is_encoded = path.contains("://") or (path.contains("%20") and not path.has(' '))
+  plain: Text = if is_encoded { path.percent_decode() else Text(path) } else { path }
+  (below_root, is_rooted) = strip_root(plain)
+  var folders = List<Text>()
+  for step in below_root.split_in(slashes) {
+    if step == ".." and folders.last() is some(last) and last != ".." {
+      _ = folders.pop()
+    } else if step != "" and step != "." {
+      folders.push(step)
+    }
+  }
+
+  name = try folders.pop()
+  if name == ".." { return none }
+  ends_in_slash = plain.ends_with("/") or plain.ends_with("\\")
+  Reference { is_rooted, folders, name, kind: if ends_in_slash { :folder } else { kind } }
+}
+
+// The path with forward slashes and no drive.
+pub fn Reference.path(self) -> Text {
+  root = if @is_rooted { "/" } else { "" }
+  "{root}{(@folders + [@name]).join("/")}"
+}
