@@ -14,7 +14,10 @@ pub data Clipped { stem: Text, digit_count: DigitCount, extension: Text }
 
 // Two names with the same key can't share a folder on the disks that these files came from.
 pub fn key(name: Str) -> Text {
-  if name.is_ascii() { name.lower_ascii() } else { unicode.fold_simple(unicode.nfc(name)) }
+  if name.is_ascii() { return name.upper_ascii() }
+  var capitals = ""
+  for c in unicode.nfc(name).chars { capitals.push_char(unicode.upper_char(c)) }
+  capitals
 }
 
 fn is_short_char(c: Char) -> Bool {

@@ -2,7 +2,7 @@
 import file_trees
 import io
 import system
-import ./tree { Tree }
+import ./tree { EntryId, Tree }
 
 pub type Source {
   folder: io.Folder,
@@ -29,4 +29,8 @@ pub fn Source.open(path: Path) -> Source {
   }
 
   Source { folder, tree, left_out }
+}
+
+pub fn Source.read_file<E>(self, id: EntryId, handle: fn([u8]) fails E | io.Error) {
+  @folder.open(@tree.entries[id].path).read_with(handle)
 }

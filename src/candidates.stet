@@ -1,0 +1,56 @@
+// The long names that could belong to some clipped entry, and every place that mentions them.
+import ./lines { Position }
+import ./references { Reference }
+import ./short_names { Clipped }
+import ./tree { Kind, Tree }
+
+pub data Citation { file: Text, position: Position }
+
+// What one mention says.
+pub data Clue { spelling: Text, kind: Kind? }
+
+pub data Mention { clue: Clue, citation: Citation }
+
+// One name, in however many mixes of capitals.
+pub data Candidate { key: Text, mentions: List<Mention> }
+
+pub type CandidateId = Size
+
+pub type Candidates {
+  pub readonly all: List<Candidate> = [],
+  by_key: Map<Text, CandidateId> = Map(),
+  by_form: Map<Clipped, List<CandidateId>> = Map(),
+  seen: Set<Clue> = Set(),
+}
+
+pub fn Candidates.new() -> Candidates { Candidates {} }
+
+// Takes note of the name in a reference, and of each folder on its path.
+pub fn Candidates.add(edit self, tree: Tree, reference: Reference, citation: Citation) {
+  for at, spelling in reference.folders + [reference.name] {
+    if tree.clipped_from(spelling).is_empty() { continue }
+    kind: Kind? = if at < reference.folders.size { :folder } else { reference.kind }
+    @add_mention(Mention { clue: Clue { spelling, kind }, citation })
+  }
+}
+
+// Saying the same thing again adds no weight, so only its first mention is kept.
+fn Candidates.add_mention(edit self, take mention: Mention) {
+  if @seen.has(mention.clue) { return }
+  @seen.add(mention.clue)
+  key = short_names.key(mention.clue.spelling)
+  id = @by_key.get_or_insert(key, @all.size)
+  if id == @all.size {
+    for form in short_names.shorten(mention.clue.spelling) {
+      @by_form.get_or_insert(form, []).push(id)
+    }
+
+    @all.push(Candidate { key, mentions: [] })
+  }
+
+  @all[id].mentions.push(mention)
+}
+
+pub fn Candidates.shortening_to(self, form: Clipped) -> [CandidateId] {
+  if @by_form.get(form) is some(ids) { ids } else { [] }
+}

@@ -1,0 +1,99 @@
+// Decides what becomes of each clipped entry.
+import ./candidates { CandidateId, Candidates }
+import ./evidence { Verdict }
+import ./matching { Offer }
+import ./short_names
+import ./tree { Entry, EntryId, Tree }
+
+// How many of an entry's candidates are kept to explain why it stays short.
+const max_shown = 5
+
+pub data Choice { candidate: CandidateId, verdict: Verdict }
+
+pub table Reason | text: Str {
+  no_candidate   | "no long name found"
+  ruled_out      | "every candidate is ruled out"
+  tied           | "equally good candidates"
+  contested      | "another entry fits its candidate as well"
+}
+
+pub type Outcome = restored(name: Text, Choice) | kept(Reason, shown: List<Choice>, not_shown: Size)
+
+pub type Plan { pub readonly outcomes: Map<EntryId, Outcome> }
+
+pub fn Plan.new(tree: Tree, candidates: Candidates) -> Plan {
+  var outcomes = Map<EntryId, Outcome>()
+  for folder in tree.entries { plan_folder(tree, folder, candidates, edit outcomes) }
+  Plan { outcomes }
+}
+
+// Weighs every candidate that shortens to the entry's name.
+fn choices_for(entry: Entry, candidates: Candidates, in_use: Set<Text>) -> List<Choice> {
+  form = entry.clipped else return []
+  candidates.shortening_to(form).map(id => {
+    var verdict = evidence.weigh(entry, candidates.all[id])
+    if in_use.has(candidates.all[id].key) { verdict.objection = :name_in_use }
+    Choice { candidate: id, verdict }
+  })
+}
+
+fn plan_folder(
+  tree: Tree,
+  folder: Entry,
+  candidates: Candidates,
+  edit outcomes: Map<EntryId, Outcome>,
+) {
+  clipped = folder.children.filter(id => tree.entries[id].clipped is not none)
+  var in_use = Set.of(folder.children.map(id => short_names.key(tree.entries[id].name)))
+  choices = clipped.map(id => choices_for(tree.entries[id], candidates, in_use))
+  var offers = List<Offer>()
+  for at, id in clipped {
+    for choice in choices[at] {
+      if choice.verdict.objection is none {
+        offers.push(Offer { entry: id, name: choice.candidate, score: 0 })
+      }
+    }
+  }
+
+  winners = Map.of(matching.settle(offers), offer => (offer.entry, offer.name))
+  given = Set.of(winners.values())
+  for at, id in clipped {
+    outcomes[id] = if choices[at].first_where(choice => winners.get(id) == choice.candidate)
+        is some(choice) {
+      name = candidates.all[choice.candidate].mentions[choice.verdict.mention].clue.spelling
+      use_name(name, tree.entries[id].name, edit in_use)
+      :restored(name, choice)
+    } else {
+      explain(choices[at], given)
+    }
+  }
+}
+
+// The last check on every name, whatever the indexes and the scores have said.
+fn use_name(long_name: Str, found_name: Str, edit in_use: Set<Text>) {
+  key = short_names.key(long_name)
+  if not short_names.shortens_to(long_name, found_name) {
+    panic("a name doesn't shorten to its entry's")
+  }
+
+  if in_use.has(key) { panic("a name is used twice in a folder") }
+  in_use.add(key)
+}
+
+// Says why an entry got none of its choices. `given` has the names that went to its neighbors.
+fn explain(take choices: List<Choice>, given: Set<CandidateId>) -> Outcome {
+  for edit choice in choices {
+    if choice.verdict.objection is none and given.has(choice.candidate) {
+      choice.verdict.objection = :name_in_use
+    }
+  }
+
+  choices.sort_by(choice => choice.verdict.objection is not none)
+  reason: Reason = match choices.count(choice => choice.verdict.objection is none) {
+    0 => if choices.is_empty() { :no_candidate } else { :ruled_out }
+    1 => :contested
+    else => :tied
+  }
+
+  :kept(reason, copy choices.first_items(max_shown), max(choices.size - max_shown, 0))
+}

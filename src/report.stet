@@ -1,0 +1,48 @@
+// Says what became of each clipped entry, and where each name was found.
+import printf
+import ./candidates { Candidates, Citation }
+import ./plan { Choice, Plan }
+import ./tree { Tree }
+
+fn cite(citation: Citation) -> Text {
+  match citation.position {
+    :line(number) => "{citation.file}, line {number}"
+    :byte(offset) => "{citation.file}, byte {offset}"
+  }
+}
+
+fn source_lines(choice: Choice, candidates: Candidates) -> List<Text> {
+  ["    {cite(candidates.all[choice.candidate].mentions[choice.verdict.mention].citation)}: name"]
+}
+
+fn unused_line(choice: Choice, candidates: Candidates) -> Text {
+  mention = candidates.all[choice.candidate].mentions[choice.verdict.mention]
+  objection: Text = if choice.verdict.objection is some(why) { ": {why.text}" } else { "" }
+  "    {mention.clue.spelling} ({cite(mention.citation)}){objection}"
+}
+
+pub fn write(tree: Tree, candidates: Candidates, plan: Plan, left_out: [Text]) -> Text {
+  var lines = List<Text>()
+  for id, entry in tree.entries {
+    match plan.outcomes.get(id) else continue {
+      :restored(name, choice) => {
+        lines.push("restored {entry.path} -> {name}")
+        lines.append(source_lines(choice, candidates))
+      }
+      :kept(reason, shown, not_shown) => {
+        lines.push("kept {entry.path}: {reason.text}")
+        for choice in shown { lines.push(unused_line(choice, candidates)) }
+        if not_shown > 0 { lines.push("    and {not_shown} more") }
+      }
+    }
+  }
+
+  for path in left_out { lines.push("left out {path}: not a plain file or folder") }
+  restored = plan.outcomes.count((_, outcome) => outcome is :restored(_, _))
+  lines.push(
+    "{restored} of {plan.outcomes.size.with_noun("clipped name", "clipped names")} restored"
+  )
+
+  // Anyone may have named these files, and the report often goes to a terminal.
+  lines.map(line => printf.replace_control_chars(line) + "\n").join("")
+}
