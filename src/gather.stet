@@ -33,7 +33,7 @@ pub fn gather(source: Source) -> Candidates {
   for id, entry in source.tree.entries {
     if entry.kind != :file { continue }
     var search = Search(entry.path)
-    source.read_file(id, chunk => search.add(chunk, source.tree, edit found))
+    source.open_file(id).read_with(chunk => search.add(chunk, source.tree, edit found))
     search.finish(source.tree, edit found)
   }
 

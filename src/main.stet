@@ -1,21 +1,45 @@
-// longnames FOLDER
+// longnames FOLDER [COPY]
 import cli
 import io
+import sockets
 import ./gather
 import ./plan { Plan }
+import ./renamed_copy
 import ./report
 import ./source { Source }
 
-// Finds the long names of the clipped files in FOLDER.
-data Options { folder: cli.File }
+// Finds the long names of the clipped files in FOLDER, and says where each was found. With COPY, it
+// also builds a renamed copy in a new folder of that name.
+data Options { folder: cli.File, destination: cli.File? }
 
-Options is cli.Cli { folder as "FOLDER" }
+Options is cli.Cli { folder as "FOLDER", destination as "COPY" }
+
+// Returns false if a time couldn't be kept. Ctrl-C removes what has been copied so far.
+fn save_copy(source: Source, plan: Plan, to: Path) -> Bool {
+  (undated, signal) = sockets.until_signal([:int, :term, :hup], 30s, () => {
+    renamed_copy.save(source, plan.new_paths(source.tree), to)
+  })
+
+  if signal is some(received) { Signals.exit_with_signal(received) }
+  for path in undated { Log.line("longnames: couldn't keep the time of {path}") }
+  undated.is_empty()
+}
 
 fn run(options: Options) -> u8 {
+  // There's never a copy whose sources weren't printed, or one that wasn't asked for.
+  claim before renamed_copy.save(_, _, _) { io.write_stdout returned _ }
+  claim if options.destination is none { renamed_copy.save never called }
+  claim never uses files except [files.read, renamed_copy.save]
+
   source = Source.open(options.folder.path())
+  if options.destination is some(to) {
+    renamed_copy.check_destination(options.folder.path(), to.path())
+  }
+
   candidates = gather.gather(source)
   plan = Plan(source.tree, candidates)
   io.write_stdout(report.write(source.tree, candidates, plan, source.left_out))
+  if options.destination is some(to) and not save_copy(source, plan, to.path()) { return 1 }
   if source.left_out.is_empty() { 0 } else { 1 }
 }
 

@@ -3,7 +3,7 @@ import ./candidates { CandidateId, Candidates }
 import ./evidence { Verdict }
 import ./matching { Offer }
 import ./short_names
-import ./tree { Entry, EntryId, Tree }
+import ./tree { Entry, EntryId, Tree, top }
 
 // How many of an entry's candidates are kept to explain why it stays short.
 const max_shown = 5
@@ -25,6 +25,17 @@ pub fn Plan.new(tree: Tree, candidates: Candidates) -> Plan {
   var outcomes = Map<EntryId, Outcome>()
   for folder in tree.entries { plan_folder(tree, folder, candidates, edit outcomes) }
   Plan { outcomes }
+}
+
+// The path of each entry in the copy.
+pub fn Plan.new_paths(self, tree: Tree) -> List<Text> {
+  var paths = List<Text>()
+  for id, entry in tree.entries {
+    name = if @outcomes.get(id) is some(:restored(long_name, _)) { long_name } else { entry.name }
+    paths.push(if entry.parent == top { name } else { "{paths[entry.parent]}/{name}" })
+  }
+
+  paths
 }
 
 // Weighs every candidate that shortens to the entry's name.

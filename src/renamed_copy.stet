@@ -1,0 +1,66 @@
+// Builds the copy out of sight, syncs it, and then gives it its name in one step.
+import error
+import file_trees
+import io
+import system
+import ./source { Source }
+import ./tree { EntryId, top }
+
+// Refuses a destination before any time is spent on the search.
+pub fn check_destination(from: Path, to: Path) {
+  if io.exists(to) {
+    fail error.other("the copy has to be a new folder, and that name is taken")
+  }
+
+  if io.is_within(to, from) {
+    fail error.other("the copy can't be inside the recovered folder")
+  }
+}
+
+data OpenEntry { id: EntryId, file: io.File, offset: Size = 0 }
+
+// How far the copy has got.
+type Progress { next: EntryId = top + 1, open: OpenEntry? = none }
+
+fn Progress.step(
+  edit self,
+  source: Source,
+  paths: [Text],
+  edit bytes: List<u8>,
+) -> system.UnpackStep {
+  if edit @open is some(open) {
+    if open.file.next_at(edit open.offset) is some(chunk) {
+      bytes.append(chunk)
+      return :bytes
+    }
+
+    source.check_unchanged(open.id, open.file)
+    @open = none
+  }
+
+  id = @next
+  entry = source.tree.entries.get(id) else return :done
+  @next += 1
+  if entry.kind == :folder { return :folder(paths[id], source.metadata(id)) }
+  @open = OpenEntry { id, file: source.open_file(id) }
+  :file(paths[id], source.metadata(id))
+}
+
+// Copies each entry to its place in `paths`. Returns the paths whose time the disk couldn't keep.
+pub fn save(source: Source, paths: [Text], to: Path) -> List<Text> {
+  // The library's limits are against hostile archives. This tree is on the user's disk already.
+  options = system.TreeOptions {
+    max_total_bytes: Size.largest(),
+    max_entries: Size.largest(),
+    max_name_bytes: Size.largest(),
+    max_depth: Size.largest(),
+    allow_control_chars: true,
+    mode: 0o666,
+  }
+
+  var progress = Progress {}
+  keep = file_trees.Preserve { times: true, modes: true }
+  file_trees.save_tree_preserving(to, options, keep, none, (_, edit bytes) => {
+    progress.step(source, paths, edit bytes)
+  })
+}
