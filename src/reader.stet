@@ -1,9 +1,13 @@
 // Reads the references in one file, a line at a time, in whichever format the file turns out to be.
+import ./listings { Row }
 import ./references { Reference }
 
 type Format = m3u | pls | unknown
 
-pub type Reader { format: Format }
+pub type Reader {
+  format: Format,
+  folder: Text = ".",  // the one that the latest heading of a listing named
+}
 
 pub fn Reader.new(file_name: Str) -> Reader {
   lower = file_name.lower_ascii()
@@ -23,10 +27,29 @@ pub fn Reader.read(edit self, untrimmed: Str) -> List<Reference> {
     } else {
       []
     }
-    :unknown => []
+    :unknown => @read_catalog(line)
   }
 }
 
-fn track(path: Str) -> List<Reference> {
-  if Reference.of_path(path, kind: :file) is some(reference) { [reference] } else { [] }
+fn Reader.read_catalog(edit self, line: Str) -> List<Reference> {
+  if listings.parse_heading(line) is some(folder) {
+    @folder = folder
+    return listed(Reference.of_path(folder, kind: :folder))
+  }
+
+  if listings.parse_row(line) is some(row) { return listed(@row_reference(row)) }
+  []
+}
+
+fn Reader.row_reference(self, row: Row) -> Reference? {
+  if row.name is "." | ".." { return none }
+  var reference = try Reference.of_path("{@folder}/{row.name}", kind: row.kind)
+  if reference.kind == :file and row.size is some(size) { reference.size = :stated(size) }
+  reference
+}
+
+fn track(path: Str) -> List<Reference> { listed(Reference.of_path(path, kind: :file)) }
+
+fn listed(take reference: Reference?) -> List<Reference> {
+  if reference is some(found) { [found] } else { [] }
 }

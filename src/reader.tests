@@ -18,3 +18,14 @@ test "a PLS playlist gives its files and not its titles" {
   expect paths("X", "[playlist]\nFile1=E=MC2 remix.mp3\nTitle1=Not a file.mp3")
     == ["E=MC2 remix.mp3"]
 }
+
+test "the rows of a listing are in the folder of its heading" {
+  listing = """
+     Directory of A:\\Work
+    ..             <DIR>        03-14-97  2:15p ..
+    ANNUAL~1 DOC        19,456  03-14-97  2:15p Annual Report.doc
+    """
+
+  expect paths("FILES.TXT", listing) == ["/Work", "/Work/Annual Report.doc"]
+  expect read_all("FILES.TXT", listing)[1].size == :stated(19456)
+}

@@ -5,11 +5,14 @@ const max_path_bytes = 4096  // No system of the time had longer paths, and nor 
 
 pub const slashes = ascii_set("/\\")
 
+pub type SizeClue = unknown | stated(Int)
+
 pub data Reference {
   is_rooted: Bool,      // The path starts at the top of some disk, and not beside the text.
   folders: List<Text>,  // ".." can only come first.
   name: Text,
   kind: Kind? = none,  // none if the text doesn't say
+  size: SizeClue = :unknown,
 }
 
 pub fn starts_with_drive(path: Str) -> Bool {
