@@ -1,13 +1,13 @@
 // The long names that could belong to some clipped entry, and every place that mentions them.
 import ./lines { Position }
-import ./references { Reference }
+import ./references { Reference, SizeClue }
 import ./short_names { Clipped }
 import ./tree { Kind, Tree }
 
 pub data Citation { file: Text, position: Position }
 
 // What one mention says.
-pub data Clue { spelling: Text, kind: Kind? }
+pub data Clue { spelling: Text, kind: Kind?, size: SizeClue }
 
 pub data Mention { clue: Clue, citation: Citation }
 
@@ -29,8 +29,13 @@ pub fn Candidates.new() -> Candidates { Candidates {} }
 pub fn Candidates.add(edit self, tree: Tree, reference: Reference, citation: Citation) {
   for at, spelling in reference.folders + [reference.name] {
     if tree.clipped_from(spelling).is_empty() { continue }
-    kind: Kind? = if at < reference.folders.size { :folder } else { reference.kind }
-    @add_mention(Mention { clue: Clue { spelling, kind }, citation })
+    clue = if at < reference.folders.size {
+      Clue { spelling, kind: :folder, size: :unknown }
+    } else {
+      Clue { spelling, kind: reference.kind, size: reference.size }
+    }
+
+    @add_mention(Mention { clue, citation })
   }
 }
 

@@ -99,6 +99,56 @@ test "a folder's name isn't given to a file" with scenarios {
   )
 }
 
+test "sizes decide, even against the digits that a listing prints" with scenarios {
+  listing = """
+    LETTER~1 TXT   3  03-14-97  2:15p Letter to Ann.txt
+    LETTER~2 TXT   5  03-14-97  2:15p Letter to Bob.txt
+    """
+
+  expect_report(
+    [("in/LETTER~1.TXT", "12345"), ("in/LETTER~2.TXT", "123"), ("in/DIR.TXT", listing)],
+    [
+      "restored LETTER~1.TXT -> Letter to Bob.txt",
+      "    DIR.TXT, line 2: name, size",
+      "restored LETTER~2.TXT -> Letter to Ann.txt",
+      "    DIR.TXT, line 1: name, size",
+      "2 of 2 clipped names restored",
+    ],
+  )
+}
+
+test "equal sizes are a tie, whatever digits a listing prints" with scenarios {
+  listing = """
+    LETTER~1 TXT   3  03-14-97  2:15p Letter to Ann.txt
+    LETTER~2 TXT   3  03-14-97  2:15p Letter to Bob.txt
+    """
+
+  expect_report(
+    [("in/LETTER~1.TXT", "123"), ("in/DIR.TXT", listing)],
+    [
+      "kept LETTER~1.TXT: equally good candidates",
+      "    Letter to Ann.txt (DIR.TXT, line 1)",
+      "    Letter to Bob.txt (DIR.TXT, line 2)",
+      "0 of 1 clipped name restored",
+    ],
+  )
+}
+
+test "a wrong size rules a name out, though a playlist has it too" with scenarios {
+  expect_report(
+    [
+      ("in/YELLOW~1.MID", "123"),
+      ("in/A.M3U", "Yellow Submarine.mid"),
+      ("in/DIR.TXT", "YELLOW~1 MID   4  03-14-97  2:15p Yellow Submarine.mid"),
+    ],
+    [
+      "kept YELLOW~1.MID: every candidate is ruled out",
+      "    Yellow Submarine.mid (DIR.TXT, line 1): the size differs",
+      "0 of 1 clipped name restored",
+    ],
+  )
+}
+
 test "a missing folder is reported" with scenarios {
   with_files([], () => {
     expect run_command("in")

@@ -61,7 +61,7 @@ fn plan_folder(
   for at, id in clipped {
     for choice in choices[at] {
       if choice.verdict.objection is none {
-        offers.push(Offer { entry: id, name: choice.candidate, score: 0 })
+        offers.push(Offer { entry: id, name: choice.candidate, score: choice.verdict.score() })
       }
     }
   }
@@ -99,8 +99,12 @@ fn explain(take choices: List<Choice>, given: Set<CandidateId>) -> Outcome {
     }
   }
 
-  choices.sort_by(choice => choice.verdict.objection is not none)
-  reason: Reason = match choices.count(choice => choice.verdict.objection is none) {
+  choices.sort_by(choice => (choice.verdict.objection is not none, -choice.verdict.score()))
+  best_count = choices.count(choice => {
+    choice.verdict.objection is none and choice.verdict.score() == choices[0].verdict.score()
+  })
+
+  reason: Reason = match best_count {
     0 => if choices.is_empty() { :no_candidate } else { :ruled_out }
     1 => :contested
     else => :tied

@@ -11,8 +11,17 @@ fn cite(citation: Citation) -> Text {
   }
 }
 
+// A line for each place that supports the name, with what it agrees on.
 fn source_lines(choice: Choice, candidates: Candidates) -> List<Text> {
-  ["    {cite(candidates.all[choice.candidate].mentions[choice.verdict.mention].citation)}: name"]
+  mentions = candidates.all[choice.candidate].mentions
+  var by_place = Map<Text, List<Text>>()
+  by_place[cite(mentions[choice.verdict.mention].citation)] = ["name"]
+  for finding in choice.verdict.findings {
+    by_place.get_or_insert(cite(mentions[finding.mention].citation), [])
+      .push(finding.agreement.text)
+  }
+
+  by_place.map((place, agreements) => "    {place}: {agreements.join(", ")}")
 }
 
 fn unused_line(choice: Choice, candidates: Candidates) -> Text {
