@@ -28,7 +28,7 @@ pub fn Candidates.new() -> Candidates { Candidates {} }
 // Takes note of the name in a reference, and of each folder on its path.
 pub fn Candidates.add(edit self, tree: Tree, reference: Reference, citation: Citation) {
   for at, spelling in reference.folders + [reference.name] {
-    if tree.clipped_from(spelling).is_empty() { continue }
+    if not tree.has_clipped(spelling) { continue }
     clue = if at < reference.folders.size {
       Clue { spelling, kind: :folder, size: :unknown }
     } else {

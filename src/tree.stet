@@ -6,6 +6,9 @@ pub type EntryId = Size
 
 pub const top: EntryId = 0
 
+// Entries that are called the same, apart from capitals and the digit after the tilde, share one.
+pub type LabelId = Size
+
 pub type Kind = file | folder
 
 pub data Entry {
@@ -16,21 +19,42 @@ pub data Entry {
   kind: Kind,
   size: Int,
   clipped: Clipped?,
+  label: LabelId,
   children: List<EntryId> = [],
 }
 
-// What an entry is called, apart from capitals and the digit after the tilde.
 type Label = whole(key: Text) | clipped(Clipped)
+
+fn label_of(name: Str) -> Label {
+  if Clipped.read(name) is some(form) { :clipped(form) } else { :whole(short_names.key(name)) }
+}
 
 pub type Tree {
   pub readonly entries: List<Entry>,  // Each folder comes before what it holds.
   folders_by_path: Map<Text, EntryId>,
-  by_label: Map<Label, List<EntryId>> = Map(),
+  label_ids: Map<Label, LabelId>,
+  by_label: List<List<EntryId>>,
+  held: Set<(EntryId, LabelId)> = Set(),  // each folder, with the label of each entry in it
 }
 
 pub fn Tree.new() -> Tree {
-  root = Entry { name: "", path: "", parent: top, depth: 0, kind: :folder, size: 0, clipped: none }
-  Tree { entries: [root], folders_by_path: Map.of_pairs([("", top)]) }
+  root = Entry {
+    name: "",
+    path: "",
+    parent: top,
+    depth: 0,
+    kind: :folder,
+    size: 0,
+    clipped: none,
+    label: 0,
+  }
+
+  Tree {
+    entries: [root],
+    folders_by_path: Map.of_pairs([("", top)]),
+    label_ids: Map.of_pairs([(label_of(""), 0)]),
+    by_label: [[]],
+  }
 }
 
 // Adds an entry, whose folder has to be there already.
@@ -40,8 +64,10 @@ pub fn Tree.add(edit self, path: Str, kind: Kind, size: Int) {
   parent = @folders_by_path.get(folder_path) else panic("a folder is added before its entries")
   id = @entries.size
   clipped = Clipped.read(name)
-  label: Label = if clipped is some(form) { :clipped(form) } else { :whole(short_names.key(name)) }
-  @by_label.get_or_insert(label, []).push(id)
+  label = @label_ids.get_or_insert(label_of(name), @by_label.size)
+  if label == @by_label.size { @by_label.push([]) }
+  @by_label[label].push(id)
+  @held.add((parent, label))
   if kind == :folder { @folders_by_path[path] = id }
   @entries[parent].children.push(id)
   @entries.push(Entry {
@@ -52,15 +78,41 @@ pub fn Tree.add(edit self, path: Str, kind: Kind, size: Int) {
     kind,
     size,
     clipped,
+    label,
   })
 }
 
-// The entries, in any folder, whose clipped name is what `long_name` shortens to.
-pub fn Tree.clipped_from(self, long_name: Str) -> List<EntryId> {
+// Whether any entry's clipped name is what `long_name` shortens to.
+pub fn Tree.has_clipped(self, long_name: Str) -> Bool {
+  short_names.shorten(long_name).any(form => @label_ids.has(:clipped(form)))
+}
+
+// The labels that a file called `name` could have in the tree, whether it was clipped or not.
+pub fn Tree.labels_for(self, name: Str) -> List<LabelId> {
+  var labels = short_names.shorten(name).map(form => Label.clipped(form))
+  labels.push(label_of(name))
+  labels.filter_map(label => if @label_ids.get(label) is some(id) {
+    some(LabelId(id))
+  } else {
+    none
+  })
+}
+
+// The entries, in any folder, that could be a file called `name`.
+pub fn Tree.entries_for(self, name: Str) -> List<EntryId> {
   var found = List<EntryId>()
-  for form in short_names.shorten(long_name) {
-    if @by_label.get(:clipped(form)) is some(ids) { found.extend(ids) }
+  for label in @labels_for(name) { found.extend(@by_label[label]) }
+  found
+}
+
+pub fn Tree.holds(self, folder: EntryId, label: LabelId) -> Bool { @held.has((folder, label)) }
+
+// The deepest folder that is, or holds, both of these.
+pub fn Tree.common_folder(self, first: EntryId, second: EntryId) -> EntryId {
+  var a = first, b = second
+  while a != b {
+    if a > b { a = @entries[a].parent } else { b = @entries[b].parent }
   }
 
-  found
+  a
 }

@@ -16,6 +16,15 @@ test "entries know their folders" {
 }
 
 test "a long name finds every entry that it could have been clipped to" {
-  expect sample().clipped_from("Annual Report.doc") == [2, 5, 3]
-  expect sample().clipped_from("Annual Report.txt").is_empty()
+  expect sample().entries_for("Annual Report.doc") == [2, 5, 3]
+  expect sample().entries_for("Annual Report.txt").is_empty()
+}
+
+test "a name that needed no clipping finds itself, in any case" {
+  expect sample().entries_for("Annual.doc") == [4]
+  expect not sample().has_clipped("Annual.doc")
+}
+
+test "two entries share their deepest folder" {
+  expect sample().common_folder(2, 3) == 1 and sample().common_folder(2, 5) == top
 }

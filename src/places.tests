@@ -1,0 +1,38 @@
+import ./references { Reference }
+
+fn sample() -> Tree {
+  var tree = Tree.new()
+  for path in ["D1", "D1/LISTS", "D1/MYDOCU~1", "D1/MYDOCU~2", "D2", "D2/MYDOCU~1"] {
+    tree.add(path, :folder, 0)
+  }
+
+  tree
+}
+
+// How near `folder` is to where a text in D1/LISTS puts `path`.
+fn nearness_of(path: Str, folder: Str, known: FolderNames = Map()) -> Nearness {
+  tree = sample()
+  reference = Reference.of_path(path) else panic("not a path")
+  id = tree.entries.find_where(entry => entry.path == folder) else panic("no such folder")
+  Place(tree, 2, reference.is_rooted, reference.folders).nearness(tree, id, known)
+}
+
+test "a path leads from the text's folder, or from a disk's top" {
+  expect nearness_of("x", "D1/LISTS") == :exact
+  expect nearness_of("../My Documents/x", "D1/MYDOCU~1") == :exact
+  expect nearness_of("A:/My Documents/x", "D1/MYDOCU~1") == :exact
+  expect nearness_of("../../../d2/x", "D2") == :exact
+}
+
+test "other folders are near by their names, or by being on the same disk" {
+  expect nearness_of("A:/My Documents/x", "D2/MYDOCU~1") == :inexact(1, 0)
+  expect nearness_of("C:/Old/My Documents/x", "D1/MYDOCU~1") == :inexact(1, 1)
+  expect nearness_of("x", "D1/MYDOCU~1") == :inexact(0, 1)
+  expect nearness_of("x", "D2") == :inexact(0, 0)
+}
+
+test "a folder's digit doesn't count, but its known name does" {
+  expect nearness_of("A:/MYDOCU~1/x", "D1/MYDOCU~2") == :exact
+  known = Map.of_pairs([(EntryId(3), short_names.key("My Documentaries"))])
+  expect nearness_of("A:/My Documents/x", "D1/MYDOCU~1", known) == :inexact(0, 1)
+}
