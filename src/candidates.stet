@@ -1,13 +1,20 @@
 // The long names that could belong to some clipped entry, and every place that mentions them.
 import ./lines { Position }
+import ./places { Place }
 import ./references { Reference, SizeClue }
 import ./short_names { Clipped }
-import ./tree { Kind, Tree }
+import ./tree { EntryId, Kind, LabelId, Tree }
 
 pub data Citation { file: Text, position: Position }
 
 // What one mention says.
-pub data Clue { spelling: Text, kind: Kind?, size: SizeClue }
+pub data Clue {
+  spelling: Text,
+  place: Place,
+  kind: Kind?,
+  size: SizeClue = :unknown,
+  holds: List<LabelId> = [],  // for a folder, what the next name on the path could be
+}
 
 pub data Mention { clue: Clue, citation: Citation }
 
@@ -25,14 +32,23 @@ pub type Candidates {
 
 pub fn Candidates.new() -> Candidates { Candidates {} }
 
-// Takes note of the name in a reference, and of each folder on its path.
-pub fn Candidates.add(edit self, tree: Tree, reference: Reference, citation: Citation) {
-  for at, spelling in reference.folders + [reference.name] {
+// Takes note of the name in a reference, and of each folder on its path. `text_folder` holds the
+// file that the reference is in.
+pub fn Candidates.add(
+  edit self,
+  tree: Tree,
+  reference: Reference,
+  text_folder: EntryId,
+  citation: Citation,
+) {
+  path = reference.folders + [reference.name]
+  for at, spelling in path {
     if not tree.has_clipped(spelling) { continue }
-    clue = if at < reference.folders.size {
-      Clue { spelling, kind: :folder, size: :unknown }
+    place = Place(tree, text_folder, reference.is_rooted, path[..at])
+    clue = if path.get(at + 1) is some(inner) {
+      Clue { spelling, place, kind: :folder, holds: tree.labels_for(inner) }
     } else {
-      Clue { spelling, kind: reference.kind, size: reference.size }
+      Clue { spelling, place, kind: reference.kind, size: reference.size }
     }
 
     @add_mention(Mention { clue, citation })

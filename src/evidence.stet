@@ -1,17 +1,24 @@
 // Weighs one candidate for one entry.
-import ./candidates { Candidate }
+import ./candidates { CandidateId, Candidates, Clue, Mention }
 import ./matching { Score }
-import ./tree { Entry }
+import ./places { FolderNames }
+import ./tree { EntryId, Tree }
 
-// The ways in which a mention can agree with an entry, beyond the name.
+// The ways in which a mention can agree with an entry, beyond the name. The strong ones are worth
+// the same, so that it's a tie when they point at different names.
 pub table Agreement | points: Int | text: Str {
   size              | 4           | "size"
+  contents          | 4           | "contents"
+  folder            | 4           | "folder"
+  folder_name       | 2           | "folder's name"
 }
 
 pub table Objection | text: Str {
   name_in_use       | "the folder already has this name"
+  name_given        | "it went to another entry of the folder"
   other_kind        | "one is a file and the other a folder"
   other_size        | "the size differs"
+  other_entry       | "that mention fits another entry better"
 }
 
 // A position among a candidate's mentions.
@@ -24,43 +31,138 @@ pub data Verdict { mention: MentionId, findings: List<Finding> = [], objection: 
 
 pub fn Verdict.score(self) -> Score { @findings.sum(finding => finding.agreement.points) }
 
+// Orders the entries that one mention could be about.
+data Rank {
+  points: Int = 0,
+  is_exact: Bool = false,
+  agreeing_folders: Size = 0,
+  shared_depth: Size = 0,
+}
+
+Rank is Ordered
+
+// How one mention compares with one entry.
+data Fit {
+  identity: Agreement?,  // a file's size, or something that a folder holds
+  location: Agreement?,
+  has_other_size: Bool,
+  rank: Rank,
+}
+
+fn points(agreement: Agreement?) -> Int { agreement?.points else 0 }
+
+// Returns none if one is a file and the other a folder.
+fn compare(clue: Clue, tree: Tree, id: EntryId, known: FolderNames) -> Fit? {
+  entry = tree.entries[id]
+  if clue.kind is some(kind) and kind != entry.kind { return none }
+  identity: Agreement? = if clue.size == :stated(entry.size) {
+    :size
+  } else if clue.holds.any(label => tree.holds_alone(id, label)) {
+    :contents
+  } else {
+    none
+  }
+
+  var location: Agreement? = none, rank = Rank {}
+  match clue.place.nearness(tree, entry.parent, known) {
+    :exact => {
+      location = :folder
+      rank.is_exact = true
+    }
+    :inexact(agreeing_folders, shared_depth) => {
+      if agreeing_folders > 0 { location = :folder_name }
+      rank = Rank { agreeing_folders, shared_depth }
+    }
+  }
+
+  rank.points = points(identity) + points(location)
+  Fit { identity, location, has_other_size: identity is none and clue.size is :stated(_), rank }
+}
+
+// A mention is taken to be about the entries that it fits best, in the whole tree. Otherwise the
+// catalog of one disk would name the unrelated LETTER~1.DOC of every other.
+pub type Judge {
+  pub readonly tree: read Tree,
+  pub readonly candidates: read Candidates,
+  known: read FolderNames,
+  best_ranks: List<List<Rank>>,  // by candidate, and then by mention
+}
+
+// Makes a judge for the entries that `is_judged` accepts.
+pub fn Judge.new(
+  tree: Tree,
+  candidates: Candidates,
+  known: FolderNames,
+  is_judged: fn(EntryId) -> Bool,
+) -> Judge {
+  best_ranks = candidates.all.map(candidate => {
+    entries = tree.entries_for(candidate.mentions[0].clue.spelling).filter(is_judged)
+    candidate.mentions.map(mention => {
+      var best = Rank {}
+      for id in entries {
+        if compare(mention.clue, tree, id, known) is some(fit) and fit.rank > best {
+          best = fit.rank
+        }
+      }
+
+      best
+    })
+  })
+
+  Judge { tree, candidates, known, best_ranks }
+}
+
 // Setup programs and DOS users often wrote a name all in one case, so a mix is likelier to be real.
-fn is_better_spelling(spelling: Str, than: Str) -> Bool {
-  spelling != than and (is_one_case(spelling), spelling) < (is_one_case(than), than)
+fn is_better_spelling(spelling: Str, mentions: [Mention], than: MentionId?) -> Bool {
+  held: Str = mentions[than else return true].clue.spelling
+  spelling != held and (is_one_case(spelling), spelling) < (is_one_case(held), held)
 }
 
 fn is_one_case(name: Str) -> Bool { name == name.lower_ascii() or name == name.upper_ascii() }
 
-pub fn weigh(entry: Entry, candidate: Candidate) -> Verdict {
-  var named_by: MentionId? = none, right_size: MentionId? = none, wrong_size: MentionId? = none
-  for at, mention in candidate.mentions {
-    clue = mention.clue
-    if clue.kind is some(kind) and kind != entry.kind { continue }
-    if clue.size is :stated(size) {
-      if size != entry.size {
-        wrong_size = wrong_size else at
-        continue
-      }
+// Among equals it prefers the mention that's cited for the name, so that one citation covers both.
+fn keep_stronger(
+  edit held: Finding?,
+  agreement: Agreement?,
+  mention: MentionId,
+  named_by: MentionId?,
+) {
+  found = agreement else return
+  held_points = points(held?.agreement)
+  if found.points > held_points or (found.points == held_points and named_by == mention) {
+    held = Finding { agreement: found, mention }
+  }
+}
 
-      right_size = right_size else at
+pub fn Judge.weigh(self, id: EntryId, candidate: CandidateId) -> Verdict {
+  mentions = @candidates.all[candidate].mentions
+  var named_by: MentionId? = none, identity: Finding? = none, location: Finding? = none
+  var other_size: MentionId? = none, is_contradicted = false
+  var refusal = Verdict { mention: 0, objection: :other_kind }
+  for at, mention in mentions {
+    fit = compare(mention.clue, @tree, id, @known) else continue
+
+    // The same size or contents in another folder is a second copy, so the mention covers it too.
+    is_about_entry = fit.identity is not none or fit.rank == @best_ranks[candidate][at]
+    if fit.has_other_size {
+      if not is_contradicted { other_size = at }
+      if is_about_entry { is_contradicted = true }
+    } else if is_about_entry {
+      if is_better_spelling(mention.clue.spelling, mentions, named_by) { named_by = at }
+      keep_stronger(edit identity, fit.identity, at, named_by)
+      keep_stronger(edit location, fit.location, at, named_by)
+    } else {
+      refusal = Verdict { mention: at, objection: :other_entry }
     }
-
-    if named_by is some(held)
-        and not is_better_spelling(clue.spelling, candidate.mentions[held].clue.spelling) {
-      continue
-    }
-
-    named_by = at
   }
 
-  if right_size is none and wrong_size is some(mention) {
+  // A size that's about some other file of this name is outweighed if the folder agrees.
+  if other_size is some(mention) and identity is none and (is_contradicted or location is none) {
     return Verdict { mention, objection: :other_size }
   }
 
-  var verdict = Verdict {
-    mention: named_by else return Verdict { mention: 0, objection: :other_kind },
-  }
-
-  if right_size is some(mention) { verdict.findings.push(Finding { agreement: :size, mention }) }
+  var verdict = Verdict { mention: named_by else return refusal }
+  if identity is some(finding) { verdict.findings.push(finding) }
+  if location is some(finding) { verdict.findings.push(finding) }
   verdict
 }

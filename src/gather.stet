@@ -3,12 +3,14 @@ import ./candidates { Candidates, Citation }
 import ./lines { Line, Splitter }
 import ./reader { Reader }
 import ./source { Source }
-import ./tree { Tree }
+import ./tree { EntryId, Tree }
 
 // The search of one file.
-type Search { file: Text, splitter: Splitter, reader: Reader }
+type Search { file: Text, folder: EntryId, splitter: Splitter, reader: Reader }
 
-fn Search.new(file: Str) -> Search { Search { file, splitter: Splitter(), reader: Reader(file) } }
+fn Search.new(file: Str, folder: EntryId) -> Search {
+  Search { file, folder, splitter: Splitter(), reader: Reader(file) }
+}
 
 fn Search.add(edit self, chunk: [u8], tree: Tree, edit found: Candidates) {
   lines = @splitter.add(chunk)
@@ -23,7 +25,7 @@ fn Search.finish(edit self, tree: Tree, edit found: Candidates) {
 fn Search.read(edit self, lines: [Line], tree: Tree, edit found: Candidates) {
   for line in lines {
     for reference in @reader.read(line.text) {
-      found.add(tree, reference, Citation { file: @file, position: line.position })
+      found.add(tree, reference, @folder, Citation { file: @file, position: line.position })
     }
   }
 }
@@ -32,7 +34,7 @@ pub fn gather(source: Source) -> Candidates {
   var found = Candidates()
   for id, entry in source.tree.entries {
     if entry.kind != :file { continue }
-    var search = Search(entry.path)
+    var search = Search(entry.path, entry.parent)
     source.open_file(id).read_with(chunk => search.add(chunk, source.tree, edit found))
     search.finish(source.tree, edit found)
   }

@@ -25,10 +25,10 @@ test "a playlist names a song and its folder" with scenarios {
     ],
     [
       "restored MYMUSI~1 -> My Music",
-      "    PARTY.M3U, line 2: name",
+      "    PARTY.M3U, line 2: name, contents, folder",
       "kept MYMUSI~1/UNKNOW~1.MP3: no long name found",
       "restored MYMUSI~1/YELLOW~1.MP3 -> Yellow Submarine.mp3",
-      "    PARTY.M3U, line 2: name",
+      "    PARTY.M3U, line 2: name, folder",
       "2 of 3 clipped names restored",
     ],
   )
@@ -82,7 +82,7 @@ test "spellings that differ only in case are one candidate" with scenarios {
     [("in/sympho~3.mid", ""), ("in/A.M3U", "SYMPHONY 1.MID\nSymphony 1.mid\nsymphony 1.mid")],
     [
       "restored sympho~3.mid -> Symphony 1.mid",
-      "    A.M3U, line 2: name",
+      "    A.M3U, line 2: name, folder",
       "1 of 1 clipped name restored",
     ],
   )
@@ -109,9 +109,9 @@ test "sizes decide, even against the digits that a listing prints" with scenario
     [("in/LETTER~1.TXT", "12345"), ("in/LETTER~2.TXT", "123"), ("in/DIR.TXT", listing)],
     [
       "restored LETTER~1.TXT -> Letter to Bob.txt",
-      "    DIR.TXT, line 2: name, size",
+      "    DIR.TXT, line 2: name, size, folder",
       "restored LETTER~2.TXT -> Letter to Ann.txt",
-      "    DIR.TXT, line 1: name, size",
+      "    DIR.TXT, line 1: name, size, folder",
       "2 of 2 clipped names restored",
     ],
   )
@@ -144,6 +144,104 @@ test "a wrong size rules a name out, though a playlist has it too" with scenario
     [
       "kept YELLOW~1.MID: every candidate is ruled out",
       "    Yellow Submarine.mid (DIR.TXT, line 1): the size differs",
+      "0 of 1 clipped name restored",
+    ],
+  )
+}
+
+test "folders decide between two names" with scenarios {
+  expect_report(
+    [
+      ("in/ALL.M3U", "C:/Jazz/Summertime Blues.mid\nC:/Rock/Summer of 69.mid"),
+      ("in/D1/JAZZ/SUMMER~1.MID", ""),
+      ("in/D2/ROCK/SUMMER~1.MID", ""),
+    ],
+    [
+      "restored D1/JAZZ/SUMMER~1.MID -> Summertime Blues.mid",
+      "    ALL.M3U, line 1: name, folder's name",
+      "restored D2/ROCK/SUMMER~1.MID -> Summer of 69.mid",
+      "    ALL.M3U, line 2: name, folder's name",
+      "2 of 2 clipped names restored",
+    ],
+  )
+}
+
+test "one disk's list doesn't name another's file, unless the size agrees" with scenarios {
+  expect_report(
+    [
+      ("in/D1/DIR.TXT", "LETTER~1 TXT   3  03-14-97  2:15p Letter to Ann.txt"),
+      ("in/D1/A.M3U", "Summer of 69.mid"),
+      ("in/D1/LETTER~1.TXT", "123"),
+      ("in/D1/SUMMER~1.MID", ""),
+      ("in/D2/LETTER~1.TXT", "123"),
+      ("in/D2/SUMMER~1.MID", ""),
+    ],
+    [
+      "restored D1/LETTER~1.TXT -> Letter to Ann.txt",
+      "    D1/DIR.TXT, line 1: name, size, folder",
+      "restored D1/SUMMER~1.MID -> Summer of 69.mid",
+      "    D1/A.M3U, line 1: name, folder",
+      "restored D2/LETTER~1.TXT -> Letter to Ann.txt",
+      "    D1/DIR.TXT, line 1: name, size",
+      "kept D2/SUMMER~1.MID: every candidate is ruled out",
+      "    Summer of 69.mid (D1/A.M3U, line 1): that mention fits another entry better",
+      "3 of 4 clipped names restored",
+    ],
+  )
+}
+
+test "a mention of a file that still has its long name is about that file" with scenarios {
+  expect_report(
+    [
+      ("in/D1/A.M3U", "Summer of 69.mid"),
+      ("in/D1/Summer of 69.mid", ""),
+      ("in/D2/SUMMER~1.MID", ""),
+    ],
+    [
+      "kept D2/SUMMER~1.MID: every candidate is ruled out",
+      "    Summer of 69.mid (D1/A.M3U, line 1): that mention fits another entry better",
+      "0 of 1 clipped name restored",
+    ],
+  )
+}
+
+test "clipped folders are told apart by what they hold, and then name their files" with scenarios {
+  expect_report(
+    [
+      (
+        "in/A.M3U",
+        "Concert 1/ONE.MID\nConcert 1/Encore fast.mid\nConcert 2/TWO.MID\nConcert 2/Encore slow.mid",
+      ),
+      ("in/CONCER~1/TWO.MID", ""),
+      ("in/CONCER~1/ENCORE~1.MID", ""),
+      ("in/CONCER~2/ONE.MID", ""),
+      ("in/CONCER~2/ENCORE~1.MID", ""),
+    ],
+    [
+      "restored CONCER~1 -> Concert 2",
+      "    A.M3U, line 3: name, contents, folder",
+      "restored CONCER~1/ENCORE~1.MID -> Encore slow.mid",
+      "    A.M3U, line 4: name, folder",
+      "restored CONCER~2 -> Concert 1",
+      "    A.M3U, line 1: name, contents, folder",
+      "restored CONCER~2/ENCORE~1.MID -> Encore fast.mid",
+      "    A.M3U, line 2: name, folder",
+      "4 of 4 clipped names restored",
+    ],
+  )
+}
+
+test "it's a tie when the size points to one name and the folder to another" with scenarios {
+  expect_report(
+    [
+      ("in/D1/A.M3U", "Summer of 69.mid"),
+      ("in/D1/SUMMER~1.MID", "123"),
+      ("in/D2/DIR.TXT", "SUMMER~1 MID   3  03-14-97  2:15p Summertime.mid"),
+    ],
+    [
+      "kept D1/SUMMER~1.MID: equally good candidates",
+      "    Summer of 69.mid (D1/A.M3U, line 1)",
+      "    Summertime.mid (D2/DIR.TXT, line 1)",
       "0 of 1 clipped name restored",
     ],
   )

@@ -1,7 +1,8 @@
 // Decides what becomes of each clipped entry.
 import ./candidates { CandidateId, Candidates }
-import ./evidence { Verdict }
+import ./evidence { Judge, Verdict }
 import ./matching { Offer }
+import ./places { FolderNames }
 import ./short_names
 import ./tree { Entry, EntryId, Tree, top }
 
@@ -22,9 +23,18 @@ pub type Outcome = restored(name: Text, Choice) | kept(Reason, shown: List<Choic
 pub type Plan { pub readonly outcomes: Map<EntryId, Outcome> }
 
 pub fn Plan.new(tree: Tree, candidates: Candidates) -> Plan {
-  var outcomes = Map<EntryId, Outcome>()
-  for folder in tree.entries { plan_folder(tree, folder, candidates, edit outcomes) }
-  Plan { outcomes }
+  // A first round names just the folders, so that a path can tell two clipped ones apart.
+  var known = FolderNames()
+  for id, outcome in decide(
+    tree,
+    candidates,
+    FolderNames(),
+    id => tree.entries[id].kind == :folder,
+  ) {
+    if outcome is :restored(name, _) { known[id] = short_names.key(name) }
+  }
+
+  Plan { outcomes: decide(tree, candidates, known, _ => true) }
 }
 
 // The path of each entry in the copy.
@@ -38,25 +48,42 @@ pub fn Plan.new_paths(self, tree: Tree) -> List<Text> {
   paths
 }
 
+// Returns the outcome for each clipped entry that `is_judged` accepts.
+fn decide(
+  tree: Tree,
+  candidates: Candidates,
+  known: FolderNames,
+  is_judged: fn(EntryId) -> Bool,
+) -> Map<EntryId, Outcome> {
+  judge = Judge(tree, candidates, known, is_judged)
+  var outcomes = Map<EntryId, Outcome>()
+  for folder in tree.entries {
+    clipped = folder.children.filter(id => tree.entries[id].clipped is not none and is_judged(id))
+    if not clipped.is_empty() { decide_folder(judge, folder, clipped, edit outcomes) }
+  }
+
+  outcomes
+}
+
 // Weighs every candidate that shortens to the entry's name.
-fn choices_for(entry: Entry, candidates: Candidates, in_use: Set<Text>) -> List<Choice> {
-  form = entry.clipped else return []
-  candidates.shortening_to(form).map(id => {
-    var verdict = evidence.weigh(entry, candidates.all[id])
-    if in_use.has(candidates.all[id].key) { verdict.objection = :name_in_use }
-    Choice { candidate: id, verdict }
+fn choices_for(judge: Judge, id: EntryId, in_use: Set<Text>) -> List<Choice> {
+  form = judge.tree.entries[id].clipped else return []
+  judge.candidates.shortening_to(form).map(candidate => {
+    var verdict = judge.weigh(id, candidate)
+    if in_use.has(judge.candidates.all[candidate].key) { verdict.objection = :name_in_use }
+    Choice { candidate, verdict }
   })
 }
 
-fn plan_folder(
-  tree: Tree,
+fn decide_folder(
+  judge: Judge,
   folder: Entry,
-  candidates: Candidates,
+  clipped: [EntryId],
   edit outcomes: Map<EntryId, Outcome>,
 ) {
-  clipped = folder.children.filter(id => tree.entries[id].clipped is not none)
-  var in_use = Set.of(folder.children.map(id => short_names.key(tree.entries[id].name)))
-  choices = clipped.map(id => choices_for(tree.entries[id], candidates, in_use))
+  entries = judge.tree.entries
+  var in_use = Set.of(folder.children.map(id => short_names.key(entries[id].name)))
+  choices = clipped.map(id => choices_for(judge, id, in_use))
   var offers = List<Offer>()
   for at, id in clipped {
     for choice in choices[at] {
@@ -71,8 +98,8 @@ fn plan_folder(
   for at, id in clipped {
     outcomes[id] = if choices[at].first_where(choice => winners.get(id) == choice.candidate)
         is some(choice) {
-      name = candidates.all[choice.candidate].mentions[choice.verdict.mention].clue.spelling
-      use_name(name, tree.entries[id].name, edit in_use)
+      name = judge.candidates.all[choice.candidate].mentions[choice.verdict.mention].clue.spelling
+      use_name(name, entries[id].name, edit in_use)
       :restored(name, choice)
     } else {
       explain(choices[at], given)
@@ -95,7 +122,7 @@ fn use_name(long_name: Str, found_name: Str, edit in_use: Set<Text>) {
 fn explain(take choices: List<Choice>, given: Set<CandidateId>) -> Outcome {
   for edit choice in choices {
     if choice.verdict.objection is none and given.has(choice.candidate) {
-      choice.verdict.objection = :name_in_use
+      choice.verdict.objection = :name_given
     }
   }
 

@@ -29,12 +29,15 @@ fn label_of(name: Str) -> Label {
   if Clipped.read(name) is some(form) { :clipped(form) } else { :whole(short_names.key(name)) }
 }
 
+// That some folder with this parent and this label holds an entry with that one.
+data Holding { parent: EntryId, folder: LabelId, held: LabelId }
+
 pub type Tree {
   pub readonly entries: List<Entry>,  // Each folder comes before what it holds.
   folders_by_path: Map<Text, EntryId>,
   label_ids: Map<Label, LabelId>,
   by_label: List<List<EntryId>>,
-  held: Set<(EntryId, LabelId)> = Set(),  // each folder, with the label of each entry in it
+  sole_holders: Map<Holding, EntryId?> = Map(),  // none if several folders hold the same
 }
 
 pub fn Tree.new() -> Tree {
@@ -67,7 +70,9 @@ pub fn Tree.add(edit self, path: Str, kind: Kind, size: Int) {
   label = @label_ids.get_or_insert(label_of(name), @by_label.size)
   if label == @by_label.size { @by_label.push([]) }
   @by_label[label].push(id)
-  @held.add((parent, label))
+  holding = @holding(parent, label)
+  edit holder = @sole_holders.get_or_insert(holding, parent)
+  if holder != parent { holder = none }
   if kind == :folder { @folders_by_path[path] = id }
   @entries[parent].children.push(id)
   @entries.push(Entry {
@@ -105,7 +110,15 @@ pub fn Tree.entries_for(self, name: Str) -> List<EntryId> {
   found
 }
 
-pub fn Tree.holds(self, folder: EntryId, label: LabelId) -> Bool { @held.has((folder, label)) }
+fn Tree.holding(self, folder: EntryId, held: LabelId) -> Holding {
+  Holding { parent: @entries[folder].parent, folder: @entries[folder].label, held }
+}
+
+// Whether `folder` holds an entry with this label, and none of the look-alikes beside it does. A
+// README.TXT in both MYDOCU~1 and MYDOCU~2 says nothing about which is which.
+pub fn Tree.holds_alone(self, folder: EntryId, label: LabelId) -> Bool {
+  @sole_holders.get(@holding(folder, label)) is some(some(holder)) and holder == folder
+}
 
 // The deepest folder that is, or holds, both of these.
 pub fn Tree.common_folder(self, first: EntryId, second: EntryId) -> EntryId {
