@@ -1,5 +1,7 @@
 // Weighs one candidate for one entry.
-import ./candidates { CandidateId, Candidates, Clue, Mention }
+import ./candidates { CandidateId, Clue, Mention }
+import ./file_types
+import ./gather { Survey }
 import ./matching { Score }
 import ./places { FolderNames }
 import ./tree { EntryId, Tree }
@@ -18,6 +20,7 @@ pub table Objection | text: Str {
   name_given        | "it went to another entry of the folder"
   other_kind        | "one is a file and the other a folder"
   other_size        | "the size differs"
+  other_type        | "the file is of another type"
   other_entry       | "that mention fits another entry better"
 }
 
@@ -27,9 +30,17 @@ type MentionId = Size
 pub data Finding { agreement: Agreement, mention: MentionId }
 
 // `mention` is the one to cite for the name, or for the objection.
-pub data Verdict { mention: MentionId, findings: List<Finding> = [], objection: Objection? = none }
+pub data Verdict {
+  mention: MentionId,
+  findings: List<Finding> = [],
+  has_right_type: Bool = false,
+  objection: Objection? = none,
+}
 
-pub fn Verdict.score(self) -> Score { @findings.sum(finding => finding.agreement.points) }
+// Many files share a type, so it only settles what the mentions leave level.
+pub fn Verdict.score(self) -> Score {
+  @findings.sum(finding => finding.agreement.points) + (if @has_right_type { 1 } else { 0 })
+}
 
 // Orders the entries that one mention could be about.
 data Rank {
@@ -83,7 +94,7 @@ fn compare(clue: Clue, tree: Tree, id: EntryId, known: FolderNames) -> Fit? {
 // catalog of one disk would name the unrelated LETTER~1.DOC of every other.
 pub type Judge {
   pub readonly tree: read Tree,
-  pub readonly candidates: read Candidates,
+  pub readonly survey: read Survey,
   known: read FolderNames,
   best_ranks: List<List<Rank>>,  // by candidate, and then by mention
 }
@@ -91,11 +102,11 @@ pub type Judge {
 // Makes a judge for the entries that `is_judged` accepts.
 pub fn Judge.new(
   tree: Tree,
-  candidates: Candidates,
+  survey: Survey,
   known: FolderNames,
   is_judged: fn(EntryId) -> Bool,
 ) -> Judge {
-  best_ranks = candidates.all.map(candidate => {
+  best_ranks = survey.candidates.all.map(candidate => {
     entries = tree.entries_for(candidate.mentions[0].clue.spelling).filter(is_judged)
     candidate.mentions.map(mention => {
       var best = Rank {}
@@ -109,7 +120,7 @@ pub fn Judge.new(
     })
   })
 
-  Judge { tree, candidates, known, best_ranks }
+  Judge { tree, survey, known, best_ranks }
 }
 
 // Setup programs and DOS users often wrote a name all in one case, so a mix is likelier to be real.
@@ -135,7 +146,7 @@ fn keep_stronger(
 }
 
 pub fn Judge.weigh(self, id: EntryId, candidate: CandidateId) -> Verdict {
-  mentions = @candidates.all[candidate].mentions
+  mentions = @survey.candidates.all[candidate].mentions
   var named_by: MentionId? = none, identity: Finding? = none, location: Finding? = none
   var other_size: MentionId? = none, is_contradicted = false
   var refusal = Verdict { mention: 0, objection: :other_kind }
@@ -162,6 +173,12 @@ pub fn Judge.weigh(self, id: EntryId, candidate: CandidateId) -> Verdict {
   }
 
   var verdict = Verdict { mention: named_by else return refusal }
+  match file_types.compare(mentions[verdict.mention].clue.spelling, @survey.types.get(id)) {
+    :agrees => verdict.has_right_type = true
+    :differs => verdict.objection = :other_type
+    :says_nothing => {}
+  }
+
   if identity is some(finding) { verdict.findings.push(finding) }
   if location is some(finding) { verdict.findings.push(finding) }
   verdict

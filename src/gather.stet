@@ -1,18 +1,22 @@
-// Searches every file for long names.
+// Reads every file once, for its type and for the long names in it.
 import ./candidates { Candidates, Citation }
+import ./file_types { FileType }
 import ./lines { Line, Splitter }
 import ./reader { Reader }
 import ./source { Source }
 import ./tree { EntryId, Tree }
 
+pub data Survey { candidates: Candidates = Candidates(), types: Map<EntryId, FileType> = Map() }
+
 // The search of one file.
-type Search { file: Text, folder: EntryId, splitter: Splitter, reader: Reader }
+type Search { file: Text, folder: EntryId, splitter: Splitter, reader: Reader, head: List<u8> = [] }
 
 fn Search.new(file: Str, folder: EntryId) -> Search {
   Search { file, folder, splitter: Splitter(), reader: Reader(file) }
 }
 
 fn Search.add(edit self, chunk: [u8], tree: Tree, edit found: Candidates) {
+  @head.extend(chunk.first_items(file_types.head_size - @head.size))
   lines = @splitter.add(chunk)
   @read(lines, tree, edit found)
 }
@@ -30,14 +34,15 @@ fn Search.read(edit self, lines: [Line], tree: Tree, edit found: Candidates) {
   }
 }
 
-pub fn gather(source: Source) -> Candidates {
-  var found = Candidates()
+pub fn gather(source: Source) -> Survey {
+  var survey = Survey {}
   for id, entry in source.tree.entries {
     if entry.kind != :file { continue }
     var search = Search(entry.path, entry.parent)
-    source.open_file(id).read_with(chunk => search.add(chunk, source.tree, edit found))
-    search.finish(source.tree, edit found)
+    source.open_file(id).read_with(chunk => search.add(chunk, source.tree, edit survey.candidates))
+    search.finish(source.tree, edit survey.candidates)
+    if file_types.sniff(search.head) is some(file_type) { survey.types[id] = file_type }
   }
 
-  found
+  survey
 }

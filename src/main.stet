@@ -36,9 +36,9 @@ fn run(options: Options) -> u8 {
     renamed_copy.check_destination(options.folder.path(), to.path())
   }
 
-  candidates = gather.gather(source)
-  plan = Plan(source.tree, candidates)
-  io.write_stdout(report.write(source.tree, candidates, plan, source.left_out))
+  survey = gather.gather(source)
+  plan = Plan(source.tree, survey)
+  io.write_stdout(report.write(source.tree, survey.candidates, plan, source.left_out))
   if options.destination is some(to) and not save_copy(source, plan, to.path()) { return 1 }
   if source.left_out.is_empty() { 0 } else { 1 }
 }

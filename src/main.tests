@@ -247,6 +247,36 @@ test "it's a tie when the size points to one name and the folder to another" wit
   )
 }
 
+test "file types decide between extensions that clip alike" with scenarios {
+  expect_report(
+    [
+      ("in/A.M3U", "Budget plan.xls\nBudget plan.xlsx"),
+      ("in/BUDGET~1.XLS", [0x50, 0x4b, 3, 4]),
+      ("in/BUDGET~2.XLS", [0xd0, 0xcf, 0x11, 0xe0]),
+    ],
+    [
+      "restored BUDGET~1.XLS -> Budget plan.xlsx",
+      "    A.M3U, line 2: name, folder",
+      "    its own first bytes: type",
+      "restored BUDGET~2.XLS -> Budget plan.xls",
+      "    A.M3U, line 1: name, folder",
+      "    its own first bytes: type",
+      "2 of 2 clipped names restored",
+    ],
+  )
+}
+
+test "a wrong type rules a name out" with scenarios {
+  expect_report(
+    [("in/A.M3U", "Anthem.midi"), ("in/ANTHEM~1.MID", "GIF89a")],
+    [
+      "kept ANTHEM~1.MID: every candidate is ruled out",
+      "    Anthem.midi (A.M3U, line 1): the file is of another type",
+      "0 of 1 clipped name restored",
+    ],
+  )
+}
+
 test "a missing folder is reported" with scenarios {
   with_files([], () => {
     expect run_command("in")

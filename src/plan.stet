@@ -1,6 +1,7 @@
 // Decides what becomes of each clipped entry.
-import ./candidates { CandidateId, Candidates }
+import ./candidates { CandidateId }
 import ./evidence { Judge, Verdict }
+import ./gather { Survey }
 import ./matching { Offer }
 import ./places { FolderNames }
 import ./short_names
@@ -22,19 +23,14 @@ pub type Outcome = restored(name: Text, Choice) | kept(Reason, shown: List<Choic
 
 pub type Plan { pub readonly outcomes: Map<EntryId, Outcome> }
 
-pub fn Plan.new(tree: Tree, candidates: Candidates) -> Plan {
+pub fn Plan.new(tree: Tree, survey: Survey) -> Plan {
   // A first round names just the folders, so that a path can tell two clipped ones apart.
   var known = FolderNames()
-  for id, outcome in decide(
-    tree,
-    candidates,
-    FolderNames(),
-    id => tree.entries[id].kind == :folder,
-  ) {
+  for id, outcome in decide(tree, survey, FolderNames(), id => tree.entries[id].kind == :folder) {
     if outcome is :restored(name, _) { known[id] = short_names.key(name) }
   }
 
-  Plan { outcomes: decide(tree, candidates, known, _ => true) }
+  Plan { outcomes: decide(tree, survey, known, _ => true) }
 }
 
 // The path of each entry in the copy.
@@ -51,11 +47,11 @@ pub fn Plan.new_paths(self, tree: Tree) -> List<Text> {
 // Returns the outcome for each clipped entry that `is_judged` accepts.
 fn decide(
   tree: Tree,
-  candidates: Candidates,
+  survey: Survey,
   known: FolderNames,
   is_judged: fn(EntryId) -> Bool,
 ) -> Map<EntryId, Outcome> {
-  judge = Judge(tree, candidates, known, is_judged)
+  judge = Judge(tree, survey, known, is_judged)
   var outcomes = Map<EntryId, Outcome>()
   for folder in tree.entries {
     clipped = folder.children.filter(id => tree.entries[id].clipped is not none and is_judged(id))
@@ -68,9 +64,9 @@ fn decide(
 // Weighs every candidate that shortens to the entry's name.
 fn choices_for(judge: Judge, id: EntryId, in_use: Set<Text>) -> List<Choice> {
   form = judge.tree.entries[id].clipped else return []
-  judge.candidates.shortening_to(form).map(candidate => {
+  judge.survey.candidates.shortening_to(form).map(candidate => {
     var verdict = judge.weigh(id, candidate)
-    if in_use.has(judge.candidates.all[candidate].key) { verdict.objection = :name_in_use }
+    if in_use.has(judge.survey.candidates.all[candidate].key) { verdict.objection = :name_in_use }
     Choice { candidate, verdict }
   })
 }
@@ -98,7 +94,8 @@ fn decide_folder(
   for at, id in clipped {
     outcomes[id] = if choices[at].first_where(choice => winners.get(id) == choice.candidate)
         is some(choice) {
-      name = judge.candidates.all[choice.candidate].mentions[choice.verdict.mention].clue.spelling
+      name =
+        judge.survey.candidates.all[choice.candidate].mentions[choice.verdict.mention].clue.spelling
       use_name(name, entries[id].name, edit in_use)
       :restored(name, choice)
     } else {

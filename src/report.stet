@@ -21,6 +21,7 @@ fn source_lines(choice: Choice, candidates: Candidates) -> List<Text> {
       .push(finding.agreement.text)
   }
 
+  if choice.verdict.has_right_type { by_place["its own first bytes"] = ["type"] }
   by_place.map((place, agreements) => "    {place}: {agreements.join(", ")}")
 }
 
