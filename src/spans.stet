@@ -1,0 +1,214 @@
+// Finds the paths in a line of no known format. A path's end shows by its extension. Its start is
+// harder, since names have spaces, so each likely start gives a span, and the shortening rule
+// later throws out those that fit no entry.
+import ./references
+
+pub data Span { start: Size, end: Size }
+
+const never_in_paths = ascii_set("\"<>|*?\t")
+const openers = ascii_set(" ,;(['@")
+
+// Words that show that a line is a sentence. Few names have them.
+const sentence_words: Set<Text> = Set.of(
+  "is are was were be can has have will see please open read run edit load print file called named".words()
+    .map(word => Text(word))
+)
+
+// In "Instructions in readme.txt", the name is just the word after one of these.
+const pointing_words: Set<Text> =
+  Set.of("in into from at under or and the".words().map(word => Text(word)))
+
+// A stretch of the line with nothing in it that ends a path.
+data Field { start: Size, end: Size, is_quoted: Bool }
+
+fn is_digit_at(text: Str, at: Int) -> Bool { text.get(at) is some(byte) and byte.is_digit() }
+
+fn ends_field(line: Str, at: Size, is_quoted: Bool) -> Bool {
+  match line[at] {
+    ':' => line.get(at + 1) is not some('\\' | '/')
+      and not (is_digit_at(line, at - 1) and is_digit_at(line, at + 1))
+    '=' => not is_quoted
+    ' ' => not is_quoted and line.get(at + 1) == ' '
+    else => never_in_paths.has(line[at])
+  }
+}
+
+fn fields(line: Str) -> List<Field> {
+  last_quote = line.find_last('"') else 0
+  var found = List<Field>(), start = 0, is_quoted = false
+  for at in 0..=line.size {
+    if at < line.size and not ends_field(line, at, is_quoted) { continue }
+    text = line[start..at].trim_start()
+    if not text.is_empty() {
+      found.push(Field {
+        start: at - text.size,
+        end: at - text.size + text.trim_end().size,
+        is_quoted,
+      })
+    }
+
+    if line.get(at) == '"' { is_quoted = not is_quoted and at < last_quote }
+    start = at + 1
+  }
+
+  found
+}
+
+fn is_word_byte(byte: u8) -> Bool { byte.is_letter() or byte.is_digit() or byte == '_' }
+
+// Returns where the name ends, if the dot at `dot` begins its extension.
+fn extension_end(text: Str, dot: Size) -> Size? {
+  if (text.get(dot - 1) else ' ') is ' ' | '.' | '/' | '\\' { return none }
+  end = dot
+    + 1
+    + (text.bytes[dot + 1..].find_where(byte => not is_word_byte(byte)) else text.size - dot - 1)
+  extension = text[dot + 1..end]
+  next = text.get(end)
+  if extension.is_empty() or next is some('/' | '\\') { return none }
+  if next == '.' and text.get(end + 1) is some(byte) and is_word_byte(byte) { return none }
+
+  // "Version 1.2 notes.txt" and "R.E.M live.mp3" go on.
+  is_doubtful = extension.parse_digits(10) is not none or extension.bytes is ['A'..='Z']
+  if is_doubtful and next is not none | some(',') { none } else { end }
+}
+
+fn starts_with_root(text: Str) -> Bool {
+  (references.starts_with_drive(text) and text.get(2) is some('\\' | '/'))
+    or ["./", "file://", "http://", "https://", "ftp://"].any(root => text.starts_with(root))
+}
+
+// Whether the text after a name reads like the rest of a sentence.
+fn sentence_goes_on(after: Str) -> Bool {
+  after.bytes is ['.' | '!', ..] | [' ', 'a'..='z', ..] | [',', ' ', 'a'..='z', ..]
+}
+
+// Outside a sentence it takes capitals, or "Notes from home.txt" would be lost.
+fn ends_with_pointer(name: Str, is_sentence: Bool) -> Bool {
+  (before, some(last)) = name.cut_last(' ') else return false
+  previous = before.cut_last(' ').1 else return false
+  stands_alone = last == last.upper_ascii() or (is_sentence and last == last.lower_ascii())
+  stands_alone and (pointing_words.has(previous) or sentence_words.has(previous))
+}
+
+// `needs_sentence` is for a start that would only cut a name in two if the line were a list's.
+data Start { at: Size, needs_sentence: Bool = false }
+
+// What's known about the name that the scan of a field is in.
+type Scan { starts: List<Start>, first_slash: Size? = none, last_sentence_word: Size? = none }
+
+fn Scan.from(at: Size) -> Scan { Scan { starts: [Start { at }] } }
+
+// Within a path, a name can only start after a slash.
+fn Scan.may_start(edit self, start: Start) {
+  if @first_slash is none { @starts.push(start) }
+}
+
+// A name doesn't start inside brackets that close before it ends.
+fn Scan.close_bracket(edit self, text: Str) {
+  open = @starts.find_last_where(start => text.get(start.at - 1) is some('(' | '[')) else return
+  @starts.truncate(open)
+}
+
+fn Scan.pass_word(edit self, word: Str, word_start: Size) {
+  next = word_start + word.size + 1
+  has_no_letters = word.is_ascii() and word.bytes.count(byte => byte.is_letter()) == 0
+  if is_digit_at(word, 0) and (word.has(':') or (word.has('/') and has_no_letters)) {
+    self = Scan.from(next)  // It's a time or a date.
+  } else if @starts.is_empty() or (has_no_letters and @starts.last()?.at == word_start) {
+    @may_start(Start { at: next })  // It's the end of another name, a bullet or a number.
+  } else if word.size <= 6 and sentence_words.has(word.lower_ascii()) {
+    @last_sentence_word = word_start
+    @may_start(Start { at: next, needs_sentence: true })
+  } else if word.bytes is ['a'..='z', ..] | [.., '.' | ',' | ';' | '!'] {
+    @may_start(Start { at: next, needs_sentence: true })
+  }
+}
+
+// The starts that could be right for a name that ends at `end`.
+fn Scan.likely_starts(self, text: Str, end: Size) -> List<Size> {
+  goes_on = sentence_goes_on(text[end..])
+  is_sentence = goes_on or @last_sentence_word is not none
+  first_name_end = min(@first_slash else end, end)
+  @starts.filter_map(start => {
+    if start.at >= end or first_name_end - start.at > 255 { return none }
+    if goes_on and @last_sentence_word is some(word) and word >= start.at and @first_slash is none {
+      return none
+    }
+
+    if @first_slash is none and ends_with_pointer(text[start.at..end], is_sentence) { return none }
+    is_lower_phrase = text[start.at] is 'a'..='z' and text[start.at..first_name_end].has(' ')
+    if start.needs_sentence and (is_lower_phrase or not is_sentence) { return none }
+    some(start.at)
+  })
+}
+
+// A path with no extension could be anything, so it needs a drive before it or a slash after it.
+fn Scan.folder_path(self, text: Str) -> Span? {
+  start = (try @starts.first()).at
+  last_slash = try text.bytes.find_last_where(byte => references.slashes.has(byte))
+  if last_slash < start { return none }
+  if last_slash == text.size - 1 { return Span { start, end: text.size } }
+  if not starts_with_root(text[start..]) { return none }
+
+  // In a sentence there's no telling where the last name ends.
+  is_whole = start == 0 and (@last_sentence_word else 0) <= last_slash
+  Span { start, end: if is_whole { text.size } else { last_slash + 1 } }
+}
+
+fn scan_field(text: Str) -> List<Span> {
+  var spans = List<Span>(), scan = Scan.from(0), word_start = 0
+  for at, byte in text.bytes {
+    if at > 0 and byte.is_letter() and openers.has(text[at - 1]) and starts_with_root(text[at..]) {
+      scan = Scan.from(at)
+    }
+
+    match byte {
+      '.' => if extension_end(text, at) is some(end) {
+        for start in scan.likely_starts(text, end) { spans.push(Span { start, end }) }
+        scan = Scan { starts: [] }
+      }
+      ' ' => {
+        scan.pass_word(text[word_start..at], word_start)
+        word_start = at + 1
+      }
+      ',' | ';' if text.get(at + 1) != ' ' => {
+        is_thousands = is_digit_at(text, at - 1) and is_digit_at(text, at + 1)
+        if is_thousands { scan.may_start(Start { at: at + 1 }) } else { scan = Scan.from(at + 1) }
+      }
+      '(' | '[' | '\'' | '@' if at == 0 or openers.has(text[at - 1]) =>
+        scan.may_start(Start { at: at + 1 })
+      ')' | ']' => scan.close_bracket(text)
+      '/' | '\\' => scan.first_slash = scan.first_slash else at
+      else => {}
+    }
+  }
+
+  if scan.folder_path(text) is some(span) { spans.push(span) }
+  spans
+}
+
+// Quotes show just where a path starts, so nothing has to be guessed.
+fn is_one_path(quoted: Str) -> Bool {
+  if quoted.find_last('.') is some(dot) {
+    extension_end(quoted, dot) == quoted.size
+  } else {
+    quoted.has('\\')
+  }
+}
+
+pub fn find(line: Str) -> List<Span> {
+  var spans = List<Span>()
+  for field in fields(line) {
+    text = line[field.start..field.end]
+    if field.is_quoted and is_one_path(text) {
+      spans.push(Span { start: field.start, end: field.end })
+      continue
+    }
+
+    for span in scan_field(text) {
+      spans.push(Span { start: field.start + span.start, end: field.start + span.end })
+    }
+  }
+
+  spans
+}
