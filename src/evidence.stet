@@ -66,7 +66,10 @@ fn points(agreement: Agreement?) -> Int { agreement?.points else 0 }
 fn compare(clue: Clue, tree: Tree, id: EntryId, known: FolderNames) -> Fit? {
   entry = tree.entries[id]
   if clue.kind is some(kind) and kind != entry.kind { return none }
-  identity: Agreement? = if clue.size == :stated(entry.size) {
+  is_file = entry.kind == :file
+  identity: Agreement? = if is_file
+      and clue.size is :stated(size) | :possible(size)
+      and size == entry.size {
     :size
   } else if clue.holds.any(label => tree.holds_alone(id, label)) {
     :contents
@@ -87,7 +90,12 @@ fn compare(clue: Clue, tree: Tree, id: EntryId, known: FolderNames) -> Fit? {
   }
 
   rank.points = points(identity) + points(location)
-  Fit { identity, location, has_other_size: identity is none and clue.size is :stated(_), rank }
+  Fit {
+    identity,
+    location,
+    has_other_size: is_file and identity is none and clue.size is :stated(_),
+    rank,
+  }
 }
 
 // A mention is taken to be about the entries that it fits best, in the whole tree. Otherwise the

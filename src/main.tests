@@ -277,6 +277,28 @@ test "a wrong type rules a name out" with scenarios {
   )
 }
 
+test "names come from setup lists, sentences and binary files" with scenarios {
+  expect_report(
+    [
+      ("in/ANNUAL~1.DOC", ""),
+      ("in/LINK.LNK", concat([[0x4c, 0, 0, 0, 1], `C:\Work\Annual Report.doc`, [0, 7]])),
+      ("in/README.TXT", "Thanks for buying.\r\nPlease see Release Notes.txt for what is new."),
+      ("in/RELEAS~1.TXT", ""),
+      ("in/SETUP.INF", "[SourceDisksFiles]\nSound driver A.drv=1,,2\nSound driver B.drv=1,,3"),
+      ("in/SOUNDD~1.DRV", "123"),
+    ],
+    [
+      "restored ANNUAL~1.DOC -> Annual Report.doc",
+      "    LINK.LNK, byte 5: name",
+      "restored RELEAS~1.TXT -> Release Notes.txt",
+      "    README.TXT, line 2: name, folder",
+      "restored SOUNDD~1.DRV -> Sound driver B.drv",
+      "    SETUP.INF, line 3: name, size, folder",
+      "3 of 3 clipped names restored",
+    ],
+  )
+}
+
 test "a missing folder is reported" with scenarios {
   with_files([], () => {
     expect run_command("in")

@@ -1,4 +1,5 @@
 // Reads the references in one file, a line at a time, in whichever format the file turns out to be.
+import ./free_text
 import ./listings { Row }
 import ./references { Reference }
 
@@ -16,7 +17,7 @@ pub fn Reader.new(file_name: Str) -> Reader {
   }
 }
 
-pub fn Reader.read(edit self, untrimmed: Str) -> List<Reference> {
+pub fn Reader.read(edit self, untrimmed: Str, is_binary: Bool = false) -> List<Reference> {
   line = untrimmed.trim()
   if line == "#EXTM3U" { @format = :m3u }
   if line.equals_no_case_ascii("[playlist]") { @format = :pls }
@@ -27,24 +28,34 @@ pub fn Reader.read(edit self, untrimmed: Str) -> List<Reference> {
     } else {
       []
     }
-    :unknown => @read_catalog(line)
+    :unknown => @read_catalog(line, is_binary)
   }
 }
 
-fn Reader.read_catalog(edit self, line: Str) -> List<Reference> {
+fn Reader.read_catalog(edit self, line: Str, is_binary: Bool) -> List<Reference> {
   if listings.parse_heading(line) is some(folder) {
     @folder = folder
     return listed(Reference.of_path(folder, kind: :folder))
   }
 
-  if listings.parse_row(line) is some(row) { return listed(@row_reference(row)) }
-  []
+  found = if listings.parse_row(line) is some(row) {
+    listed(row_reference(row))
+  } else {
+    free_text.references_in(line, is_binary)
+  }
+
+  found.filter_map(reference => @under_heading(reference))
 }
 
-fn Reader.row_reference(self, row: Row) -> Reference? {
-  if row.name is "." | ".." { return none }
-  var reference = try Reference.of_path("{@folder}/{row.name}", kind: row.kind)
-  if reference.kind == :file and row.size is some(size) { reference.size = :stated(size) }
+fn Reader.under_heading(self, reference: Reference) -> Reference? {
+  if reference.is_rooted or @folder == "." { return reference }
+  placed = try Reference.of_path("{@folder}/{reference.path()}", kind: reference.kind)
+  Reference { ..placed, size: reference.size }
+}
+
+fn row_reference(row: Row) -> Reference? {
+  var reference = try Reference.of_path(row.name, kind: row.kind)
+  if row.size is some(size) { reference.size = :stated(size) }
   reference
 }
 

@@ -29,3 +29,7 @@ test "the rows of a listing are in the folder of its heading" {
   expect paths("FILES.TXT", listing) == ["/Work", "/Work/Annual Report.doc"]
   expect read_all("FILES.TXT", listing)[1].size == :stated(19456)
 }
+
+test "bare names are in the folder of their heading too" {
+  expect paths("FILES.TXT", "./Work:\nAnnual Report.doc") == ["Work", "Work/Annual Report.doc"]
+}

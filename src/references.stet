@@ -5,7 +5,8 @@ const max_path_bytes = 4096  // No system of the time had longer paths, and nor 
 
 pub const slashes = ascii_set("/\\")
 
-pub type SizeClue = unknown | stated(Int)
+// A `possible` size is a number beside the name. It counts if it's right, but not if it's wrong.
+pub type SizeClue = unknown | possible(Int) | stated(Int)
 
 pub data Reference {
   is_rooted: Bool,      // The path starts at the top of some disk, and not beside the text.

@@ -1,0 +1,94 @@
+// The references in a line of no known format, with a size if the line seems to give one.
+import ./file_types
+import ./listings
+import ./references { Reference, SizeClue }
+import ./spans { Span }
+
+const column_marks = ascii_set(" \t|;=\"")
+
+// Splits text into words and columns. A comma parts columns unless it's inside a number.
+fn tokens(text: Str) -> List<Str> {
+  var found = List<Str>()
+  for word in text.split_in(column_marks) {
+    if listings.parse_size(word.trim_prefix("(")) is not none {
+      found.push(word.trim_prefix("("))
+    } else {
+      for part in word.split(',') {
+        if not part.is_empty() { found.push(part) }
+      }
+    }
+  }
+
+  found
+}
+
+// What the rest of a line says about the size of the one file that it names.
+fn size_clue(before: Str, after: Str) -> SizeClue {
+  following = tokens(after)
+  all = tokens(before) + following
+  for at in 1..all.size {
+    if all[at].lower_ascii().starts_with("byte")
+        and listings.parse_size(all[at - 1]) is some(size) {
+      return :stated(size)
+    }
+  }
+
+  // Setup files put disk numbers and flags after a name.
+  is_setting = before.has('=') or after.has('=') or after.contains(",,")
+  columns = following.filter(token => not listings.is_date(token) and not listings.is_time(token))
+  if not is_setting and columns is [only] and listings.parse_size(only) is some(size) {
+    return :stated(size)
+  }
+
+  if all.filter_map(listings.parse_size).max() is some(size) and size > 0 {
+    :possible(size)
+  } else {
+    :unknown
+  }
+}
+
+// Whatever byte follows a string in a binary file can look like one more letter of its extension.
+fn may_have_stray_letters(name: Str) -> Bool {
+  name.cut_last('.') is (_, some(extension))
+    and extension.size > 3
+    and file_types.of_extension(extension) is none
+}
+
+// Curly quotes are quotes, and the lines that TREE draws part columns.
+fn with_plain_marks(line: Str) -> Text {
+  if line.is_ascii() { return line }
+  var plain = ""
+  for c in line.chars {
+    plain.push_char(match c {
+      '“' | '”' => '"'
+      '\u{2500}'..='\u{259f}' | '•' => '|'
+      else => c
+    })
+  }
+
+  plain
+}
+
+const path_marks = ascii_set("./\\")
+
+pub fn references_in(original: Str, is_binary: Bool) -> List<Reference> {
+  if original.find_in(path_marks) is none { return [] }
+  line = with_plain_marks(original).replace("&amp;", "&")
+  paths = spans.find(line)
+
+  // With two files on a line, there's no telling whose size a number is.
+  size: SizeClue = if not is_binary
+      and paths.last() is some(last)
+      and paths.all(path => path.end == last.end) {
+    size_clue(line[..last.start], line[last.end..])
+  } else {
+    :unknown
+  }
+
+  paths.filter_map(path => {
+    var reference = try Reference.of_path(line[path.start..path.end])
+    if is_binary and may_have_stray_letters(reference.name) { return none }
+    if reference.name.has('.') { reference.size = size }
+    some(reference)
+  })
+}

@@ -1,0 +1,28 @@
+fn size_in(line: Str) -> SizeClue { references_in(line, is_binary: false)[0].size }
+
+test size_in {
+  "Annual Report.doc   19,456   03-14-97  2:15p"    => :stated(19456)
+  "Annual Report.doc\t19456"                        => :stated(19456)
+  "Annual Report.doc,19456"                         => :stated(19456)
+  `"Annual Report.doc","19,456"`                    => :stated(19456)
+  "See Annual Report.doc (19,456 bytes) on disk 2." => :stated(19456)
+  "Annual Report.doc=1,,19456"                      => :possible(19456)
+  "19456 Annual Report.doc"                         => :possible(19456)
+  "Annual Report.doc,,,4"                           => :possible(4)
+  "Annual Report.doc  19 KB"                        => :possible(19)
+  "Annual Report.doc (1997)"                        => :unknown
+  "Annual Report.doc, Budget Plan.xls  19456"       => :unknown
+}
+
+fn names_in(line: Str, is_binary: Bool) -> Text {
+  references_in(line, is_binary).map(reference => reference.name).join(" | ")
+}
+
+test names_in {
+  "Annual Report.docQ", true              => ""
+  "Home page.html", true                  => "Home page.html"
+  "Shopping.list", false                  => "Shopping.list"
+  "├───Annual Report.doc", false          => "Annual Report.doc"
+  "It's in “my annual report.doc”", false => "my annual report.doc"
+  `<a href="Q&amp;A list.htm">`, false    => "Q&A list.htm"
+}
