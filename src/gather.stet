@@ -1,10 +1,12 @@
 // Reads every file once, for its type and for the long names in it.
+import cli
+import io
 import ./candidates { Candidates, Citation }
 import ./file_types { FileType }
 import ./lines { Line, Splitter }
 import ./reader { Reader }
 import ./source { Source }
-import ./tree { EntryId, Tree }
+import ./tree { EntryId, Tree, top }
 
 pub data Survey { candidates: Candidates = Candidates(), types: Map<EntryId, FileType> = Map() }
 
@@ -34,8 +36,15 @@ fn Search.read(edit self, lines: [Line], tree: Tree, edit found: Candidates) {
   }
 }
 
-pub fn gather(source: Source) -> Survey {
+// The `catalogs` are read as if they lay at the top of the tree.
+pub fn gather(source: Source, catalogs: [cli.File]) -> Survey {
   var survey = Survey {}
+  for catalog in catalogs {
+    var search = Search("{catalog}", top), reader = io.reader(catalog.path())
+    while reader.next() is some(chunk) { search.add(chunk, source.tree, edit survey.candidates) }
+    search.finish(source.tree, edit survey.candidates)
+  }
+
   for id, entry in source.tree.entries {
     if entry.kind != :file { continue }
     var search = Search(entry.path, entry.parent)

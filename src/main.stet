@@ -1,4 +1,4 @@
-// longnames FOLDER [COPY]
+// longnames FOLDER [COPY] [--catalog FILE]...
 import cli
 import io
 import sockets
@@ -10,9 +10,15 @@ import ./source { Source }
 
 // Finds the long names of the clipped files in FOLDER, and says where each was found. With COPY, it
 // also builds a renamed copy in a new folder of that name.
-data Options { folder: cli.File, destination: cli.File? }
+data Options {
+  folder: cli.File,
+  destination: cli.File?,
+  catalogs: List<cli.File>,  // also search this file, from outside FOLDER
+}
 
-Options is cli.Cli { folder as "FOLDER", destination as "COPY" }
+Options is cli.Cli {
+  folder as "FOLDER", destination as "COPY", catalogs as "-c --catalog FILE"
+}
 
 // Returns false if a time couldn't be kept. Ctrl-C removes what has been copied so far.
 fn save_copy(source: Source, plan: Plan, to: Path) -> Bool {
@@ -36,7 +42,7 @@ fn run(options: Options) -> u8 {
     renamed_copy.check_destination(options.folder.path(), to.path())
   }
 
-  survey = gather.gather(source)
+  survey = gather.gather(source, options.catalogs)
   plan = Plan(source.tree, survey)
   io.write_stdout(report.write(source.tree, survey.candidates, plan, source.left_out))
   if options.destination is some(to) and not save_copy(source, plan, to.path()) { return 1 }

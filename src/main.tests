@@ -299,6 +299,29 @@ test "names come from setup lists, sentences and binary files" with scenarios {
   )
 }
 
+test "catalogs can be outside the tree" with scenarios {
+  with_files(
+    [
+      ("in/D1/ANNUAL~1.DOC", "123"),
+      ("one.txt", "Annual Report.doc"),
+      ("two.csv", "ANNUAL REPORT.DOC,3"),
+    ],
+    () => {
+      expect run_command("in -c one.txt --catalog two.csv").stdout.lines() == [
+        "restored D1/ANNUAL~1.DOC -> Annual Report.doc",
+        "    one.txt, line 1: name",
+        "    two.csv, line 1: size",
+        "1 of 1 clipped name restored",
+      ]
+
+      expect run_command("in out -c three.txt") == CommandResult {
+        exit_code: 2,
+        stderr: "longnames: \"three.txt\": no such file or folder\n",
+      }
+    },
+  )
+}
+
 test "a missing folder is reported" with scenarios {
   with_files([], () => {
     expect run_command("in")
