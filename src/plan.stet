@@ -37,7 +37,12 @@ pub fn Plan.new(tree: Tree, survey: Survey) -> Plan {
 pub fn Plan.new_paths(self, tree: Tree) -> List<Text> {
   var paths = List<Text>()
   for id, entry in tree.entries {
-    name = if @outcomes.get(id) is some(:restored(long_name, _)) { long_name } else { entry.name }
+    name = if @outcomes.get(id) is some(:restored(long_name, _)) {
+      long_name
+    } else {
+      entry.disk_name
+    }
+
     paths.push(if entry.parent == top { name } else { "{paths[entry.parent]}/{name}" })
   }
 

@@ -36,7 +36,7 @@ pub fn Source.open(path: Path) -> Source {
   Source { folder, stats, tree, left_out }
 }
 
-pub fn Source.open_file(self, id: EntryId) -> io.File { @folder.open(@tree.entries[id].path) }
+pub fn Source.open_file(self, id: EntryId) -> io.File { @folder.open(@tree.entries[id].disk_path) }
 
 // Fails unless `file` is still as it was listed, since its name was chosen by what it held then.
 pub fn Source.check_unchanged(self, id: EntryId, file: io.File) {
@@ -45,7 +45,7 @@ pub fn Source.check_unchanged(self, id: EntryId, file: io.File) {
 
 // The mode and the time that an entry's copy should have.
 pub fn Source.metadata(self, id: EntryId) -> system.EntryMetadata {
-  path = @tree.entries[id].path
+  path = @tree.entries[id].disk_path
   found = file_details.metadata_in(@folder, path) else fail @folder.error(path, :missing)
   system.EntryMetadata { mode: found.mode & 0o777, modified: found.modified.seconds }
 }

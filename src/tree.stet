@@ -1,4 +1,6 @@
 // The recovered tree, as plain data.
+import system
+import ./code_pages
 import ./short_names { Clipped }
 
 // An entry's position in the tree's list.
@@ -13,7 +15,9 @@ pub type Kind = file | folder
 
 pub data Entry {
   name: Text,
-  path: Text,  // from the top, as in DISK1/REPORT~1.DOC
+  path: Text,       // from the top, as in DISK1/REPORT~1.DOC
+  disk_name: Text,  // These two keep the very bytes that the disk has, which may not be UTF-8.
+  disk_path: Text,
   parent: EntryId,
   depth: Size,
   kind: Kind,
@@ -44,6 +48,8 @@ pub fn Tree.new() -> Tree {
   root = Entry {
     name: "",
     path: "",
+    disk_name: "",
+    disk_path: "",
     parent: top,
     depth: 0,
     kind: :folder,
@@ -60,12 +66,23 @@ pub fn Tree.new() -> Tree {
   }
 }
 
+// Some tools copy a floppy's names byte for byte, in its own code page.
+fn readable(disk_name: Str) -> Text {
+  bytes = system.raw_name_bytes(disk_name)
+  if bytes.utf8() is some(text) {
+    text
+  } else {
+    (code_pages.guess(bytes) else :dos_850).decode(bytes)
+  }
+}
+
 // Adds an entry, whose folder has to be there already.
-pub fn Tree.add(edit self, path: Str, kind: Kind, size: Int) {
-  (before, after) = path.cut_last('/')
-  (folder_path, name) = if after is some(last) { (before, last) } else { ("", path) }
+pub fn Tree.add(edit self, disk_path: Str, kind: Kind, size: Int) {
+  (before, after) = disk_path.cut_last('/')
+  (folder_path, disk_name) = if after is some(last) { (before, last) } else { ("", disk_path) }
   parent = @folders_by_path.get(folder_path) else panic("a folder is added before its entries")
   id = @entries.size
+  name = readable(disk_name)
   clipped = Clipped.read(name)
   label = @label_ids.get_or_insert(label_of(name), @by_label.size)
   if label == @by_label.size { @by_label.push([]) }
@@ -73,11 +90,13 @@ pub fn Tree.add(edit self, path: Str, kind: Kind, size: Int) {
   holding = @holding(parent, label)
   edit holder = @sole_holders.get_or_insert(holding, parent)
   if holder != parent { holder = none }
-  if kind == :folder { @folders_by_path[path] = id }
+  if kind == :folder { @folders_by_path[disk_path] = id }
   @entries[parent].children.push(id)
   @entries.push(Entry {
     name,
-    path,
+    path: if parent == top { name } else { "{@entries[parent].path}/{name}" },
+    disk_name,
+    disk_path,
     parent,
     depth: @entries[parent].depth + 1,
     kind,

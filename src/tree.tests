@@ -28,3 +28,11 @@ test "a name that needed no clipping finds itself, in any case" {
 test "two entries share their deepest folder" {
   expect sample().common_folder(2, 3) == 1 and sample().common_folder(2, 5) == top
 }
+
+test "a name in the bytes of DOS matches, and keeps those bytes" {
+  disk_name = system.decode_file_name(concat(["CAF", [0x90], "ME~1.TXT"]))
+  var tree = Tree.new()
+  tree.add(disk_name, :file, 0)
+  expect tree.entries_for("Café menu.txt") == [1]
+  expect tree.entries[1].path == "CAFÉME~1.TXT" and tree.entries[1].disk_path == disk_name
+}

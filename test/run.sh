@@ -1,0 +1,62 @@
+#!/bin/sh
+# Runs the built program, $PROGRAM, on a real disk, for what the simulated one can't show.
+set -eu
+
+# Runs the program, saves what it prints in the files report and errors, and checks its exit code.
+expect_exit() {
+  expected_code=$1
+  shift
+  code=0
+  "$PROGRAM" "$@" > report 2> errors || code=$?
+  if [ "$code" != "$expected_code" ]; then
+    echo "$*: expected exit code $expected_code, but got $code: $(cat errors)"
+    exit 1
+  fi
+}
+
+describe() { find "$1" -printf '%P %y %m %s %T@\n' | sort; }
+
+# Two names are in the bytes of DOS, and only one of them is in a catalog.
+menu=$(printf 'CAF\220ME~1.TXT')
+stray=$(printf 'M\232LLER~1.TXT')
+mkdir -p in/MYDOCU~1 in/EMPTY
+head -c 1400000 /dev/urandom > in/MYDOCU~1/ANNUAL~1.DOC
+echo soup > "in/$menu"
+echo stray > "in/$stray"
+printf 'Caf\351 menu.txt\r\n' > in/LIST.TXT
+printf 'A:\\My Documents\\Annual Report.doc\t1400000\n' > catalog
+chmod 444 in/MYDOCU~1/ANNUAL~1.DOC
+touch -d '1997-03-14 14:15:00 UTC' in/MYDOCU~1/ANNUAL~1.DOC in/MYDOCU~1
+describe in > before
+
+expect_exit 0 -c catalog in out
+diff - report <<'END'
+restored CAFÉME~1.TXT -> Café menu.txt
+    LIST.TXT, line 1: name, folder
+restored MYDOCU~1 -> My Documents
+    catalog, line 1: name, contents, folder
+restored MYDOCU~1/ANNUAL~1.DOC -> Annual Report.doc
+    catalog, line 1: name, size, folder
+kept MÜLLER~1.TXT: no long name found
+3 of 4 clipped names restored
+END
+
+cmp in/MYDOCU~1/ANNUAL~1.DOC 'out/My Documents/Annual Report.doc'
+cmp "in/$menu" 'out/Café menu.txt'
+cmp "in/$stray" "out/$stray"
+test -d out/EMPTY
+test "$(stat -c '%a %Y' 'out/My Documents/Annual Report.doc')" = '444 858348900'
+test "$(stat -c %Y 'out/My Documents')" = 858348900
+describe in | diff before -
+
+# The copy's name is taken now, and a link doesn't hide that a copy would be inside the tree.
+expect_exit 2 in out
+ln -s in alias
+expect_exit 2 in alias/out
+describe in | diff before -
+
+# A pipe would hang a program that opened it.
+mkfifo in/PIPE
+expect_exit 1 alias/ second/
+grep -q '^left out PIPE' report
+test -d second/EMPTY && test ! -e second/PIPE
