@@ -50,7 +50,7 @@ pub fn write(tree: Tree, candidates: Candidates, plan: Plan, left_out: [Text]) -
   for path in left_out { lines.push("left out {path}: not a plain file or folder") }
   restored = plan.outcomes.count((_, outcome) => outcome is :restored(_, _))
   lines.push(
-    "{restored} of {plan.outcomes.size.with_noun("clipped name", "clipped names")} restored"
+    "{restored.with_commas()} of {plan.outcomes.size.with_noun("clipped name", "clipped names")} restored"
   )
 
   // Anyone may have named these files, and the report often goes to a terminal.

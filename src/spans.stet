@@ -94,7 +94,12 @@ fn ends_with_pointer(name: Str, is_sentence: Bool) -> Bool {
 data Start { at: Size, needs_sentence: Bool = false }
 
 // What's known about the name that the scan of a field is in.
-type Scan { starts: List<Start>, first_slash: Size? = none, last_sentence_word: Size? = none }
+type Scan {
+  starts: List<Start>,
+  first_slash: Size? = none,
+  last_sentence_word: Size? = none,
+  open_brackets: List<Size> = [],  // how many starts came before each
+}
 
 fn Scan.from(at: Size) -> Scan { Scan { starts: [Start { at }] } }
 
@@ -103,10 +108,14 @@ fn Scan.may_start(edit self, start: Start) {
   if @first_slash is none { @starts.push(start) }
 }
 
+fn Scan.open_bracket(edit self, at: Size) {
+  @open_brackets.push(@starts.size)
+  @may_start(Start { at: at + 1 })
+}
+
 // A name doesn't start inside brackets that close before it ends.
-fn Scan.close_bracket(edit self, text: Str) {
-  open = @starts.find_last_where(start => text.get(start.at - 1) is some('(' | '[')) else return
-  @starts.truncate(open)
+fn Scan.close_bracket(edit self) {
+  if @open_brackets.pop() is some(start_count) { @starts.truncate(start_count) }
 }
 
 fn Scan.pass_word(edit self, word: Str, word_start: Size) {
@@ -175,9 +184,9 @@ fn scan_field(text: Str) -> List<Span> {
         is_thousands = is_digit_at(text, at - 1) and is_digit_at(text, at + 1)
         if is_thousands { scan.may_start(Start { at: at + 1 }) } else { scan = Scan.from(at + 1) }
       }
-      '(' | '[' | '\'' | '@' if at == 0 or openers.has(text[at - 1]) =>
-        scan.may_start(Start { at: at + 1 })
-      ')' | ']' => scan.close_bracket(text)
+      '(' | '[' => scan.open_bracket(at)
+      '\'' | '@' if at == 0 or openers.has(text[at - 1]) => scan.may_start(Start { at: at + 1 })
+      ')' | ']' => scan.close_bracket()
       '/' | '\\' => scan.first_slash = scan.first_slash else at
       else => {}
     }

@@ -1,0 +1,40 @@
+#!/bin/sh
+# Runs the built program, $PROGRAM, on large and awkward inputs.
+set -eu
+
+# A box of 100 disks. Each has the same nine clipped names, and a catalog with its own long ones.
+for disk in $(seq 100); do
+  mkdir -p "box/DISK$disk/MYDOCU~1"
+  printf '%s\r\n' ' Directory of A:\My Documents' > "box/DISK$disk/DIR.TXT"
+  for n in 1 2 3 4 5 6 7 8 9; do
+    printf "%$((n * 100))s" "$disk-$n" > "box/DISK$disk/MYDOCU~1/LETTER~$((10 - n)).DOC"
+    echo "LETTER~$n DOC $((n * 100)) 03-14-97 2:15p Letter $disk-$n.doc" >> "box/DISK$disk/DIR.TXT"
+  done
+done
+
+"$PROGRAM" box box-copy > report
+test "$(tail -n 1 report)" = '1,000 of 1,000 clipped names restored'
+grep -q ' 57-3$' 'box-copy/DISK57/My Documents/Letter 57-3.doc'
+
+# One folder of 999 look-alikes, whose stems shrink as their numbers grow.
+mkdir crowd
+for n in $(seq 999); do
+  printf "%${n}s" '' > "crowd/$(printf "%.$((7 - ${#n}))s" PICTUR)~$n.JPG"
+  printf 'Picture %s.jpg\t%s\n' "$n" "$n" >> crowd/LIST.TXT
+done
+
+"$PROGRAM" crowd > report
+test "$(tail -n 1 report)" = '999 of 999 clipped names restored'
+
+# Noise, and lines of two megabytes that repeat whatever might start or end a name.
+mkdir awkward
+head -c 10000000 /dev/urandom > awkward/NOISE
+touch awkward/ANNUAL~1.DOC
+count=0
+for piece in 'a ' '1 ' 'a/' 'a.b ' '( ' ') ' 'a ) ' 'x.doc,1,' '"' 'C:\a '; do
+  count=$((count + 1))
+  yes "$piece" | tr -d '\n' | head -c 2000000 > "awkward/LINE$count"
+done
+
+timeout 60 "$PROGRAM" awkward > report
+test "$(tail -n 1 report)" = '0 of 1 clipped name restored'
