@@ -16,3 +16,26 @@
 5. An entry with equally good candidates keeps its short name.
 6. Every restored name comes with the place where it was found.
 7. The copy has every file, byte for byte, or there's no copy.
+
+## Other rules that a user would notice
+- A mention is about the entries that it fits best in the whole tree, so one disk's list doesn't
+  name another disk's look-alike. It also covers any copy whose size or contents agree.
+- A size rules a name out only if it's plainly a size: in a listing, before "bytes", or as the only
+  column after the name. Any other number on the line counts if it's right, and is otherwise ignored.
+- A wrong size doesn't rule a name out if another mention has the right one. Nor does it if it fits
+  another entry better, and some mention agrees on this entry's folder.
+- A type rules a name out only over the letters that clipping loses, as with .doc and .docx.
+- Something that two look-alike folders both hold is evidence for neither.
+- Spellings that differ only in case are one candidate, and one in mixed case is preferred.
+  Repeating a name adds no weight.
+- A name without an extension is taken only from a playlist, a listing's row or a path.
+- A name that Windows or Linux couldn't store, or that has control characters, is never a candidate.
+- An accented letter stays accented when it's clipped. A name on disk that isn't UTF-8 is read in
+  an old code page, and keeps its bytes if it stays short.
+- A `--catalog` is read as if it lay at the top of FOLDER.
+- The report shows up to five candidates for an entry that stays short. It isn't put in the copy,
+  and references inside the copied files aren't rewritten.
+- COPY can't exist already or be inside FOLDER. A file that can't be read, or that changes during
+  the run, means no copy. Times are kept to the second.
+- A run that's killed leaves a hidden .partial-tree-of-COPY, which the next run removes. Such
+  leftovers inside FOLDER are left out.

@@ -1,3 +1,83 @@
 # longnames
 
-Gives long file names back to trees that were copied from old floppies.
+Gives long file names back to trees that were copied from old floppies. It searches the files for
+the names that `ANNUAL~1.DOC` and the like once had, says where it found each, and builds a renamed
+copy. It runs on Linux. `stet build` writes the program to tmp/main, which is `longnames` below.
+
+    longnames FOLDER                    # prints the report, and writes nothing
+    longnames FOLDER COPY > report.txt  # also builds the copy, in a new folder
+    longnames FOLDER --catalog FILE     # also searches a file from elsewhere (can be repeated)
+
+To try it:
+
+    mkdir disk
+    printf 12345 > disk/LETTER~1.TXT
+    touch disk/SYMPHO~1.MID
+    echo 'Letter to Ann.txt  3 bytes' > disk/FILES.TXT
+    echo 'Letter to Bob.txt  5 bytes' >> disk/FILES.TXT
+    printf 'Symphony 1.mid\nSymphony 2.mid\n' > disk/PARTY.M3U
+    longnames disk renamed
+
+That prints each name's source, and what the source agrees on:
+
+    restored LETTER~1.TXT -> Letter to Bob.txt
+        FILES.TXT, line 2: name, size, folder
+    kept SYMPHO~1.MID: equally good candidates
+        Symphony 1.mid (PARTY.M3U, line 1)
+        Symphony 2.mid (PARTY.M3U, line 2)
+    1 of 2 clipped names restored
+
+The copy keeps contents, permissions and modification times, and appears whole or not at all. The
+exit code is 0 even if names stay short, 1 if something was left out (a link, a pipe or a time that
+the disk can't store), and 2 for a failure. The report comes first, so after a 2 it's only a plan.
+
+## Where names come from
+- M3U and PLS playlists.
+- Saved listings from `DIR`, `ls -lR` and `unzip -l`, with their sizes and folders.
+- Any other text: setup lists, CSV, plain lists, web pages and sentences. In a sentence the start
+  of a name is a guess, so look at the line that's cited.
+- Strings inside binary files, such as shortcuts and documents. Archives aren't unpacked.
+
+Text can be UTF-8, UTF-16, Windows-1252 or DOS code page 850.
+
+## The shortening rule
+1. A name that already fits eight letters and three isn't clipped.
+2. Leading dots are dropped. The extension is then what follows the last dot.
+3. Spaces and the other dots are dropped, `+ , ; = [ ]` become `_`, and letters become capitals.
+4. The extension keeps three characters. The rest keeps six before `~1` to `~9`, five before `~10`
+   to `~99`, and so on.
+
+## How a match is chosen
+| Evidence | Points |
+|-|-|
+| The file has the size given, or the folder holds an entry that's listed in it | 4 |
+| The path leads to the entry's folder (a bare name leads to the text's own) | 4 |
+| Failing that, the path ends in that folder's name | 2 |
+| The file's first bytes are of the extension's type | 1 |
+
+A wrong size or type can rule a name out. In each folder, the best matches are made first. If two
+names tie for an entry, or two entries for a name, the short names stay. A name with no rival needs
+no points. The digit after the tilde is never used.
+
+Time grows with the square of the number of entries that share a clipped name. A box of 300 disks
+with 8,400 files, in three such groups, took 3 s, and 1,000 disks with 28,000 took 26 s.
+
+## What's proved, and what's tested
+**Proved**
+- Given the scored candidates of a folder, no name goes to two entries and no entry gets two names.
+  A match is made only if each rival that's as good has lost to a better match, and a match that
+  beats all its rivals is always made. Finding and scoring the candidates is only tested.
+- A name that's empty, is `.` or `..`, or has a slash never counts as shortening to anything.
+- No file is written except by the step that saves the copy. That step runs only if COPY was given,
+  and only after a write to standard output has succeeded. That this is the report is only tested.
+
+**Checked at run time**
+- Each name, as it's chosen, has to shorten to the name found and be new to its folder in any case.
+- The runtime lets the program read only FOLDER and the catalogs, and write only COPY.
+
+**Only tested**
+- The shortening rule itself, the readers of each format, and the citations.
+- That the digits don't matter, and that a full and true catalog never leads to a wrong name, on
+  generated disks.
+- That the originals are untouched, and the copy is whole or absent after a kill, a power cut or a
+  disk error.
