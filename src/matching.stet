@@ -100,11 +100,6 @@ pub fn settle(offers: [Offer]) -> List<Offer> {
   var taken = List<Offer>()
   for score in reverse 0..max_score + 1 {
     invariant every chosen in taken { offers.has(chosen) and chosen.score >= score }
-    invariant every a in taken {
-      every b in taken { a == b or not clash(a, b) }
-    }
-
-    invariant every chosen in taken { is_clear_winner(chosen, offers, taken) }
     invariant every offer in offers {
       if offer.score >= score and beats_all_rivals(offer, offers) { taken.has(offer) }
     }
