@@ -55,7 +55,7 @@ pub fn save(source: Source, paths: [Text], to: Path) -> List<Text> {
     max_name_bytes: Size.largest(),
     max_depth: Size.largest(),
     allow_control_chars: true,
-    mode: 0o666,
+    mode: source.shared_bits() | 0o600,  // This is the only way to set the top folder's mode.
   }
 
   var progress = Progress {}

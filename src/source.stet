@@ -49,3 +49,6 @@ pub fn Source.metadata(self, id: EntryId) -> system.EntryMetadata {
   found = file_details.metadata_in(@folder, path) else fail @folder.error(path, :missing)
   system.EntryMetadata { mode: found.mode & 0o777, modified: found.modified.seconds }
 }
+
+// What the top folder lets the group and others read and write.
+pub fn Source.shared_bits(self) -> Int { file_details.metadata_of(@folder).mode & 0o066 }

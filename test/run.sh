@@ -27,6 +27,7 @@ printf 'Caf\351 menu.txt\r\n' > in/LIST.TXT
 printf 'A:\\My Documents\\Annual Report.doc\t1400000\n' > catalog
 chmod 444 in/MYDOCU~1/ANNUAL~1.DOC
 touch -d '1997-03-14 14:15:00 UTC' in/MYDOCU~1/ANNUAL~1.DOC in/MYDOCU~1
+chmod 700 in
 describe in > before
 
 expect_exit 0 -c catalog in out
@@ -45,6 +46,8 @@ cmp in/MYDOCU~1/ANNUAL~1.DOC 'out/My Documents/Annual Report.doc'
 cmp "in/$menu" 'out/Café menu.txt'
 cmp "in/$stray" "out/$stray"
 test -d out/EMPTY
+test "$(stat -c %a out)" = 700
+test "$(stat -c %a out/LIST.TXT)" = "$(stat -c %a in/LIST.TXT)"
 test "$(stat -c '%a %Y' 'out/My Documents/Annual Report.doc')" = '444 858348900'
 test "$(stat -c %Y 'out/My Documents')" = 858348900
 describe in | diff before -
@@ -59,4 +62,5 @@ describe in | diff before -
 mkfifo in/PIPE
 expect_exit 1 alias/ second/
 grep -q '^left out PIPE' report
-test -d second/EMPTY && test ! -e second/PIPE
+test -d second/EMPTY
+test ! -e second/PIPE
