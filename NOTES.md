@@ -36,6 +36,7 @@
 - The report shows up to five candidates for an entry that stays short. It isn't put in the copy,
   and references inside the copied files aren't rewritten.
 - COPY can't exist already or be inside FOLDER. A file that can't be read, or that changes during
-  the run, means no copy. Times are kept to the second.
+  the run, means no copy. Times are kept to the second. COPY itself is dated now, and is no more
+  open to other users than FOLDER.
 - A run that's killed leaves a hidden .partial-tree-of-COPY, which the next run removes. Such
   leftovers inside FOLDER are left out.
