@@ -134,6 +134,123 @@ test "equal sizes are a tie, whatever digits a listing prints" with scenarios {
   )
 }
 
+const holidays: Text = """
+   Directory of A:\\
+
+  03/14/2001  02:15 PM                 1 HOLIDA~1.JPG Holiday 01.jpg
+  03/14/2001  02:15 PM                 2 HO3F2C~1.JPG Holiday 05.jpg
+  """.replace("\n", "\r\n")
+
+test "a row's short name isn't glued to a long name that doesn't shorten to it" with scenarios {
+  expect_report(
+    [("in/HOLIDA~1.JPG", "a"), ("in/HO3F2C~1.JPG", "bb"), ("in/LIST.TXT", holidays)],
+    [
+      "kept HO3F2C~1.JPG: no long name found",
+      "restored HOLIDA~1.JPG -> Holiday 01.jpg",
+      "    LIST.TXT, line 3: name, size, folder",
+      "1 of 2 clipped names restored",
+    ],
+  )
+}
+
+test "such a row still names an entry that its long name shortens to" with scenarios {
+  expect_report(
+    [("in/HOLIDA~1.JPG", "a"), ("in/HOLIDA~5.JPG", "bb"), ("in/LIST.TXT", holidays)],
+    [
+      "restored HOLIDA~1.JPG -> Holiday 01.jpg",
+      "    LIST.TXT, line 3: name, size, folder",
+      "restored HOLIDA~5.JPG -> Holiday 05.jpg",
+      "    LIST.TXT, line 4: name, size, folder",
+      "2 of 2 clipped names restored",
+    ],
+  )
+}
+
+test "a hashed folder and a name that lost its accent stay short" with scenarios {
+  listing = """
+     Directory of A:\\
+
+    03/14/2001  02:15 PM                 4 CAFMEN~1.TXT Café menu.txt
+    03/14/2001  02:15 PM    <DIR>          MY8A1C~1     My Documents 5
+    """.replace("\n", "\r\n")
+
+  expect_report(
+    [("in/CAFMEN~1.TXT", "soup"), ("in/MY8A1C~1/A.TXT", "a"), ("in/LIST.TXT", listing)],
+    [
+      "kept CAFMEN~1.TXT: no long name found",
+      "kept MY8A1C~1: no long name found",
+      "0 of 2 clipped names restored",
+    ],
+  )
+}
+
+test "a line's name is what follows its clipped name, in either case" with scenarios {
+  expect_report(
+    [
+      ("in/ANNUAL~1.DOC", "words"),
+      ("in/BUDGET~1.XLS", "sums"),
+      ("in/LIST.TXT", "ANNUAL~1 Annual Report.doc\nbudget~1 Budget 1997.xls\n"),
+    ],
+    [
+      "restored ANNUAL~1.DOC -> Annual Report.doc",
+      "    LIST.TXT, line 1: name, folder",
+      "restored BUDGET~1.XLS -> Budget 1997.xls",
+      "    LIST.TXT, line 2: name, folder",
+      "2 of 2 clipped names restored",
+    ],
+  )
+}
+
+test "a log's remark after a clipped path doesn't name the folder" with scenarios {
+  expect_report(
+    [
+      ("in/PROGRA~1/SPACEG~1/GAME.DAT", "data"),
+      ("in/INSTALL.LOG", "C:\\PROGRA~1\\SPACEG~1 created\r\n"),
+    ],
+    [
+      "kept PROGRA~1: no long name found",
+      "kept PROGRA~1/SPACEG~1: no long name found",
+      "0 of 2 clipped names restored",
+    ],
+  )
+}
+
+test "the digit at the start of a line doesn't break a tie" with scenarios {
+  expect_report(
+    [
+      ("in/LETTER~1.DOC", "one"),
+      ("in/LETTER~2.DOC", "two"),
+      ("in/LIST.TXT", "LETTER~1 Letter to Ann.doc\nLETTER~2 Letter to Bob.doc\n"),
+    ],
+    [
+      "kept LETTER~1.DOC: equally good candidates",
+      "    Letter to Ann.doc (LIST.TXT, line 1)",
+      "    Letter to Bob.doc (LIST.TXT, line 2)",
+      "kept LETTER~2.DOC: equally good candidates",
+      "    Letter to Ann.doc (LIST.TXT, line 1)",
+      "    Letter to Bob.doc (LIST.TXT, line 2)",
+      "0 of 2 clipped names restored",
+    ],
+  )
+}
+
+test "other names with a tilde are restored" with scenarios {
+  expect_report(
+    [
+      ("in/COPYOF~1.DOC", "one"),
+      ("in/REPORT~1.BAK", "two"),
+      ("in/LIST.TXT", "Copy of LETTER~1.DOC\nREPORT~1.DOC.bak\n"),
+    ],
+    [
+      "restored COPYOF~1.DOC -> Copy of LETTER~1.DOC",
+      "    LIST.TXT, line 1: name, folder",
+      "restored REPORT~1.BAK -> REPORT~1.DOC.bak",
+      "    LIST.TXT, line 2: name, folder",
+      "2 of 2 clipped names restored",
+    ],
+  )
+}
+
 test "a wrong size rules a name out, though a playlist has it too" with scenarios {
   expect_report(
     [
