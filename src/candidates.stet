@@ -2,14 +2,14 @@
 import ./lines { Position }
 import ./places { Place }
 import ./references { Reference, SizeClue }
-import ./short_names { Clipped }
+import ./short_names { Clipped, UsableName }
 import ./tree { EntryId, Kind, LabelId, Tree }
 
 pub data Citation { file: Text, position: Position }
 
 // What one mention says.
 pub data Clue {
-  spelling: Text,
+  spelling: UsableName,
   place: Place,
   kind: Kind?,
   size: SizeClue = :unknown,

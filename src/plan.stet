@@ -4,7 +4,7 @@ import ./evidence { Judge, Verdict }
 import ./gather { Survey }
 import ./matching { Offer }
 import ./places { FolderNames }
-import ./short_names
+import ./short_names { UsableName }
 import ./tree { Entry, EntryId, Tree, top }
 
 // How many of an entry's candidates are kept to explain why it stays short.
@@ -19,7 +19,9 @@ pub table Reason | text: Str {
   contested      | "another entry fits its candidate as well"
 }
 
-pub type Outcome = restored(name: Text, Choice) | kept(Reason, shown: List<Choice>, not_shown: Size)
+pub type Outcome =
+  | restored(name: UsableName, Choice)
+  | kept(Reason, shown: List<Choice>, not_shown: Size)
 
 pub type Plan { pub readonly outcomes: Map<EntryId, Outcome> }
 

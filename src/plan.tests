@@ -2,6 +2,7 @@
 import random
 import ./candidates { Citation }
 import ./reader { Reader }
+import ./report
 import ./tree { Kind }
 
 table Folder | long: Str    | stem: Str {
@@ -111,5 +112,103 @@ test "with a size of its own, every song comes back" (drawn: List<File>, seed: u
   names = restore(files, seed)
   for file in files {
     expect names.get("{file.folder.long}/{file.song.long}") == file.song.long
+  }
+}
+
+// The rest are about catalogs that put clipped names in front of long ones.
+table ShortWord | text: Str {
+  own           | "ANNUAL~1.DOC"
+  bare          | "ANNUAL~1"
+  lower_case    | "annual~2"
+  hashed        | "AN3F2C~1.DOC"
+  two_digits    | "ANNUA~10"
+  accented      | "CAFÉ~1"
+  numbered      | "BACKUP~1.001"
+}
+
+table Title | text: Str {
+  plain     | "Annual Report.doc"
+  small     | "annual report.doc"
+  dashed    | "- Annual Report.doc"
+  in_folder | `My Documents\Annual Report.doc`
+}
+
+// What a source has on either side of a name.
+table Source | before: Str                              | after: Str {
+  dir_95     | "ANNUAL~1 DOC  5  03-14-97  2:15p "      | ""
+  dir_nt     | "Directory of A:\\WORK\n03/14/2001 02:15 PM 5 " | ""
+  ls         | "-rw-r--r-- 1 ann users 5 Mar 14  1997 " | ""
+  unzip      | "5  1997-03-14 14:15   "                 | ""
+  m3u        | "#EXTM3U\n"                              | ""
+  pls        | "[playlist]\nFile1="                     | ""
+  list       | ""                                       | ""
+  sized      | ""                                       | "  5"
+  missized   | ""                                       | "  6"
+  size_first | "5 "                                     | ""
+  csv        | "Figures,"                               | ",5"
+  quoted     | `Open "`                                 | `" now`
+  setting    | "Path="                                  | ""
+  sentence   | "See "                                   | " (5 bytes)."
+}
+
+// The report for a disk that has an entry for each ShortWord, and for each Title to name.
+fn report_for(catalog: Str) -> Text {
+  var disk = Tree.new(), survey = Survey {}, reader = Reader("LIST.TXT")
+  for folder in ["MYDOCU~1", "WORK"] { disk.add(folder, :folder, 0) }
+  for folder in ["", "MYDOCU~1/", "WORK/"] {
+    for word in ShortWord.all {
+      stem = word.text.cut('.').0
+      if word != :bare and word != :lower_case { disk.add("{folder}{stem}.DOC", :file, 5) }
+    }
+
+    disk.add("{folder}-ANNUA~1.DOC", :file, 5)
+  }
+
+  for at, line in catalog.lines() {
+    for reference in reader.read(line) {
+      survey.candidates.add(disk, reference, top, Citation {
+        file: "LIST.TXT",
+        position: :line(at + 1),
+      })
+    }
+  }
+
+  report.write(disk, survey.candidates, Plan(disk, survey), [])
+}
+
+test "each source offers a plain name" {
+  source = each(Source.all)
+  expect report_for("{source.before}Annual Report.doc{source.after}").contains("Annual Report.doc")
+}
+
+test "clipped names in front of a name change nothing in the report" (
+  source: Source,
+  title: Title,
+  words: List<ShortWord>,
+) {
+  front = words.first_items(3).map(word => "{word.text} ").join("")
+  expect report_for("{source.before}{front}{title.text}{source.after}")
+    == report_for("{source.before}{title.text}{source.after}")
+}
+
+table Joint | text: Str {
+  space     | " "
+  spaces    | "  "
+  encoded   | "%20"
+  slash     | "\\"
+  drive     | " C:\\"
+  bracket   | " ("
+  remark    | " created "
+  extension | " x.doc"
+}
+
+test "no line at all yields a name that begins with a clipped name and a space" (
+  source: Source,
+  parts: List<(ShortWord, Joint)>,
+) {
+  middle = parts.first_items(4).map(((word, joint)) => "{word.text}{joint.text}").join("")
+  text = report_for("{source.before}{middle}Report.doc{source.after}")
+  for word in ShortWord.all {
+    expect not text.contains(" -> {word.text} ") and not text.contains("\n    {word.text} ")
   }
 }

@@ -68,6 +68,15 @@ pub fn Clipped.read(name: Str) -> Clipped? {
   }
 }
 
+// Whether the first word is a clipped name, and a space follows it.
+pub fn starts_with_clipped(text: Str) -> Bool {
+  text.cut(' ') is (word, some(_)) and Clipped.read(word) is not none
+}
+
+// A name that an entry may be given. "ANNUAL~1 Annual Report.doc" shortens to ANNUAL~1.DOC, as any
+// text would that starts that way, so its fit shows nothing.
+pub type UsableName = Text where not starts_with_clipped(it)
+
 // Whether both Windows and Linux could have a file of this name, and Windows would clip it.
 pub fn is_long_name(name: Str) -> Bool {
   // A name from a catalog can't lead out of its folder.
