@@ -43,7 +43,7 @@ pub fn Candidates.add(
 ) {
   path = reference.folders + [reference.name]
   for at, spelling in path {
-    if not tree.has_clipped(spelling) { continue }
+    if not tree.has_clipped(spelling) or short_names.starts_with_clipped(spelling) { continue }
     place = Place(tree, text_folder, reference.is_rooted, path[..at])
     clue = if path.get(at + 1) is some(inner) {
       Clue { spelling, place, kind: :folder, holds: tree.labels_for(inner) }

@@ -2,6 +2,7 @@
 import ./file_types
 import ./listings
 import ./references { Reference, SizeClue }
+import ./short_names
 import ./spans { Span }
 
 const column_marks = ascii_set(" \t|;=\"")
@@ -69,17 +70,28 @@ fn with_plain_marks(line: Str) -> Text {
   plain
 }
 
+// The spans that a size on the line would be about. With two files on a line, there's no telling
+// whose size a number is. But a clipped name in front of a name isn't another file, unless there
+// are words between them.
+fn sized_paths(line: Str, paths: [Span]) -> List<Span> {
+  if paths.is_empty() { return [] }
+  guesses = paths.filter(path => path.end == paths[paths.size - 1].end)
+  if guesses.size == paths.size { return guesses }
+  first = paths[paths.count(path => path.end == paths[0].end) - 1]
+  if not short_names.starts_with_clipped(line[first.start..]) { return [] }
+  rest = short_names.skip_clipped(line[first.start..])
+  first_letter = rest.bytes.find_where(byte => byte.is_letter()) else rest.size
+  guesses.filter(path => path.start <= line.size - rest.size + first_letter)
+}
+
 const path_marks = ascii_set("./\\")
 
 pub fn references_in(original: Str, is_binary: Bool) -> List<Reference> {
   if original.find_in(path_marks) is none { return [] }
   line = with_plain_marks(original).replace("&amp;", "&")
   paths = spans.find(line)
-
-  // With two files on a line, there's no telling whose size a number is.
-  size: SizeClue = if not is_binary
-      and paths.last() is some(last)
-      and paths.all(path => path.end == last.end) {
+  sized = sized_paths(line, paths)
+  size: SizeClue = if not is_binary and not sized.is_empty() and paths.last() is some(last) {
     size_clue(line[..last.start], line[last.end..])
   } else {
     :unknown
@@ -88,7 +100,7 @@ pub fn references_in(original: Str, is_binary: Bool) -> List<Reference> {
   paths.filter_map(path => {
     var reference = try Reference.of_path(line[path.start..path.end])
     if is_binary and may_have_stray_letters(reference.name) { return none }
-    if reference.name.has('.') { reference.size = size }
+    if reference.name.has('.') and sized.has(path) { reference.size = size }
     some(reference)
   })
 }

@@ -14,6 +14,17 @@ test size_in {
   "Annual Report.doc, Budget Plan.xls  19456"       => :unknown
 }
 
+fn sizes_in(line: Str) -> List<SizeClue> {
+  references_in(line, is_binary: false).map(reference => reference.size)
+}
+
+test "a clipped name is another file unless it's just in front of the name" {
+  expect sizes_in("ANNUAL~1.DOC  Annual Report.doc  19456") == [:unknown, :stated(19456)]
+  expect sizes_in("ANNUAL~1.DOC  19456 bytes  Budget Plan.xls") == [:unknown, :unknown]
+  expect sizes_in("ANNUAL~1.DOC (19456 bytes) and Budget Plan.xls.").last() == :unknown
+  expect sizes_in("Copy of LETTER~1.DOC Budget Plan.xls  19456") == [:unknown, :unknown]
+}
+
 fn names_in(line: Str, is_binary: Bool) -> Text {
   references_in(line, is_binary).map(reference => reference.name).join(" | ")
 }

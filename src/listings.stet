@@ -1,5 +1,5 @@
 // The folder listings that people saved as catalogs: those of DIR, ls -l and unzip -l.
-import ./short_names
+import ./short_names { Clipped }
 import ./tree { Kind }
 
 pub data Row { name: Text, kind: Kind, size: Int? = none }
@@ -66,11 +66,12 @@ fn windows_95_row(line: Str) -> Row? {
 }
 
 // 03/14/1997  02:15 PM   19,456 ANNUAL~1.DOC Annual Report.doc
-// Only DIR /X prints the short name.
+// Only DIR /X prints the short name. It's ignored, whether the long one shortens to it or not.
 fn windows_nt_row(line: Str) -> Row? {
   (size_column, names) = first_word(try skip_timestamp(line))
   (short_name, long_name) = first_word(names)
-  row(size_column, if short_names.shortens_to(long_name, short_name) { long_name } else { names })
+  has_both = Clipped.read(short_name) is not none and not long_name.is_empty()
+  row(size_column, if has_both { long_name } else { names })
 }
 
 // -rw-r--r-- 1 ann users 19456 Mar 14  1997 Annual Report.doc

@@ -5,6 +5,7 @@ test "a file's row gives its name and size" {
     "ANNUAL~1.DOC 19456 03-14-97 2:15p Annual  Report.doc",
     "03/14/97  02:15p                19,456 Annual  Report.doc",
     "03/14/1997  02:15 PM            19,456 ANNUAL~2.DOC Annual  Report.doc",
+    "03/14/1997  02:15 PM            19,456 AN3F2C~1.DOC Annual  Report.doc",
     "19456  1997-03-14 14:15   Annual  Report.doc",
     "-rw-r--r-- 1 ann users 19456 Mar 14  1997 Annual  Report.doc",
     "-rw-r--r-- 1 ann users 19456 1997-03-14 14:15 Annual  Report.doc",

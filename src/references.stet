@@ -1,4 +1,5 @@
 // What a line of text says about one file or folder.
+import ./short_names
 import ./tree { Kind }
 
 const max_path_bytes = 4096  // No system of the time had longer paths, and nor does Linux.
@@ -31,14 +32,25 @@ fn strip_root(path: Str) -> (Str, Bool) {
   if starts_with_drive(path) { (path[2..], true) } else { (path, path.find_in(slashes) == 0) }
 }
 
-// Reads a whole path, as DOS, Windows, Unix or a URL spells it. Returns none if it names nothing.
-pub fn Reference.of_path(path: Str, kind: Kind? = none) -> Reference? {
+// Further along a path, a clipped name may be the end of it, as in "C:\GAMES\SPACEG~1 installed".
+// So what follows one is a name only if it has an extension, or shortens to it.
+fn name_in_step(step: Str) -> Str {
+  if not short_names.starts_with_clipped(step) { return step }
+  rest = short_names.skip_clipped(step)
+  if rest.has('.') or short_names.shortens_to(rest, step.cut(' ').0) { rest } else { step }
+}
+
+// Reads a whole path, as DOS, Windows, Unix or a URL spells it, without any clipped names that
+// stand in front of it. Returns none if it names nothing.
+pub fn Reference.of_path(text: Str, kind: Kind? = none) -> Reference? {
+  path = short_names.skip_clipped(text)
   if path.size > max_path_bytes { return none }
   is_encoded = path.contains("://") or (path.contains("%20") and not path.has(' '))
   plain: Text = if is_encoded { path.percent_decode() else Text(path) } else { path }
   (below_root, is_rooted) = strip_root(plain)
   var folders = List<Text>()
-  for step in below_root.split_in(slashes) {
+  for written in below_root.split_in(slashes) {
+    step = name_in_step(written)
     if step == ".." and folders.last() is some(last) and last != ".." {
       _ = folders.pop()
     } else if step != "" and step != "." {

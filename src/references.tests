@@ -13,6 +13,18 @@ test tidied {
   ".."                                    => "nothing"
 }
 
+// Clipped names in front of a name
+test tidied {
+  "ANNUAL~1 annual~2.doc  Annual Report.doc" => "Annual Report.doc"
+  `MYDOCU~1 C:\My Documents`                 => "/My Documents"
+  `C:\Work\AN3F2C~1 Annual Report.doc`       => "/Work/Annual Report.doc"
+  `C:\SPACEG~1 Space Game\GAME.DAT`          => "/Space Game/GAME.DAT"
+  `C:\GAMES\SPACEG~1 installed`              => "/GAMES/SPACEG~1 installed"
+  "ANNUAL~1%20Annual%20Report.doc"           => "Annual Report.doc"
+  "ANNUAL~1.DOC"                             => "ANNUAL~1.DOC"
+  "TOOLONG~1 Report.doc"                     => "TOOLONG~1 Report.doc"
+}
+
 test "a slash at the end makes it a folder" {
   expect Reference.of_path(`My Documents\`)?.kind == :folder
 }

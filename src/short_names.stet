@@ -73,6 +73,13 @@ pub fn starts_with_clipped(text: Str) -> Bool {
   text.cut(' ') is (word, some(_)) and Clipped.read(word) is not none
 }
 
+// Returns what follows any such words at the start of `text`, and the spaces after them.
+pub fn skip_clipped(text: Str) -> Str {
+  var rest = text
+  while starts_with_clipped(rest) { rest = (rest.cut(' ').1 else "").trim_start() }
+  rest
+}
+
 // A name that an entry may be given. "ANNUAL~1 Annual Report.doc" shortens to ANNUAL~1.DOC, as any
 // text would that starts that way, so its fit shows nothing.
 pub type UsableName = Text where not starts_with_clipped(it)

@@ -2,6 +2,7 @@
 // harder, since names have spaces, so each likely start gives a span, and the shortening rule
 // later throws out those that fit no entry.
 import ./references
+import ./short_names { Clipped }
 
 pub data Span { start: Size, end: Size }
 
@@ -120,6 +121,15 @@ fn Scan.close_bracket(edit self) {
 
 fn Scan.pass_word(edit self, word: Str, word_start: Size) {
   next = word_start + word.size + 1
+
+  // A name that would start with a clipped name starts after it instead.
+  if edit @starts.last() is some(start)
+      and start.at >= word_start
+      and Clipped.read(word[start.at - word_start..]) is not none {
+    start.at = next
+    return
+  }
+
   has_no_letters = word.is_ascii() and word.bytes.count(byte => byte.is_letter()) == 0
   if is_digit_at(word, 0) and (word.has(':') or (word.has('/') and has_no_letters)) {
     self = Scan.from(next)  // It's a time or a date.
@@ -160,7 +170,8 @@ fn Scan.folder_path(self, text: Str) -> Span? {
   if not starts_with_root(text[start..]) { return none }
 
   // In a sentence there's no telling where the last name ends.
-  is_whole = start == 0 and (@last_sentence_word else 0) <= last_slash
+  is_whole = start == text.size - short_names.skip_clipped(text).size
+    and (@last_sentence_word else 0) <= last_slash
   Span { start, end: if is_whole { text.size } else { last_slash + 1 } }
 }
 

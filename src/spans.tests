@@ -41,6 +41,15 @@ test found {
   "My Documents/"                                 => "My Documents/"
 }
 
+// Clipped names
+test found {
+  "ANNUAL~1 - Annual Report.doc"      => "- Annual Report.doc | Annual Report.doc"
+  "Annual,ANNUAL~1 Annual Report.doc" => "Annual Report.doc"
+  "ANNUAL~1.DOC Annual Report.doc"    => "ANNUAL~1.DOC | Annual Report.doc"
+  "Copy of LETTER~1 final.doc"        => "Copy of LETTER~1 final.doc"
+  `MYDOCU~1 C:\My Documents`          => `C:\My Documents`
+}
+
 table Piece | text: Str {
   word      | "Name"
   verb      | "is"
@@ -55,6 +64,7 @@ table Piece | text: Str {
   drive     | "C:\\"
   quote     | "\""
   bracket   | "("
+  clipped   | "A~1"
 }
 
 test "every span is some whole characters of its line" (pieces: List<Piece>) {

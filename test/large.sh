@@ -31,7 +31,7 @@ mkdir awkward
 head -c 10000000 /dev/urandom > awkward/NOISE
 touch awkward/ANNUAL~1.DOC
 count=0
-for piece in 'a ' '1 ' 'a/' 'a.b ' '( ' ') ' 'a ) ' 'x.doc,1,' '"' 'C:\a '; do
+for piece in 'a ' '1 ' 'a/' 'a.b ' '( ' ') ' 'a ) ' 'x.doc,1,' '"' 'C:\a ' 'A~1 ' 'A~1.B ' 'x A~1 '; do
   count=$((count + 1))
   yes "$piece" | tr -d '\n' | head -c 2000000 > "awkward/LINE$count"
 done
