@@ -1,12 +1,9 @@
 # Notes
 
 ## Open questions
-- **Which shortening rule?** SPEC.md speaks of "a described rule" and gives none. We use that of
-  Windows 95, which README.md describes. The hashed names of Windows NT (`AN3F2C~1.DOC`) stay short.
-- **May the digit break a tie when a catalog prints it beside the long name?** We say no, since a
-  file gets a new digit whenever it's copied. The digit's value is never used at all.
-- **Is a candidate still "equally good" once it has gone to another entry of the folder, on better
-  evidence?** We say no: it's out of the running, and the one that's left can be used.
+- **Is a clipped name skipped in the middle of a path too?** It may be where a log's path ends, and
+  `C:\GAMES\SPACEG~1 installed` shouldn't rename `INSTAL~1`. So after a slash, we read what follows
+  as a name only if it has an extension or shortens to that word, as `SPACEG~1 Space Game` does.
 
 ## Rules that must always hold
 1. My recovered files are never changed, and nothing that I already have is overwritten.
@@ -16,15 +13,19 @@
 5. An entry with equally good candidates keeps its short name.
 6. Every restored name comes with the place where it was found.
 7. The copy has every file, byte for byte, or there's no copy.
+8. No restored name begins with a clipped name and a space.
 
 ## Other rules that a user would notice
 - A mention is about the entries that it fits best in the whole tree, so one disk's list doesn't
   name another disk's look-alike. It also covers any copy whose size or contents agree.
 - A size rules a name out only if it's plainly a size: in a listing, before "bytes", or as the only
   column after the name. Any other number on the line counts if it's right, and is otherwise ignored.
+- A line with two files gives no size. A clipped name in front of a name doesn't count as one, unless
+  there are words between them.
 - A wrong size doesn't rule a name out if another mention has the right one. Nor does it if it fits
   another entry better, and some mention agrees on this entry's folder.
 - A type rules a name out only over the letters that clipping loses, as with .doc and .docx.
+- A name that has gone to another entry of the folder, on better evidence, is out of the running.
 - Something that two look-alike folders both hold is evidence for neither.
 - Spellings that differ only in case are one candidate, and one in mixed case is preferred.
   Repeating a name adds no weight.

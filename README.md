@@ -40,7 +40,14 @@ the disk can't store), and 2 for a failure. The report comes first, so after a 2
 
 Text can be UTF-8, UTF-16, Windows-1252 or DOS code page 850.
 
+A clipped name in front of a name is skipped, so `ANNUAL~1 Annual Report.doc` gives
+`Annual Report.doc`. A name whose first word is a clipped name, followed by a space, is never a
+candidate. So a file that really was called `LETTER~1 copy.doc` can't get its name back.
+`Copy of LETTER~1.DOC` and `REPORT~1.DOC.bak` can.
+
 ## The shortening rule
+It's that of Windows 95. The hashed names of Windows NT, such as `AN3F2C~1.DOC`, stay short.
+
 1. A name that already fits eight letters and three isn't clipped.
 2. Leading dots are dropped. The extension is then what follows the last dot.
 3. Spaces and the other dots are dropped, `+ , ; = [ ]` become `_`, and letters become capitals.
@@ -57,7 +64,7 @@ Text can be UTF-8, UTF-16, Windows-1252 or DOS code page 850.
 
 A wrong size or type can rule a name out. In each folder, the best matches are made first. If two
 names tie for an entry, or two entries for a name, the short names stay. A name with no rival needs
-no points. The digit after the tilde is never used.
+no points. The digit after the tilde is never used, even if a catalog prints it beside the name.
 
 Time grows with the square of the number of entries that share a clipped name. A box of 300 disks
 with 8,400 files, in three such groups, took 3 s, and 1,000 disks with 28,000 took 26 s.
@@ -68,6 +75,8 @@ with 8,400 files, in three such groups, took 3 s, and 1,000 disks with 28,000 to
   A match is made only if each rival that's as good has lost to a better match, and a match that
   beats all its rivals is always made. Finding and scoring the candidates is only tested.
 - A name that's empty, is `.` or `..`, or has a slash never counts as shortening to anything.
+- No restored name begins with a clipped name and a space. What counts as a clipped name, and
+  reading what follows one, are only tested.
 - No file is written except by the step that saves the copy. That step runs only if COPY was given,
   and only after a write to standard output has succeeded. That this is the report is only tested.
 
