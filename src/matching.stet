@@ -11,11 +11,16 @@ pub data Offer { entry: Size, name: Size, score: Score }
 // Whether two offers are for the same entry or of the same name, so that only one can be taken.
 spec fn clash(a: Offer, b: Offer) -> Bool { a.entry == b.entry or a.name == b.name }
 
-// Whether every rival that's as good as `chosen` has lost its entry or its name to better evidence.
+// Whether an offer has lost its entry or its name to better evidence.
+spec fn has_lost(offer: Offer, taken: [Offer]) -> Bool {
+  any better in taken { clash(better, offer) and better.score > offer.score }
+}
+
+// Whether every rival that's as good as `chosen` has lost.
 spec fn is_clear_winner(chosen: Offer, offers: [Offer], taken: [Offer]) -> Bool {
   every rival in offers {
     if rival != chosen and clash(rival, chosen) and rival.score >= chosen.score {
-      any better in taken { clash(better, rival) and better.score > rival.score }
+      has_lost(rival, taken)
     }
   }
 }
@@ -97,11 +102,24 @@ pub fn settle(offers: [Offer]) -> List<Offer> {
     if beats_all_rivals(offer, offers) { result.has(offer) }
   }
 
+  // Nor is a match that's left once its rivals have lost. So the claims allow just one answer.
+  claim every offer in offers {
+    if is_clear_winner(offer, offers, result) and not has_lost(offer, result) { result.has(offer) }
+  }
+
   var taken = List<Offer>()
   for score in reverse 0..max_score + 1 {
     invariant every chosen in taken { offers.has(chosen) and chosen.score >= score }
     invariant every offer in offers {
       if offer.score >= score and beats_all_rivals(offer, offers) { taken.has(offer) }
+    }
+
+    invariant every offer in offers {
+      if offer.score >= score
+          and is_clear_winner(offer, offers, taken)
+          and not has_lost(offer, taken) {
+        taken.has(offer)
+      }
     }
 
     winners = unrivaled(still_open(offers, taken, score)).filter(offer => offer.score == score)

@@ -30,3 +30,8 @@ test "the order of the offers doesn't matter" (offers: List<(Few, Few, Few)>) {
   wide = offers.map(((entry, name, score)) => (Size(entry), Size(name), Score(score)))
   expect settled(wide) == settled(wide.reversed())
 }
+
+test "each name that goes can free the next" {
+  expect settled([(1, 7, 9), (2, 7, 8), (2, 8, 5), (3, 8, 4), (3, 9, 4), (4, 9, 0), (4, 6, 0)])
+    == [(1, 7), (2, 8), (3, 9), (4, 6)]
+}
