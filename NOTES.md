@@ -27,6 +27,8 @@
 - A type rules a name out only over the letters that clipping loses, as with .doc and .docx.
 - A name that has gone to another entry of the folder, on better evidence, is out of the running.
 - Something that two look-alike folders both hold is evidence for neither.
+- The length of the number counts no more than its digits: `CONCE~10` is a look-alike of `CONCER~1`,
+  on the disk and in a catalog's path. Only the letters that both show can tell two names apart.
 - Spellings that differ only in case are one candidate, and one in mixed case is preferred.
   Repeating a name adds no weight.
 - A name without an extension is taken only from a playlist, a listing's row or a path.

@@ -13,7 +13,8 @@ pub data Clue {
   place: Place,
   kind: Kind?,
   size: SizeClue = :unknown,
-  holds: List<LabelId> = [],  // for a folder, what the next name on the path could be
+  labels: List<LabelId> = [],  // for a folder on a path, what it could be
+  holds: List<LabelId> = [],   // and what the next name on the path could be
 }
 
 pub data Mention { clue: Clue, citation: Citation }
@@ -46,7 +47,8 @@ pub fn Candidates.add(
     if not tree.has_clipped(spelling) or short_names.starts_with_clipped(spelling) { continue }
     place = Place(tree, text_folder, reference.is_rooted, path[..at])
     clue = if path.get(at + 1) is some(inner) {
-      Clue { spelling, place, kind: :folder, holds: tree.labels_for(inner) }
+      (labels, holds) = (tree.labels_for(spelling), tree.labels_for(inner))
+      Clue { spelling, place, kind: :folder, labels, holds }
     } else {
       Clue { spelling, place, kind: reference.kind, size: reference.size }
     }

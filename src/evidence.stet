@@ -71,7 +71,7 @@ fn compare(clue: Clue, tree: Tree, id: EntryId, known: FolderNames) -> Fit? {
       and clue.size is :stated(size) | :possible(size)
       and size == entry.size {
     :size
-  } else if clue.holds.any(label => tree.holds_alone(id, label)) {
+  } else if tree.holds_alone(id, clue.labels, clue.holds) {
     :contents
   } else {
     none

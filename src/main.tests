@@ -66,6 +66,47 @@ test "the digit doesn't choose between two entries" with scenarios {
   )
 }
 
+test "a longer number doesn't set a folder apart from its look-alikes" with scenarios {
+  expect_report(
+    [
+      ("in/CONCER~1/README.TXT", ""),
+      ("in/CONCER~2/README.TXT", ""),
+      ("in/CONCE~10/README.TXT", ""),
+      ("in/A.M3U", "Concert 1/README.TXT"),
+    ],
+    [
+      "kept CONCER~1: another entry fits its candidate as well",
+      "    Concert 1 (A.M3U, line 1)",
+      "kept CONCER~2: another entry fits its candidate as well",
+      "    Concert 1 (A.M3U, line 1)",
+      "kept CONCE~10: another entry fits its candidate as well",
+      "    Concert 1 (A.M3U, line 1)",
+      "0 of 3 clipped names restored",
+    ],
+  )
+}
+
+test "a longer number in a catalog's path doesn't choose a folder" with scenarios {
+  expect_report(
+    [
+      ("in/CONCER~1/ENCORE~1.MID", ""),
+      ("in/CONCE~10/ENCORE~1.MID", ""),
+      ("in/A.M3U", "CONCER~1/Encore fast.mid\nCONCE~10/Encore slow.mid"),
+    ],
+    [
+      "kept CONCER~1: no long name found",
+      "kept CONCER~1/ENCORE~1.MID: equally good candidates",
+      "    Encore fast.mid (A.M3U, line 1)",
+      "    Encore slow.mid (A.M3U, line 2)",
+      "kept CONCE~10: no long name found",
+      "kept CONCE~10/ENCORE~1.MID: equally good candidates",
+      "    Encore fast.mid (A.M3U, line 1)",
+      "    Encore slow.mid (A.M3U, line 2)",
+      "0 of 4 clipped names restored",
+    ],
+  )
+}
+
 test "a name that the folder has, in any case, isn't used again" with scenarios {
   expect_report(
     [("in/SYMPHO~1.MID", ""), ("in/SYMPHONY 1.MID", ""), ("in/A.M3U", "Symphony 1.mid")],

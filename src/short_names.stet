@@ -68,6 +68,17 @@ pub fn Clipped.read(name: Str) -> Clipped? {
   }
 }
 
+// What the same long name would be clipped to with each longer number: CONCE~10 for CONCER~1, and
+// so on.
+pub fn Clipped.with_longer_numbers(self) -> List<Clipped> {
+  var forms = List<Clipped>()
+  for digit_count in @digit_count + 1..=6 {
+    forms.push(Clipped { ..self, stem: squeeze(@stem, 7 - digit_count), digit_count })
+  }
+
+  forms
+}
+
 // Whether the first word is a clipped name, and a space follows it.
 pub fn starts_with_clipped(text: Str) -> Bool {
   text.cut(' ') is (word, some(_)) and Clipped.read(word) is not none

@@ -41,6 +41,7 @@ pub type Tree {
   folders_by_path: Map<Text, EntryId>,
   label_ids: Map<Label, LabelId>,
   by_label: List<List<EntryId>>,
+  with_shorter_numbers: Map<Clipped, List<LabelId>> = Map(),  // CONCER~1's label, under CONCE~10
   sole_holders: Map<Holding, EntryId?> = Map(),  // none if several folders hold the same
 }
 
@@ -85,7 +86,15 @@ pub fn Tree.add(edit self, disk_path: Str, kind: Kind, size: Int) {
   name = readable(disk_name)
   clipped = Clipped.read(name)
   label = @label_ids.get_or_insert(label_of(name), @by_label.size)
-  if label == @by_label.size { @by_label.push([]) }
+  if label == @by_label.size {
+    @by_label.push([])
+    if clipped is some(form) {
+      for longer in form.with_longer_numbers() {
+        @with_shorter_numbers.get_or_insert(longer, []).push(label)
+      }
+    }
+  }
+
   @by_label[label].push(id)
   holding = @holding(parent, label)
   edit holder = @sole_holders.get_or_insert(holding, parent)
@@ -111,15 +120,22 @@ pub fn Tree.has_clipped(self, long_name: Str) -> Bool {
   short_names.shorten(long_name).any(form => @label_ids.has(:clipped(form)))
 }
 
-// The labels that a file called `name` could have in the tree, whether it was clipped or not.
+// The labels that a file called `name` could have in the tree, whether it was clipped or not. If
+// `name` is clipped itself, its number says nothing, not even by its length.
 pub fn Tree.labels_for(self, name: Str) -> List<LabelId> {
   var labels = short_names.shorten(name).map(form => Label.clipped(form))
   labels.push(label_of(name))
-  labels.filter_map(label => if @label_ids.get(label) is some(id) {
-    some(LabelId(id))
-  } else {
-    none
-  })
+  var ids = List<LabelId>()
+  if Clipped.read(name) is some(form) {
+    for longer in form.with_longer_numbers() { labels.push(:clipped(longer)) }
+    if @with_shorter_numbers.get(form) is some(shorter) { ids.extend(shorter) }
+  }
+
+  for label in labels {
+    if @label_ids.get(label) is some(id) { ids.push(id) }
+  }
+
+  ids
 }
 
 // The entries, in any folder, that could be a file called `name`.
@@ -133,10 +149,28 @@ fn Tree.holding(self, folder: EntryId, held: LabelId) -> Holding {
   Holding { parent: @entries[folder].parent, folder: @entries[folder].label, held }
 }
 
-// Whether `folder` holds an entry with this label, and none of the look-alikes beside it does. A
-// README.TXT in both MYDOCU~1 and MYDOCU~2 says nothing about which is which.
-pub fn Tree.holds_alone(self, folder: EntryId, label: LabelId) -> Bool {
-  @sole_holders.get(@holding(folder, label)) is some(some(holder)) and holder == folder
+// Whether two labels that one name could have differ at most in the length of their numbers.
+fn Tree.look_alike(self, a: LabelId, b: LabelId) -> Bool {
+  a == b or [a, b].all(label => @entries[@by_label[label][0]].clipped is not none)
+}
+
+// Whether `folder` holds an entry with one of the labels in `held`, and none of the look-alikes
+// beside it does. A README.TXT in both MYDOCU~1 and MYDOC~10 says nothing about which is which.
+// `names` has the labels that the folder in question could have.
+pub fn Tree.holds_alone(self, folder: EntryId, names: [LabelId], held: [LabelId]) -> Bool {
+  held.any(label => {
+    own = @holding(folder, label)
+    @is_sole_holder(folder, own) and names.all(name => held.all(other => {
+      rival = Holding { ..own, folder: name, held: other }
+      not (@look_alike(name, own.folder) and @look_alike(other, label))
+        or not @sole_holders.has(rival)
+        or @is_sole_holder(folder, rival)
+    }))
+  })
+}
+
+fn Tree.is_sole_holder(self, folder: EntryId, holding: Holding) -> Bool {
+  @sole_holders.get(holding) is some(some(holder)) and holder == folder
 }
 
 // The deepest folder that is, or holds, both of these.

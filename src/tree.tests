@@ -25,6 +25,13 @@ test "a name that needed no clipping finds itself, in any case" {
   expect not sample().has_clipped("Annual.doc")
 }
 
+test "a clipped name finds its look-alikes, whatever the length of their numbers" {
+  name = each("ANNUAL~1.DOC", "ANNUA~10.DOC", "ANNU~100.DOC")
+  expect sample().entries_for(name).sorted() == [2, 3, 5]
+  expect sample().entries_for("ANNUAT~1.DOC") == [3]
+  expect sample().entries_for("ANNU~1.DOC").is_empty()
+}
+
 test "two entries share their deepest folder" {
   expect sample().common_folder(2, 3) == 1 and sample().common_folder(2, 5) == top
 }
