@@ -36,6 +36,8 @@
 - An accented letter stays accented when it's clipped. A name on disk that isn't UTF-8 is read in
   an old code page, and keeps its bytes if it stays short.
 - A `--catalog` is read as if it lay at the top of FOLDER.
+- A cited byte is where the string that holds the name begins, counted from 0. The name may be
+  escaped there, as in `Q&amp;A%20list.htm`. A folder in a listing's heading is cited at the heading.
 - The report shows up to five candidates for an entry that stays short. It isn't put in the copy,
   and references inside the copied files aren't rewritten.
 - COPY can't exist already or be inside FOLDER. A file that can't be read, or that changes during

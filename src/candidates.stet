@@ -17,7 +17,9 @@ pub data Clue {
   holds: List<LabelId> = [],   // and what the next name on the path could be
 }
 
-pub data Mention { clue: Clue, citation: Citation }
+// `citation` is where the name is written. What a folder holds is written at `contents_at`, which
+// is a later row if the name is in a listing's heading.
+pub data Mention { clue: Clue, citation: Citation, contents_at: Position }
 
 // One name, in however many mixes of capitals.
 pub data Candidate { key: Text, mentions: List<Mention> }
@@ -53,7 +55,12 @@ pub fn Candidates.add(
       Clue { spelling, place, kind: reference.kind, size: reference.size }
     }
 
-    @add_mention(Mention { clue, citation })
+    var mention = Mention { clue, citation, contents_at: citation.position }
+    if reference.heading is some(heading) and at < heading.folder_count {
+      mention.citation.position = heading.position
+    }
+
+    @add_mention(mention)
   }
 }
 

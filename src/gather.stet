@@ -30,7 +30,7 @@ fn Search.finish(edit self, tree: Tree, edit found: Candidates) {
 
 fn Search.read(edit self, lines: [Line], tree: Tree, edit found: Candidates) {
   for line in lines {
-    for reference in @reader.read(line.text, is_binary: line.position is :byte(_)) {
+    for reference in @reader.read(line.text, line.position) {
       found.add(tree, reference, @folder, Citation { file: @file, position: line.position })
     }
   }

@@ -389,6 +389,24 @@ test "clipped folders are told apart by what they hold, and then name their file
   )
 }
 
+test "a folder's name is cited at its heading, and its contents at their row" with scenarios {
+  expect_report(
+    [
+      ("in/D1/LIST.TXT", "Directory of A:\\My Documents\n\nA TXT  0  03-14-97  2:15p a.txt"),
+      ("in/D1/MYDOCU~1/B.TXT", ""),
+      ("in/D2/MYDOCU~1/A.TXT", ""),
+    ],
+    [
+      "restored D1/MYDOCU~1 -> My Documents",
+      "    D1/LIST.TXT, line 1: name, folder",
+      "restored D2/MYDOCU~1 -> My Documents",
+      "    D1/LIST.TXT, line 1: name",
+      "    D1/LIST.TXT, line 3: contents",
+      "2 of 2 clipped names restored",
+    ],
+  )
+}
+
 test "it's a tie when the size points to one name and the folder to another" with scenarios {
   expect_report(
     [

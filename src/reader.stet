@@ -1,13 +1,15 @@
 // Reads the references in one file, a line at a time, in whichever format the file turns out to be.
 import ./free_text
+import ./lines { Position }
 import ./listings { Row }
-import ./references { Reference }
+import ./references { Heading, Reference }
 
 type Format = m3u | pls | unknown
 
 pub type Reader {
   format: Format,
   folder: Text = ".",  // the one that the latest heading of a listing named
+  heading_position: Position = :line(1),
 }
 
 pub fn Reader.new(file_name: Str) -> Reader {
@@ -17,7 +19,7 @@ pub fn Reader.new(file_name: Str) -> Reader {
   }
 }
 
-pub fn Reader.read(edit self, untrimmed: Str, is_binary: Bool = false) -> List<Reference> {
+pub fn Reader.read(edit self, untrimmed: Str, position: Position) -> List<Reference> {
   line = untrimmed.trim()
   if line == "#EXTM3U" { @format = :m3u }
   if line.equals_no_case_ascii("[playlist]") { @format = :pls }
@@ -28,20 +30,21 @@ pub fn Reader.read(edit self, untrimmed: Str, is_binary: Bool = false) -> List<R
     } else {
       []
     }
-    :unknown => @read_catalog(line, is_binary)
+    :unknown => @read_catalog(line, position)
   }
 }
 
-fn Reader.read_catalog(edit self, line: Str, is_binary: Bool) -> List<Reference> {
+fn Reader.read_catalog(edit self, line: Str, position: Position) -> List<Reference> {
   if listings.parse_heading(line) is some(folder) {
     @folder = folder
+    @heading_position = position
     return listed(Reference.of_path(folder, kind: :folder))
   }
 
   found = if listings.parse_row(line) is some(row) {
     listed(row_reference(row))
   } else {
-    free_text.references_in(line, is_binary)
+    free_text.references_in(line, is_binary: position is :byte(_))
   }
 
   found.filter_map(reference => @under_heading(reference))
@@ -50,7 +53,9 @@ fn Reader.read_catalog(edit self, line: Str, is_binary: Bool) -> List<Reference>
 fn Reader.under_heading(self, reference: Reference) -> Reference? {
   if reference.is_rooted or @folder == "." { return reference }
   placed = try Reference.of_path("{@folder}/{reference.path()}", kind: reference.kind)
-  Reference { ..placed, size: reference.size }
+  folder_count = placed.folders.size - reference.folders.count(name => name != "..")
+  heading = Heading { position: @heading_position, folder_count }
+  Reference { ..placed, size: reference.size, heading }
 }
 
 fn row_reference(row: Row) -> Reference? {

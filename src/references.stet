@@ -1,4 +1,5 @@
 // What a line of text says about one file or folder.
+import ./lines { Position }
 import ./short_names
 import ./tree { Kind }
 
@@ -9,12 +10,16 @@ pub const slashes = ascii_set("/\\")
 // A `possible` size is a number beside the name. It counts if it's right, but not if it's wrong.
 pub type SizeClue = unknown | possible(Int) | stated(Int)
 
+// The heading that a row is listed under. The first folders of the row's path are written there.
+pub data Heading { position: Position, folder_count: Int }
+
 pub data Reference {
   is_rooted: Bool,      // The path starts at the top of some disk, and not beside the text.
   folders: List<Text>,  // ".." can only come first.
   name: Text,
   kind: Kind? = none,  // none if the text doesn't say
   size: SizeClue = :unknown,
+  heading: Heading? = none,
 }
 
 pub fn starts_with_drive(path: Str) -> Bool {

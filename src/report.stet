@@ -17,8 +17,10 @@ fn source_lines(choice: Choice, candidates: Candidates) -> List<Text> {
   var by_place = Map<Text, List<Text>>()
   by_place[cite(mentions[choice.verdict.mention].citation)] = ["name"]
   for finding in choice.verdict.findings {
-    by_place.get_or_insert(cite(mentions[finding.mention].citation), [])
-      .push(finding.agreement.text)
+    mention = mentions[finding.mention]
+    var citation = copy mention.citation
+    if finding.agreement == :contents { citation.position = mention.contents_at }
+    by_place.get_or_insert(cite(citation), []).push(finding.agreement.text)
   }
 
   if choice.verdict.has_right_type { by_place["its own first bytes"] = ["type"] }
