@@ -33,6 +33,7 @@
   Repeating a name adds no weight.
 - A name without an extension is taken only from a playlist, a listing's row or a path.
 - A name that Windows or Linux couldn't store, or that has control characters, is never a candidate.
+  Nor is one like .partial-tree-of-COPY, which no copy can hold.
 - An accented letter stays accented when it's clipped. A name on disk that isn't UTF-8 is read in
   an old code page, and keeps its bytes if it stays short.
 - A `--catalog` is read as if it lay at the top of FOLDER.

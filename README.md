@@ -27,9 +27,10 @@ That prints each name's source, and what the source agrees on:
         Symphony 2.mid (PARTY.M3U, line 2)
     1 of 2 clipped names restored
 
-The copy keeps contents, permissions and modification times, and appears whole or not at all. The
-exit code is 0 even if names stay short, 1 if something was left out (a link, a pipe or a time that
-the disk can't store), and 2 for a failure. The report comes first, so after a 2 it's only a plan.
+The copy keeps contents, permissions and modification times, except that you can always read, write
+and enter its folders. It appears whole or not at all. The exit code is 0 even if names stay short,
+1 if something was left out (a link, a pipe or a time that the disk can't store), and 2 for a
+failure. The report comes first, so after a 2 it's only a plan.
 
 ## Where names come from
 - M3U and PLS playlists.

@@ -1,4 +1,5 @@
 // The long names that could belong to some clipped entry, and every place that mentions them.
+import file_trees
 import ./lines { Position }
 import ./places { Place }
 import ./references { Reference, SizeClue }
@@ -47,6 +48,7 @@ pub fn Candidates.add(
   path = reference.folders + [reference.name]
   for at, spelling in path {
     if not tree.has_clipped(spelling) or short_names.starts_with_clipped(spelling) { continue }
+    if file_trees.is_unfinished(spelling) { continue }  // A copy can't hold such a name.
     place = Place(tree, text_folder, reference.is_rooted, path[..at])
     clue = if path.get(at + 1) is some(inner) {
       (labels, holds) = (tree.labels_for(spelling), tree.labels_for(inner))

@@ -1,0 +1,190 @@
+// The originals are never changed, and the copy has every file byte for byte. These tests run the
+// real main on made-up trees, and work out from its report alone what the copy should hold.
+import file_details
+import io
+import printf
+import system { FileTime }
+import server/scenarios { main_host, run_command }
+import ./main
+
+table Name     | text: Str {
+  report       | "ANNUAL~1.DOC"
+  other_report | "annua~12.doc"
+  documents    | "MYDOCU~1"
+  menu         | "CAFÉME~1.TXT"
+  dos_menu     | "CAFÉME~2.TXT"  // This one is stored in the bytes of DOS.
+  partial      | "PARTIA~1"
+  long         | "Annual Report.doc"
+  shouted      | "ANNUAL REPORT.DOC"
+  odd          | " a\\b:\n."
+}
+
+fn Name.on_disk(self) -> Text {
+  if self == :dos_menu {
+    system.decode_file_name(concat(["CAF", [0x90], "ME~2.TXT"]))
+  } else {
+    @text
+  }
+}
+
+// What a playlist may offer.
+table Offered | text: Str {
+  report      | "Annual Report.doc"
+  review      | "Annual Review.doc"
+  documents   | "My Documents"
+  menu        | "Café menu.txt"
+  partial     | ".partial-tree-of-out"
+  outside     | "../../My Documents/"
+}
+
+table Mode  | of_file: Int | of_folder: Int {
+  usual     | 0o644        | 0o755
+  private   | 0o600        | 0o700
+  read_only | 0o444        | 0o555
+  open      | 0o777        | 0o777
+}
+
+type Contents = folder | bytes(List<u8>) | playlist(List<Offered>)
+type Folders = List<Name> where it.size <= 2
+data Item { folders: Folders, name: Name, contents: Contents, mode: Mode, modified: u32 }
+
+fn bytes_of(contents: Contents) -> List<u8>? {
+  match contents {
+    :folder => none
+    :bytes(bytes) => bytes
+    :playlist(names) => concat(["#EXTM3U\n", names.map(name => "{name.text}\n").join("")])
+  }
+}
+
+// Builds the folder named in. An item is skipped if a file is in its way, or its name is taken.
+// Returns how the report spells each path.
+fn build(items: [Item]) -> Map<Text, Text> {
+  io.make_folders("in")
+  root = io.Folder.open_to_edit("in")
+  var shown = Map<Text, Text>(), made = Map<Text, Item>()
+  for item in items {
+    names = item.folders + [item.name]
+    paths = List.filled_by(names.size, at => names[..at + 1].map(name => name.on_disk()).join("/"))
+    path = paths[names.size - 1]
+    if shown.has(path)
+        or paths.any(above => made.get(above)?.contents is some(:bytes(_) | :playlist(_))) {
+      continue
+    }
+
+    for at, each_path in paths {
+      shown[each_path] =
+        printf.replace_control_chars(names[..at + 1].map(name => name.text).join("/"))
+      if at < item.folders.size { root.make_folders(each_path) }
+    }
+
+    if bytes_of(item.contents) is some(bytes) {
+      root.save(path, bytes)
+    } else {
+      root.make_folders(path)
+    }
+
+    made[path] = item
+  }
+
+  for path, item in made {
+    mode = if item.contents is :folder { item.mode.of_folder } else { item.mode.of_file }
+    file_details.set_metadata(
+      root,
+      path,
+      mode: mode,
+      modified: FileTime.from_seconds(item.modified),
+    )
+  }
+
+  shown
+}
+
+// All that a copy keeps of an entry. A folder has no bytes.
+data Kept { bytes: List<u8>?, mode: Int, modified: Int }
+
+// The same, with what shows that an entry has been touched or replaced.
+data Seen { kept: Kept, changed: FileTime, inode: Int }
+
+// Everything in the working folder, by path.
+fn look() -> Map<Text, Seen> {
+  main_host().run_function(() => {
+    here = io.Folder.open_to_read(".")
+    var all = Map<Text, Seen>()
+    for entry in here.walk(enter: _ => true) {
+      found = file_details.metadata_in(here, entry.name) else panic("it was just listed")
+      bytes: List<u8>? = if found.kind == :file { here.read(entry.name) } else { none }
+      kept = Kept { bytes, mode: found.mode, modified: found.modified.seconds }
+      all[entry.name] = Seen { kept, changed: found.changed, inode: found.inode }
+    }
+
+    all
+  })
+}
+
+// The long names that a report promises, by the path that it shows.
+fn promised(report: Str) -> Map<Text, Text> {
+  var names = Map<Text, Text>()
+  for line in report.lines() {
+    if line.strip_prefix("restored ") is some(rest)
+        and rest.cut_text(" -> ") is (path, some(name)) {
+      names[path] = name
+    }
+  }
+
+  names
+}
+
+fn new_path(path: Str, shown: Map<Text, Text>, names: Map<Text, Text>) -> Text {
+  (before, after) = path.cut_last('/')
+  name: Str = if names.get(shown[path]) is some(long) { long } else { after else before }
+  if after is none { name } else { "{new_path(before, shown, names)}/{name}" }
+}
+
+fn expect_faithful_copy(items: [Item]) {
+  scenarios.run(main.main, autostart: false, () => {
+    shown = main_host().run_function(() => build(items))
+    before = look()
+    preview = run_command("in")
+    expect preview.exit_code == 0
+    expect look() == before
+    expect run_command("in out") == preview
+
+    var others = Map<Text, Seen>(), copied = Map<Text, Kept>()
+    for path, seen in look() {
+      if path.strip_prefix("out/") is some(below) {
+        copied[below] = seen.kept
+      } else if path != "out" {
+        others[path] = seen
+      }
+    }
+
+    expect others == before
+    expect copied.size == shown.size
+    names = promised(preview.stdout)
+    for path, _ in shown {
+      renamed = new_path(path, shown, names)
+      var expected = copy before["in/{path}"].kept
+      if expected.bytes is none { expected.mode |= 0o700 }  // Its owner can always use a folder.
+      expect copied.get(renamed) == expected
+      if names.get(shown[path]) is some(name) {
+        folder = renamed.trim_suffix(name)
+        expect copied.count((other, _) => {
+          other.strip_prefix(folder) is some(neighbor) and neighbor.equals_no_case_ascii(name)
+        }) == 1
+      }
+    }
+  })
+}
+
+test "the copy is the tree under its new names, and nothing else changes" (items: List<Item>)
+    with scenarios {
+  expect_faithful_copy(items)
+}
+
+fn file_of(name: Name, contents: Contents) -> Item {
+  Item { folders: [], name, contents, mode: :usual, modified: 0 }
+}
+
+test "a name that a copy can't hold doesn't stop the copy" with scenarios {
+  expect_faithful_copy([file_of(:partial, :bytes([])), file_of(:long, :playlist([:partial]))])
+}
