@@ -45,4 +45,4 @@
   the run, means no copy. Times are kept to the second. COPY itself is dated now, and is no more
   open to other users than FOLDER.
 - A run that's killed leaves a hidden .partial-tree-of-COPY, which the next run removes. Such
-  leftovers inside FOLDER are left out.
+  leftovers inside FOLDER are left out, and no copy is made of a FOLDER that's in one.

@@ -549,6 +549,19 @@ test "the copy goes only in a new folder, outside the recovered one" with scenar
   })
 }
 
+test "what a killed run left is neither copied nor, as FOLDER, removed" with scenarios {
+  with_files([("in/.partial-tree-of-out/D1/A.TXT", "a")], () => {
+    expect run_command("in/.partial-tree-of-out{each("", "/D1")} in/out") == CommandResult {
+      exit_code: 2,
+      stderr: "longnames: the recovered folder is part of an unfinished copy, so move it out first\n",
+    }
+
+    result = run_command("in out")
+    expect result.exit_code == 1 and result.stdout.starts_with("left out .partial-tree-of-out:")
+    expect all_files() == ["in/.partial-tree-of-out/D1/A.TXT"]
+  })
+}
+
 test "a file that can't be read stops the copy" with scenarios {
   with_album(() => {
     before = all_files()

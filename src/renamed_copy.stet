@@ -15,6 +15,11 @@ pub fn check_destination(from: Path, to: Path) {
   if io.is_within(to, from) {
     fail error.other("the copy can't be inside the recovered folder")
   }
+
+  // A save begins by removing what a killed one left behind.
+  if io.real_path(from).split('/').any(name => file_trees.is_unfinished(name)) {
+    fail error.other("the recovered folder is part of an unfinished copy, so move it out first")
+  }
 }
 
 data OpenEntry { id: EntryId, file: io.File, offset: Size = 0 }

@@ -58,6 +58,18 @@ ln -s in alias
 expect_exit 2 in alias/out
 describe in | diff before -
 
+# Files that end at or near the edge of a chunk, or in zeros that may be stored as a hole.
+mkdir sizes
+for size in 0 1 65535 65536 65537 262143 262144 262145 1048576; do
+  head -c "$size" /dev/urandom > "sizes/R$size"
+  head -c "$size" /dev/zero > "sizes/Z$size"
+  cat "sizes/R$size" "sizes/Z$size" > "sizes/RZ$size"
+  cat "sizes/Z$size" "sizes/R$size" > "sizes/ZR$size"
+done
+
+expect_exit 0 sizes sizes-copy
+diff -r sizes sizes-copy
+
 # A pipe would hang a program that opened it.
 mkfifo in/PIPE
 expect_exit 1 alias/ second/
