@@ -64,3 +64,61 @@ test "every clipped form reads back" (name: Text) {
     expect Clipped.read("{form.stem}~{"1".repeat(form.digit_count)}{dot}{form.extension}") == form
   }
 }
+
+// The four steps in README.md, done the plain way, for a name of ASCII and é.
+fn clipped_by_hand(name: Str, number: Int) -> Text? {
+  (before, after) = name.cut('.')
+  odd_marks = name.bytes.count(byte => " +,;=[]".has(byte)) + max(name.count(".") - 1, 0)
+  if odd_marks == 0 and 1 <= before.char_count() <= 8 and (after else "").char_count() <= 3 {
+    return none
+  }
+
+  var text = name.replace(" ", "").replace("é", "É").upper_ascii()
+  while text.starts_with(".") { text = Text(text[1..]) }
+  for mark in "+ , ; = [ ]".words() { text = text.replace(mark, "_") }
+  (stem, extension) = text.cut_last('.')
+  tail = "~{number}"
+  dot = if extension is none { "" } else { "." }
+  "{first_chars(stem.replace(".", ""), 8 - tail.size)}{tail}{dot}{first_chars(extension else "", 3)}"
+}
+
+fn first_chars(text: Str, count: Size) -> Text {
+  text.char_list().first_items(count).map(c => "{c}").join("")
+}
+
+table Part | text: Str {
+  letter   | "a"
+  word     | "Report"
+  accent   | "é"
+  digit    | "1"
+  tilde    | "~"
+  space    | " "
+  dot      | "."
+  marks    | "+,;"
+  brackets | "[=]"
+}
+
+// Windows drops a space or a dot from the end of a name, and a space from its start.
+fn name_of(parts: [Part]) -> Text {
+  "{parts.first_items(8).map(part => part.text).join("").trim_start()}x"
+}
+
+test "a name shortens to what the README's steps give, and to nothing else" (
+  parts: List<Part>,
+  other_parts: List<Part>,
+) {
+  name = name_of(parts)
+  for number in [1, 9, 10, 99, 100, 999_999] {
+    own = clipped_by_hand(name, number)
+    for source in [name, name_of(other_parts), "{name} {name}"] {
+      found = clipped_by_hand(source, number) else continue
+      expect shortens_to(name, found) == (own == found)
+    }
+  }
+}
+
+test "names that differ only in capitals, or in how an accent is stored, have one key" {
+  expect key(each("CAFÉ MENU", "Café menu", "Cafe\u{301} menu")) == key("café menu")
+  expect key(each("Cafe menu", "Cafè menu", "Cafémenu")) != key("café menu")
+  expect key("Annual Report") == key("aNNUAL rEPORT") and key("Annual") != key("Annua1")
+}
