@@ -33,6 +33,21 @@ pub type Candidates {
   by_form: Map<Clipped, List<CandidateId>> = Map(),
   seen: Set<Clue> = Set(),
 }
+  // No two candidates have the same key, and each holds only long names that have its own.
+  claim every id, candidate in @all { @by_key.get(candidate.key) == id }
+  claim every key, id in @by_key { id < @all.size and @all[id].key == key }
+  claim every candidate in @all {
+    every mention in candidate.mentions {
+      short_names.is_long_name(mention.clue.spelling)
+        and short_names.key(mention.clue.spelling) == candidate.key
+    }
+  }
+
+  claim every form, ids in @by_form {
+    every id in ids {
+      id < @all.size and short_names.forms_of_key(@all[id].key).has(form)
+    }
+  }
 
 pub fn Candidates.new() -> Candidates { Candidates {} }
 
@@ -68,14 +83,14 @@ pub fn Candidates.add(
 
 // Saying the same thing again adds no weight, so only its first mention is kept.
 fn Candidates.add_mention(edit self, take mention: Mention) {
+  proved require short_names.is_long_name(mention.clue.spelling)
+
   if @seen.has(mention.clue) { return }
   @seen.add(mention.clue)
   key = short_names.key(mention.clue.spelling)
   id = @by_key.get_or_insert(key, @all.size)
   if id == @all.size {
-    for form in short_names.shorten(mention.clue.spelling) {
-      @by_form.get_or_insert(form, []).push(id)
-    }
+    for form in short_names.forms_of_key(key) { @by_form.get_or_insert(form, []).push(id) }
 
     @all.push(Candidate { key, mentions: [] })
   }
@@ -84,5 +99,11 @@ fn Candidates.add_mention(edit self, take mention: Mention) {
 }
 
 pub fn Candidates.shortening_to(self, form: Clipped) -> [CandidateId] {
+  claim every id in result {
+    id < @all.size and every mention in @all[id].mentions {
+      short_names.shorten(mention.clue.spelling).has(form)
+    }
+  }
+
   if @by_form.get(form) is some(ids) { ids } else { [] }
 }

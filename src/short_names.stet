@@ -117,10 +117,13 @@ pub fn is_long_name(name: Str) -> Bool {
 pub fn shorten(name: Str) -> List<Clipped> {
   claim if not result.is_empty() { is_long_name(name) }
 
-  if not is_long_name(name) { return [] }
-  composed = unicode.nfc(name)
-  start = composed.bytes.find_where(byte => byte != '.' and byte != ' ') else return []
-  (stem, extension) = composed[start..].cut_last('.')
+  if is_long_name(name) { forms_of_key(key(name)) } else { [] }
+}
+
+// Clipping starts from the key, so spellings that share one are sure to clip alike.
+pub fn forms_of_key(capitals: Str) -> List<Clipped> {
+  start = capitals.bytes.find_where(byte => byte != '.' and byte != ' ') else return []
+  (stem, extension) = capitals[start..].cut_last('.')
   var forms = List<Clipped>()
   for digit_count in 1..=6 {
     forms.push(Clipped {

@@ -44,6 +44,17 @@ pub type Tree {
   with_shorter_numbers: Map<Clipped, List<LabelId>> = Map(),  // CONCER~1's label, under CONCE~10
   sole_holders: Map<Holding, EntryId?> = Map(),  // none if several folders hold the same
 }
+  claim @entries.size > top
+  claim every entry in @entries { entry.clipped == Clipped.read(entry.name) }
+
+  // A folder's children are just the entries that have it as their parent.
+  claim every id, folder in @entries {
+    every child in folder.children { id < child < @entries.size and @entries[child].parent == id }
+  }
+
+  claim every id, entry in @entries {
+    id == top or (entry.parent < id and @entries[entry.parent].children.has(id))
+  }
 
 pub fn Tree.new() -> Tree {
   root = Entry {
