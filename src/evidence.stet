@@ -32,14 +32,19 @@ pub data Finding { agreement: Agreement, mention: MentionId }
 // `mention` is the one to cite for the name, or for the objection.
 pub data Verdict {
   mention: MentionId,
-  findings: List<Finding> = [],
+  identity: Finding? = none,  // for the size or the contents
+  location: Finding? = none,
   has_right_type: Bool = false,
   objection: Objection? = none,
 }
 
 // Many files share a type, so it only settles what the mentions leave level.
 pub fn Verdict.score(self) -> Score {
-  @findings.sum(finding => finding.agreement.points) + (if @has_right_type { 1 } else { 0 })
+  claim never panics
+
+  points(@identity?.agreement)
+    + points(@location?.agreement)
+    + (if @has_right_type { 1 } else { 0 })
 }
 
 // Orders the entries that one mention could be about.
@@ -180,14 +185,12 @@ pub fn Judge.weigh(self, id: EntryId, candidate: CandidateId) -> Verdict {
     return Verdict { mention, objection: :other_size }
   }
 
-  var verdict = Verdict { mention: named_by else return refusal }
+  var verdict = Verdict { mention: named_by else return refusal, identity, location }
   match file_types.compare(mentions[verdict.mention].clue.spelling, @survey.types.get(id)) {
     :agrees => verdict.has_right_type = true
     :differs => verdict.objection = :other_type
     :says_nothing => {}
   }
 
-  if identity is some(finding) { verdict.findings.push(finding) }
-  if location is some(finding) { verdict.findings.push(finding) }
   verdict
 }

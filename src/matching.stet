@@ -12,12 +12,12 @@ pub data Offer { entry: Size, name: Size, score: Score }
 spec fn clash(a: Offer, b: Offer) -> Bool { a.entry == b.entry or a.name == b.name }
 
 // Whether an offer has lost its entry or its name to better evidence.
-spec fn has_lost(offer: Offer, taken: [Offer]) -> Bool {
+pub spec fn has_lost(offer: Offer, taken: [Offer]) -> Bool {
   any better in taken { clash(better, offer) and better.score > offer.score }
 }
 
 // Whether every rival that's as good as `chosen` has lost.
-spec fn is_clear_winner(chosen: Offer, offers: [Offer], taken: [Offer]) -> Bool {
+pub spec fn is_clear_winner(chosen: Offer, offers: [Offer], taken: [Offer]) -> Bool {
   every rival in offers {
     if rival != chosen and clash(rival, chosen) and rival.score >= chosen.score {
       has_lost(rival, taken)

@@ -1,16 +1,14 @@
 // Decides what becomes of each clipped entry.
-import ./candidates { CandidateId }
-import ./evidence { Judge, Verdict }
+import ./candidates { CandidateId, Candidates }
+import ./choosing { Choice }
+import ./evidence { Judge }
 import ./gather { Survey }
-import ./matching { Offer }
 import ./places { FolderNames }
 import ./short_names { UsableName }
 import ./tree { Entry, EntryId, Tree, top }
 
 // How many of an entry's candidates are kept to explain why it stays short.
 const max_shown = 5
-
-pub data Choice { candidate: CandidateId, verdict: Verdict }
 
 pub table Reason | text: Str {
   no_candidate   | "no long name found"
@@ -87,28 +85,21 @@ fn decide_folder(
   entries = judge.tree.entries
   var in_use = Set.of(folder.children.map(id => short_names.key(entries[id].name)))
   choices = clipped.map(id => choices_for(judge, id, in_use))
-  var offers = List<Offer>()
+  winners = choosing.choose(choices)
+  given = Set.of(winners.values().map(choice => choice.candidate))
   for at, id in clipped {
-    for choice in choices[at] {
-      if choice.verdict.objection is none {
-        offers.push(Offer { entry: id, name: choice.candidate, score: choice.verdict.score() })
-      }
-    }
-  }
-
-  winners = Map.of(matching.settle(offers), offer => (offer.entry, offer.name))
-  given = Set.of(winners.values())
-  for at, id in clipped {
-    outcomes[id] = if choices[at].first_where(choice => winners.get(id) == choice.candidate)
-        is some(choice) {
-      name =
-        judge.survey.candidates.all[choice.candidate].mentions[choice.verdict.mention].clue.spelling
+    outcomes[id] = if winners.get(at) is some(choice) {
+      name = spelling_of(choice, judge.survey.candidates)
       use_name(name, entries[id].name, edit in_use)
       :restored(name, choice)
     } else {
       explain(choices[at], given)
     }
   }
+}
+
+fn spelling_of(choice: Choice, candidates: Candidates) -> UsableName {
+  candidates.all[choice.candidate].mentions[choice.verdict.mention].clue.spelling
 }
 
 // The last check on every name, whatever the indexes and the scores have said.

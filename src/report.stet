@@ -1,7 +1,8 @@
 // Says what became of each clipped entry, and where each name was found.
 import printf
 import ./candidates { Candidates, Citation }
-import ./plan { Choice, Plan }
+import ./choosing { Choice }
+import ./plan { Plan }
 import ./tree { Tree }
 
 fn cite(citation: Citation) -> Text {
@@ -16,7 +17,8 @@ fn source_lines(choice: Choice, candidates: Candidates) -> List<Text> {
   mentions = candidates.all[choice.candidate].mentions
   var by_place = Map<Text, List<Text>>()
   by_place[cite(mentions[choice.verdict.mention].citation)] = ["name"]
-  for finding in choice.verdict.findings {
+  for found in [choice.verdict.identity, choice.verdict.location] {
+    finding = found else continue
     mention = mentions[finding.mention]
     var citation = copy mention.citation
     if finding.agreement == :contents { citation.position = mention.contents_at }
