@@ -119,6 +119,8 @@ pub fn Judge.new(
   known: FolderNames,
   is_judged: fn(EntryId) -> Bool,
 ) -> Judge {
+  claim identical(result.tree, tree) and identical(result.survey, survey)
+
   best_ranks = survey.candidates.all.map(candidate => {
     entries = tree.entries_for(candidate.mentions[0].clue.spelling).filter(is_judged)
     candidate.mentions.map(mention => {

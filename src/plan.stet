@@ -5,7 +5,7 @@ import ./evidence { Judge }
 import ./gather { Survey }
 import ./places { FolderNames }
 import ./short_names { UsableName }
-import ./tree { Entry, EntryId, Tree, top }
+import ./tree { EntryId, Tree, top }
 
 // How many of an entry's candidates are kept to explain why it stays short.
 const max_shown = 5
@@ -23,7 +23,55 @@ pub type Outcome =
 
 pub type Plan { pub readonly outcomes: Map<EntryId, Outcome> }
 
+// Whether two entries lie side by side. The top folder is its own parent, but lies beside nothing.
+spec fn are_neighbors(tree: Tree, a: EntryId, b: EntryId) -> Bool {
+  a != b
+    and top < a < tree.entries.size
+    and top < b < tree.entries.size
+    and tree.entries[a].parent == tree.entries[b].parent
+}
+
+// Whether a name shortens to the entry's, and no neighbor has it already in any mix of capitals.
+spec fn may_have(tree: Tree, id: EntryId, name: Str) -> Bool {
+  opaque
+  id < tree.entries.size
+    and short_names.shortens_to(name, tree.entries[id].name)
+    and every other, entry in tree.entries {
+      if are_neighbors(tree, id, other) { short_names.key(entry.name) != short_names.key(name) }
+    }
+}
+
+// Whether any name in an outcome may be used, and is spelled as in the mention that's cited for it.
+spec fn is_allowed(outcome: Outcome, id: EntryId, tree: Tree, candidates: Candidates) -> Bool {
+  if outcome is :restored(name, choice) {
+    may_have(tree, id, name) and name == spelling_of(choice, candidates)
+  }
+}
+
+spec fn give_one_name(a: Outcome, b: Outcome) -> Bool {
+  a is :restored(first, _)
+    and b is :restored(second, _)
+    and short_names.key(first) == short_names.key(second)
+}
+
+// Whether no name goes to two entries of a folder, in any mix of capitals.
+spec fn repeats_no_name(outcomes: Map<EntryId, Outcome>, tree: Tree) -> Bool {
+  every a, first in outcomes {
+    every b, second in outcomes {
+      not (are_neighbors(tree, a, b) and give_one_name(first, second))
+    }
+  }
+}
+
 pub fn Plan.new(tree: Tree, survey: Survey) -> Plan {
+  claim every id, outcome in result.outcomes { is_allowed(outcome, id, tree, survey.candidates) }
+  claim repeats_no_name(result.outcomes, tree)
+
+  // Every clipped entry is decided, and no other.
+  claim every id, entry in tree.entries {
+    id == top or result.outcomes.has(id) == (entry.clipped is not none)
+  }
+
   // A first round names just the folders, so that a path can tell two clipped ones apart.
   var known = FolderNames()
   for id, outcome in decide(tree, survey, FolderNames(), id => tree.entries[id].kind == :folder) {
@@ -56,18 +104,60 @@ fn decide(
   known: FolderNames,
   is_judged: fn(EntryId) -> Bool,
 ) -> Map<EntryId, Outcome> {
+  claim every id, outcome in result { is_allowed(outcome, id, tree, survey.candidates) }
+  claim repeats_no_name(result, tree)
+  claim every id, entry in tree.entries {
+    id == top or result.has(id) == (entry.clipped is not none and is_judged(id))
+  }
+
   judge = Judge(tree, survey, known, is_judged)
   var outcomes = Map<EntryId, Outcome>()
-  for folder in tree.entries {
+  for folder_id, folder in tree.entries {
+    invariant every id, outcome in outcomes { is_allowed(outcome, id, tree, survey.candidates) }
+    invariant repeats_no_name(outcomes, tree)
+    invariant every id, _ in outcomes {
+      id < tree.entries.size
+        and tree.entries[id].parent < folder_id
+        and tree.entries[id].clipped is not none
+        and is_judged(id)
+    }
+
+    invariant every id, entry in tree.entries {
+      if id != top and entry.parent < folder_id and entry.clipped is not none and is_judged(id) {
+        outcomes.has(id)
+      }
+    }
+
     clipped = folder.children.filter(id => tree.entries[id].clipped is not none and is_judged(id))
-    if not clipped.is_empty() { decide_folder(judge, folder, clipped, edit outcomes) }
+    if clipped.is_empty() { continue }
+    add_all(edit outcomes, decide_folder(judge, folder_id, clipped))
   }
 
   outcomes
 }
 
+fn add_all(edit outcomes: Map<EntryId, Outcome>, more: Map<EntryId, Outcome>) {
+  claim every id: EntryId {
+    identical(outcomes.get(id), if more.has(id) { more.get(id) } else { (old outcomes).get(id) })
+  }
+
+  for id, outcome in more { outcomes[id] = outcome }
+}
+
 // Weighs every candidate that shortens to the entry's name.
 fn choices_for(judge: Judge, id: EntryId, in_use: Set<Text>) -> List<Choice> {
+  proved require every other, entry in judge.tree.entries {
+    if are_neighbors(judge.tree, id, other) { in_use.has(short_names.key(entry.name)) }
+  }
+
+  claim every choice in result {
+    if choice.verdict.objection is none {
+      every mention in judge.survey.candidates.all[choice.candidate].mentions {
+        may_have(judge.tree, id, mention.clue.spelling)
+      }
+    }
+  }
+
   form = judge.tree.entries[id].clipped else return []
   judge.survey.candidates.shortening_to(form).map(candidate => {
     var verdict = judge.weigh(id, candidate)
@@ -76,45 +166,46 @@ fn choices_for(judge: Judge, id: EntryId, in_use: Set<Text>) -> List<Choice> {
   })
 }
 
-fn decide_folder(
-  judge: Judge,
-  folder: Entry,
-  clipped: [EntryId],
-  edit outcomes: Map<EntryId, Outcome>,
-) {
+fn decide_folder(judge: Judge, folder: EntryId, clipped: [EntryId]) -> Map<EntryId, Outcome> {
+  proved require folder < judge.tree.entries.size
+  proved require every id in clipped { judge.tree.entries[folder].children.has(id) }
+  claim every id: EntryId { result.has(id) == clipped.has(id) }
+  claim every id, outcome in result { is_allowed(outcome, id, judge.tree, judge.survey.candidates) }
+  claim repeats_no_name(result, judge.tree)
+
   entries = judge.tree.entries
-  var in_use = Set.of(folder.children.map(id => short_names.key(entries[id].name)))
+  in_use = Set.of(entries[folder].children.map(id => short_names.key(entries[id].name)))
   choices = clipped.map(id => choices_for(judge, id, in_use))
   winners = choosing.choose(choices)
   given = Set.of(winners.values().map(choice => choice.candidate))
+  var outcomes = Map<EntryId, Outcome>()
   for at, id in clipped {
+    invariant every done: EntryId { outcomes.has(done) == clipped[..at].has(done) }
+    invariant every done, outcome in outcomes {
+      if outcome is :restored(_, choice) {
+        is_allowed(outcome, done, judge.tree, judge.survey.candidates)
+          and any place, winner in winners { clipped[place] == done and identical(winner, choice) }
+      }
+    }
+
     outcomes[id] = if winners.get(at) is some(choice) {
-      name = spelling_of(choice, judge.survey.candidates)
-      use_name(name, entries[id].name, edit in_use)
-      :restored(name, choice)
+      :restored(spelling_of(choice, judge.survey.candidates), choice)
     } else {
       explain(choices[at], given)
     }
   }
+
+  outcomes
 }
 
 fn spelling_of(choice: Choice, candidates: Candidates) -> UsableName {
   candidates.all[choice.candidate].mentions[choice.verdict.mention].clue.spelling
 }
 
-// The last check on every name, whatever the indexes and the scores have said.
-fn use_name(long_name: Str, found_name: Str, edit in_use: Set<Text>) {
-  key = short_names.key(long_name)
-  if not short_names.shortens_to(long_name, found_name) {
-    panic("a name doesn't shorten to its entry's")
-  }
-
-  if in_use.has(key) { panic("a name is used twice in a folder") }
-  in_use.add(key)
-}
-
 // Says why an entry got none of its choices. `given` has the names that went to its neighbors.
 fn explain(take choices: List<Choice>, given: Set<CandidateId>) -> Outcome {
+  claim result is :kept(_, _, _)
+
   for edit choice in choices {
     if choice.verdict.objection is none and given.has(choice.candidate) {
       choice.verdict.objection = :name_given
