@@ -81,10 +81,28 @@ pub fn Plan.new(tree: Tree, survey: Survey) -> Plan {
   Plan { outcomes: decide(tree, survey, known, _ => true) }
 }
 
+// Whether an entry's path is its folder's, and then its long name or else the name that it had.
+spec fn is_in_place(id: Int, paths: [Text], plan: Plan, tree: Tree) -> Bool {
+  entry = tree.entries.get(id) else return false
+  above = paths.get(entry.parent) else return false
+  folder: [u8] = if entry.parent == top { [] } else { above.bytes + ['/'] }
+  path = paths.get(id) else return false
+  if plan.outcomes.get(id) is some(:restored(name, _)) {
+    path.bytes == folder + name.bytes
+  } else {
+    path.bytes == folder + entry.disk_name.bytes
+  }
+}
+
 // The path of each entry in the copy.
 pub fn Plan.new_paths(self, tree: Tree) -> List<Text> {
+  claim result.size == tree.entries.size
+  claim every id in 0..result.size { is_in_place(id, result, self, tree) }
+
   var paths = List<Text>()
   for id, entry in tree.entries {
+    invariant paths.size == id and every done in 0..id { is_in_place(done, paths, self, tree) }
+
     name = if @outcomes.get(id) is some(:restored(long_name, _)) {
       long_name
     } else {
