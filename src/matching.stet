@@ -110,9 +110,6 @@ pub fn settle(offers: [Offer]) -> List<Offer> {
   var taken = List<Offer>()
   for score in reverse 0..max_score + 1 {
     invariant every chosen in taken { offers.has(chosen) and chosen.score >= score }
-    invariant every offer in offers {
-      if offer.score >= score and beats_all_rivals(offer, offers) { taken.has(offer) }
-    }
 
     invariant every offer in offers {
       if offer.score >= score

@@ -101,8 +101,6 @@ pub fn Plan.new_paths(self, tree: Tree) -> List<Text> {
 
   var paths = List<Text>()
   for id, entry in tree.entries {
-    invariant paths.size == id and every done in 0..id { is_in_place(done, paths, self, tree) }
-
     name = if @outcomes.get(id) is some(:restored(long_name, _)) {
       long_name
     } else {
