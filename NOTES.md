@@ -4,6 +4,8 @@
 - **Is a clipped name skipped in the middle of a path too?** It may be where a log's path ends, and
   `C:\GAMES\SPACEG~1 installed` shouldn't rename `INSTAL~1`. So after a slash, we read what follows
   as a name only if it has an extension or shortens to that word, as `SPACEG~1 Space Game` does.
+- **Should rule 8 cover a comma too?** The line `ANNUAL~1, Annual Report.doc` gives that whole text
+  as the name, since no space follows the clipped name directly. We've left it as the rule has it.
 
 ## Rules that must always hold
 1. My recovered files are never changed, and nothing that I already have is overwritten.
@@ -19,9 +21,10 @@
 - A mention is about the entries that it fits best in the whole tree, so one disk's list doesn't
   name another disk's look-alike. It also covers any copy whose size or contents agree.
 - A size rules a name out only if it's plainly a size: in a listing, before "bytes", or as the only
-  column after the name. Any other number on the line counts if it's right, and is otherwise ignored.
-- A line with two files gives no size. A clipped name in front of a name doesn't count as one, unless
-  there are words between them.
+  column after the name. Any other number on the line counts if it's right, and is otherwise
+  ignored.
+- A line with two files gives no size. A clipped name in front of a name doesn't count as one,
+  unless there are words between them.
 - A wrong size doesn't rule a name out if another mention has the right one. Nor does it if it fits
   another entry better, and some mention agrees on this entry's folder.
 - A type rules a name out only over the letters that clipping loses, as with .doc and .docx.
@@ -38,7 +41,8 @@
   an old code page, and keeps its bytes if it stays short.
 - A `--catalog` is read as if it lay at the top of FOLDER.
 - A cited byte is where the string that holds the name begins, counted from 0. The name may be
-  escaped there, as in `Q&amp;A%20list.htm`. A folder in a listing's heading is cited at the heading.
+  escaped there, as in `Q&amp;A%20list.htm`. A folder in a listing's heading is cited at the
+  heading.
 - The report shows up to five candidates for an entry that stays short. It isn't put in the copy,
   and references inside the copied files aren't rewritten.
 - COPY can't exist already or be inside FOLDER. A file that can't be read, or that changes during

@@ -72,22 +72,41 @@ with 8,400 files, in three such groups, took 3 s, and 1,000 disks with 28,000 to
 
 ## What's proved, and what's tested
 **Proved**
-- Given the scored candidates of a folder, no name goes to two entries and no entry gets two names.
-  A match is made only if each rival that's as good has lost to a better match, and a match that
-  beats all its rivals is always made. Finding and scoring the candidates is only tested.
+- Every restored name shortens to its entry's name. No other entry of its folder has that name or
+  is given it, in any mix of capitals. The proof takes the shortening rule and the comparison of
+  capitals as the code has them, and those two are only tested.
+- Every clipped entry is either restored or kept. Its path in the copy is its folder's, followed by
+  its long name or the name that it had. Listing the disk and writing to those paths are only
+  tested.
+- A restored name is spelled as in the mention that's picked to be cited. That the mention was read
+  correctly, and that the report prints its place, are only tested.
+- Given a folder's scored candidates, one that's ruled out is never chosen, and nor is one with an
+  equal rival, unless that rival has lost to a better match. Every other match is made, unless its
+  entry or its name has gone to a better one. That includes a name that's left over once its rivals
+  have gone. Finding and scoring the candidates, and that each match reaches the plan, are only
+  tested.
 - A name that's empty, is `.` or `..`, or has a slash never counts as shortening to anything.
 - No restored name begins with a clipped name and a space. What counts as a clipped name, and
   reading what follows one, are only tested.
 - No file is written except by the step that saves the copy. That step runs only if COPY was given,
   and only after a write to standard output has succeeded. That this is the report is only tested.
 
+The proofs don't show that a run finishes, or that it never panics.
+
 **Checked at run time**
-- Each name, as it's chosen, has to shorten to the name found and be new to its folder in any case.
 - The runtime lets the program read only FOLDER and the catalogs, and write only COPY.
 
-**Only tested**
-- The shortening rule itself, the readers of each format, and the citations.
-- That the digits don't matter, and that a full and true catalog never leads to a wrong name, on
-  generated disks.
-- That the originals are untouched, and the copy is whole or absent after a kill, a power cut or a
-  disk error.
+**Only tested, on generated inputs**
+- The shortening rule, against a plain version of the four steps above.
+- That the number after the tilde doesn't matter, on the disk or in a catalog, with several
+  catalogs and numbers of up to six digits.
+- That a full and true catalog never leads to a wrong name.
+- That each cited line or byte holds the name, in each encoding and in binary files.
+- That the originals are untouched, and that the copy has each file's bytes, permissions and time
+  under the path that the report gives. These trees are on a simulated disk, and their files are
+  small.
+
+**Only tested, on examples**
+- The readers of each format, and the points.
+- Large files and a real disk.
+- That the copy is whole or absent after a kill, a power cut or a disk error.
