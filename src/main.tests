@@ -389,6 +389,28 @@ test "clipped folders are told apart by what they hold, and then name their file
   )
 }
 
+test "a path through one folder doesn't name a file in the look-alike beside it" with scenarios {
+  expect_report(
+    [
+      ("in/A.M3U", "Concert 1/ONE.MID\nConcert 1/Encore fast.mid"),
+      ("in/CONCER~1/ONE.MID", ""),
+      ("in/CONCER~1/ENCORE~1.MID", "fast"),
+      ("in/CONCER~2/ENCORE~1.MID", "another song"),
+    ],
+    [
+      "restored CONCER~1 -> Concert 1",
+      "    A.M3U, line 1: name, contents, folder",
+      "restored CONCER~1/ENCORE~1.MID -> Encore fast.mid",
+      "    A.M3U, line 2: name, folder",
+      "kept CONCER~2: every candidate is ruled out",
+      "    Concert 1 (A.M3U, line 2): it went to another entry of the folder",
+      "kept CONCER~2/ENCORE~1.MID: every candidate is ruled out",
+      "    Encore fast.mid (A.M3U, line 2): that mention fits another entry better",
+      "2 of 4 clipped names restored",
+    ],
+  )
+}
+
 test "a folder's name is cited at its heading, and its contents at their row" with scenarios {
   expect_report(
     [
