@@ -29,6 +29,8 @@
   another entry better, and some mention agrees on this entry's folder.
 - A type rules a name out only over the letters that clipping loses, as with .doc and .docx.
 - A name that has gone to another entry of the folder, on better evidence, is out of the running.
+- A path leads to a clipped folder only by the name that the folder gets. If it stays short, any
+  name that fits will do, unless a folder beside it has that name.
 - Something that two look-alike folders both hold is evidence for neither.
 - The length of the number counts no more than its digits: `CONCE~10` is a look-alike of `CONCER~1`,
   on the disk and in a catalog's path. Only the letters that both show can tell two names apart.

@@ -75,3 +75,15 @@ fn expect_true_folders(files: [File]) {
 test "a path that's said to lead to an entry leads to it in the copy" (files: List<File>) {
   expect_true_folders(files)
 }
+
+test "folders whose names would change with every round are settled from the top down" {
+  expect_true_folders([
+    File { folders: [:first, :second], song: :slow, is_listed: false },
+    File { folders: [:first, :first], song: :slow, is_listed: true },
+    File { folders: [:first], song: :slow, is_listed: false },
+    File { folders: [:second], song: :two, is_listed: false },
+    File { folders: [:first, :second, :second], song: :slow, is_listed: true },
+    File { folders: [:second], song: :slow, is_listed: false },
+    File { folders: [:second, :first, :second], song: :two, is_listed: true },
+  ])
+}

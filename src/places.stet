@@ -27,17 +27,34 @@ pub fn Place.new(tree: Tree, text_folder: EntryId, is_rooted: Bool, folders: [Te
   place
 }
 
-// The keys of the long names that clipped folders seem to have had. They tell MYDOCU~1 from
+// The keys of the long names that folders have, or seem to have had. They tell MYDOCU~1 from
 // MYDOCU~2, which the digit may not.
-pub type FolderNames = Map<EntryId, Text>
+pub type FolderNames {
+  by_folder: Map<EntryId, Text> = Map(),
+  by_parent: Map<EntryId, Set<Text>> = Map(),
+}
 
-fn Step.fits(self, tree: Tree, folder: EntryId, known: FolderNames) -> Bool {
-  if not @labels.has(tree.entries[folder].label) { return false }
-  if @long_key is some(key) and known.get(folder) is some(known_key) {
-    key == known_key
-  } else {
-    true
+// `given` has the names that clipped folders have been given.
+pub fn FolderNames.new(tree: Tree, given: Map<EntryId, Text>) -> FolderNames {
+  var names = FolderNames {}
+  for id, entry in tree.entries {
+    name = given.get(id) else entry.name
+    if entry.kind != :folder or not short_names.is_long_name(name) { continue }
+    key = short_names.key(name)
+    names.by_folder[id] = key
+    names.by_parent.get_or_insert(entry.parent, Set()).add(key)
   }
+
+  names
+}
+
+// A folder whose name isn't known could have had any that fits, unless a neighbor has it.
+fn Step.fits(self, tree: Tree, folder: EntryId, known: FolderNames) -> Bool {
+  entry = tree.entries[folder]
+  if not @labels.has(entry.label) { return false }
+  key = @long_key else return true
+  if known.by_folder.get(folder) is some(own) { return key == own }
+  not (known.by_parent.get(entry.parent) is some(taken) and taken.has(key))
 }
 
 pub type Nearness =

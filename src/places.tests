@@ -10,11 +10,12 @@ fn sample() -> Tree {
 }
 
 // How near `folder` is to where a text in D1/LISTS puts `path`.
-fn nearness_of(path: Str, folder: Str, known: FolderNames = Map()) -> Nearness {
+fn nearness_of(path: Str, folder: Str, given: Map<EntryId, Text> = Map()) -> Nearness {
   tree = sample()
   reference = Reference.of_path(path) else panic("not a path")
   id = tree.entries.find_where(entry => entry.path == folder) else panic("no such folder")
-  Place(tree, 2, reference.is_rooted, reference.folders).nearness(tree, id, known)
+  Place(tree, 2, reference.is_rooted, reference.folders)
+    .nearness(tree, id, FolderNames(tree, given))
 }
 
 test "a path leads from the text's folder, or from a disk's top" {
@@ -33,6 +34,7 @@ test "other folders are near by their names, or by being on the same disk" {
 
 test "a folder's digit doesn't count, but its known name does" {
   expect nearness_of("A:/MYDOCU~1/x", "D1/MYDOCU~2") == :exact
-  known = Map.of_pairs([(EntryId(3), short_names.key("My Documentaries"))])
-  expect nearness_of("A:/My Documents/x", "D1/MYDOCU~1", known) == :inexact(0, 1)
+  given = Map.of_pairs([(EntryId(3), Text("My Documentaries"))])
+  expect nearness_of("A:/My Documents/x", "D1/MYDOCU~1", given) == :inexact(0, 1)
+  expect nearness_of("A:/My Documentaries/x", "D1/MYDOCU~2", given) == :inexact(0, 1)
 }

@@ -73,12 +73,77 @@ pub fn Plan.new(tree: Tree, survey: Survey) -> Plan {
   }
 
   // A first round names just the folders, so that a path can tell two clipped ones apart.
-  var known = FolderNames()
-  for id, outcome in decide(tree, survey, FolderNames(), id => tree.entries[id].kind == :folder) {
-    if outcome is :restored(name, _) { known[id] = short_names.key(name) }
+  first = decide(tree, survey, FolderNames(tree, Map()), id => tree.entries[id].kind == :folder)
+  var given = folders_named(first, tree)
+  var outcomes = decide(tree, survey, FolderNames(tree, given), _ => true)
+
+  // Those names can settle the folders below them, and so on down. Each round leaves one more level
+  // as it is, so every entry ends up judged by the names that the folders above it really get.
+  for depth in 0..(tree.entries.map(entry => entry.depth).max() else 0) {
+    invariant every id, outcome in outcomes { is_allowed(outcome, id, tree, survey.candidates) }
+
+    latest = folders_named(outcomes, tree)
+    if latest == given { break }
+    given = latest
+    revised = decide(tree, survey, FolderNames(tree, given), _ => true)
+    revise_below(depth, edit outcomes, revised, tree)
   }
 
-  Plan { outcomes: decide(tree, survey, known, _ => true) }
+  Plan { outcomes }
+}
+
+spec fn decides_all(outcomes: Map<EntryId, Outcome>, tree: Tree) -> Bool {
+  every id, entry in tree.entries { id == top or outcomes.has(id) == (entry.clipped is not none) }
+}
+
+// Takes the revised outcome of each entry whose folder lies deeper than `depth`.
+fn revise_below(
+  depth: Size,
+  edit outcomes: Map<EntryId, Outcome>,
+  revised: Map<EntryId, Outcome>,
+  tree: Tree,
+) {
+  proved require decides_all(outcomes, tree) and decides_all(revised, tree)
+  proved require repeats_no_name(outcomes, tree) and repeats_no_name(revised, tree)
+  claim decides_all(outcomes, tree) and repeats_no_name(outcomes, tree)
+  claim every id, outcome in outcomes {
+    identical(revised.get(id), some(outcome)) or identical((old outcomes).get(id), some(outcome))
+  }
+
+  for id, outcome in revised {
+    invariant every other: EntryId {
+      is_revised = revised.has(other) and not _rest.has(other) and is_below(depth, other, tree)
+      identical(
+        outcomes.get(other),
+        if is_revised { revised.get(other) } else { (old outcomes).get(other) },
+      )
+    }
+
+    if is_below(depth, id, tree) { outcomes[id] = outcome }
+  }
+
+  // Neighbors are revised together or not at all.
+  prove every a, first in outcomes {
+    every b, second in outcomes {
+      if are_neighbors(tree, a, b) {
+        from = if is_below(depth, a, tree) { revised } else { old outcomes }
+        identical(from.get(a), some(first)) and identical(from.get(b), some(second))
+      }
+    }
+  }
+}
+
+fn is_below(depth: Size, id: EntryId, tree: Tree) -> Bool {
+  tree.entries[tree.entries[id].parent].depth > depth
+}
+
+fn folders_named(outcomes: Map<EntryId, Outcome>, tree: Tree) -> Map<EntryId, Text> {
+  var names = Map<EntryId, Text>()
+  for id, outcome in outcomes {
+    if outcome is :restored(name, _) and tree.entries[id].kind == :folder { names[id] = name }
+  }
+
+  names
 }
 
 // Whether an entry's path is its folder's, and then its long name or else the name that it had.
