@@ -497,6 +497,25 @@ test "names come from setup lists, sentences and binary files" with scenarios {
   )
 }
 
+test "half of a pair of brackets isn't part of a name" with scenarios {
+  expect_report(
+    [
+      ("in/ANNUAL~1.DOC", ""),
+      ("in/PROGRA~1/GAME.DAT", ""),
+      (
+        "in/README.TXT",
+        "Annual figures (ANNUAL~1.DOC)\nPick a folder (default: C:\\Program Files)",
+      ),
+    ],
+    [
+      "kept ANNUAL~1.DOC: no long name found",
+      "restored PROGRA~1 -> Program Files",
+      "    README.TXT, line 2: name, folder",
+      "1 of 2 clipped names restored",
+    ],
+  )
+}
+
 test "catalogs can be outside the tree" with scenarios {
   with_files(
     [
