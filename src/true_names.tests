@@ -1,0 +1,53 @@
+// A name comes back as it really was. These tests write true names in a catalog in the ways that
+// people and programs did, and expect just those names back.
+import io
+import system { FakeDisk }
+import ./gather
+import ./plan { Plan }
+import ./source { Source }
+
+with Fs, Disk, FileInfo, FileControl = FakeDisk.new()
+
+// Returns the names that are given, by their entries' paths. Each file has three bytes.
+fn restore(files: [Str], catalog: [u8]) -> Map<Text, Text> {
+  Fs.files.clear()
+  io.remove_tree("in")
+  io.make_folders("in")
+  for file in files { Fs.files["in/{file}"] = copy "abc".bytes }
+  Fs.files["in/LIST.TXT"] = copy catalog
+  source = Source.open("in")
+  var names = Map<Text, Text>()
+  for id, outcome in Plan(source.tree, gather.gather(source, [])).outcomes {
+    if outcome is :restored(name, _) { names[source.tree.entries[id].path] = name }
+  }
+
+  names
+}
+
+// Expects the catalog to name `entry` and nothing else. `file` is that entry, or lies in it.
+fn expect_name(file: Str, catalog: [u8], name: Str) {
+  entry = file.cut('/').0
+  expect restore([file], catalog) == Map.of_pairs([(Text(entry), Text(name))])
+}
+
+table Bracketed | file: Str        | path: Str                       | long: Str {
+  plain         | "ANNUAL~1.DOC"   | "Annual Report.doc"             | "Annual Report.doc"
+  with_its_own  | "ANNUAL~1.DOC"   | "Annual Report (old).doc"       | "Annual Report (old).doc"
+  with_a_path   | "ANNUAL~1.DOC"   | `C:\Work (1)\Annual Report.doc` | "Annual Report.doc"
+  folder        | "ANNUAL~1/A.TXT" | `C:\Annual Reports`             | "Annual Reports"
+  marked_folder | "ANNUAL~1/A.TXT" | `C:\Annual Reports [1997]`      | "Annual Reports [1997]"
+}
+
+test "a name in brackets comes back without them, or the words in front" {
+  (open, close) = each(("(", ")"), ("[", "]"), ("([", "])"))
+  before = each("", "Annual figures ", "Annual figures (new) ")
+  after = each("", " 1997", " (new)")
+  name = each(Bracketed.all)
+  label = if name.file.has('/') { each("default: ", "Dir=") } else { each("", "file: ") }
+  expect_name(name.file, "{before}{open}{label}{name.path}{close}{after}", name.long)
+}
+
+test "a name keeps a bracket that was never closed or opened" {
+  name = each("Annual Report (draft.doc", "Annual Report 1) draft.doc")
+  expect_name("ANNUAL~1.DOC", "{name}{each("", "  (3 bytes)")}", name)
+}
