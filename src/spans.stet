@@ -216,7 +216,36 @@ fn is_one_path(quoted: Str) -> Bool {
   }
 }
 
+// Where the other half of each pair of brackets is.
+fn bracket_partners(line: Str) -> Map<Size, Size> {
+  var partners = Map<Size, Size>(), unclosed = List<Size>()
+  for at, byte in line.bytes {
+    if byte is '(' | '[' {
+      unclosed.push(at)
+    } else if byte is ')' | ']' and unclosed.pop() is some(opening) {
+      partners[opening] = at
+      partners[at] = opening
+    }
+  }
+
+  partners
+}
+
+// No name holds half of a pair of brackets. A path ends where the brackets around it do, and any
+// other such span was a wrong guess.
+fn Span.within_brackets(self, line: Str, partners: Map<Size, Size>) -> Span? {
+  if partners.is_empty() { return self }
+  for at in @start..@end {
+    partner = partners.get(at) else continue
+    if partner < @start and starts_with_root(line[@start..]) { return Span { ..self, end: at } }
+    if partner < @start or partner >= @end { return none }
+  }
+
+  self
+}
+
 pub fn find(line: Str) -> List<Span> {
+  partners = bracket_partners(line)
   var spans = List<Span>()
   for field in fields(line) {
     text = line[field.start..field.end]
@@ -226,7 +255,8 @@ pub fn find(line: Str) -> List<Span> {
     }
 
     for span in scan_field(text) {
-      spans.push(Span { start: field.start + span.start, end: field.start + span.end })
+      guess = Span { start: field.start + span.start, end: field.start + span.end }
+      if guess.within_brackets(line, partners) is some(whole) { spans.push(whole) }
     }
   }
 

@@ -7,7 +7,7 @@ test found {
   "Letter to Grandmother.doc"               => "Letter to Grandmother.doc"
   "Smith, John (old).doc"                   => "Smith, John (old).doc"
   "Notes from home.txt"                     => "Notes from home.txt"
-  "Figures (Annual Report.doc)"             => "Figures (Annual Report.doc | Annual Report.doc"
+  "Figures (Annual Report.doc)"             => "Annual Report.doc"
   "Version 1.2 notes.tar.gz"                => "Version 1.2 notes.tar.gz"
   "Backup disk.001"                         => "Backup disk.001"
   "Annual Report.doc, Budget Plan.xls"      => "Annual Report.doc | Budget Plan.xls"
@@ -64,6 +64,7 @@ table Piece | text: Str {
   drive     | "C:\\"
   quote     | "\""
   bracket   | "("
+  closing   | ")"
   clipped   | "A~1"
 }
 
