@@ -516,6 +516,17 @@ test "half of a pair of brackets isn't part of a name" with scenarios {
   )
 }
 
+test "a list in quotes isn't one name" with scenarios {
+  expect_report(
+    [("in/ANNUAL~1.DOC", ""), ("in/DISKS.CSV", `Disk 1,"Annual Report.doc, Budget Plan.doc"`)],
+    [
+      "restored ANNUAL~1.DOC -> Annual Report.doc",
+      "    DISKS.CSV, line 1: name, folder",
+      "1 of 1 clipped name restored",
+    ],
+  )
+}
+
 test "catalogs can be outside the tree" with scenarios {
   with_files(
     [
