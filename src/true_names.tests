@@ -51,3 +51,24 @@ test "a name keeps a bracket that was never closed or opened" {
   name = each("Annual Report (draft.doc", "Annual Report 1) draft.doc")
   expect_name("ANNUAL~1.DOC", "{name}{each("", "  (3 bytes)")}", name)
 }
+
+table Listed | file: Str      | long: Str {
+  report     | "ANNUAL~1.DOC" | "Annual Report.doc"
+  shouted    | "BUDGET~1.DOC" | "BUDGET PLAN.DOC"
+  page       | "HOMEPA~1.HTM" | "Home page.html"
+  song       | "YELLOW~1.MP3" | "Yellow Submarine.mp3"
+}
+
+test "every name of a list comes back, in quotes or not" (drawn: List<Listed>) {
+  names = Set.of(drawn).keys()
+  quote = each("", "\"")
+  line = "Disk A,{quote}{names.map(name => name.long).join(each(", ", "; ", ",", ";"))}{quote}"
+  expect restore(names.map(name => name.file), line)
+    == Map.of(names, name => (Text(name.file), Text(name.long)))
+}
+
+test "a name in quotes keeps its own dots and commas" {
+  name =
+    each("Annual trip, St.Ives, 1997.doc", "Annual plan v1.2, final.doc", "Annual R.E.M, live.doc")
+  expect_name("ANNUAL~1.DOC", "\"{name}\"", name)
+}
