@@ -207,8 +207,20 @@ fn scan_field(text: Str) -> List<Span> {
   spans
 }
 
-// Quotes show just where a path starts, so nothing has to be guessed.
+// Whether text ends in something that's surely an extension, unlike St.Ives, v1.2 or R.E.M.
+fn ends_with_extension(text: Str) -> Bool {
+  (_, some(extension)) = text.cut_last('.') else return false
+  3 <= extension.size <= 4
+    and extension[0].is_letter()
+    and extension.bytes.all(is_word_byte)
+    and (extension == extension.lower_ascii() or extension == extension.upper_ascii())
+}
+
+const list_marks = ascii_set(",;")
+
+// Quotes show just where a path starts, so nothing has to be guessed, unless they hold a list.
 fn is_one_path(quoted: Str) -> Bool {
+  if quoted.split_in(list_marks).list().count(ends_with_extension) > 1 { return false }
   if quoted.find_last('.') is some(dot) {
     extension_end(quoted, dot) == quoted.size
   } else {
