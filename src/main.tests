@@ -242,6 +242,22 @@ test "a line's name is what follows its clipped name, in either case" with scena
   )
 }
 
+test "a comma after a clipped name doesn't glue it to what follows" with scenarios {
+  expect_report(
+    [
+      ("in/ANNUAL~1.DOC", "words"),
+      ("in/PROGRA~1/GAME.DAT", "data"),
+      ("in/LIST.TXT", "ANNUAL~1, Annual Report.doc\nC:\\PROGRA~1, created\n"),
+    ],
+    [
+      "restored ANNUAL~1.DOC -> Annual Report.doc",
+      "    LIST.TXT, line 1: name, folder",
+      "kept PROGRA~1: no long name found",
+      "1 of 2 clipped names restored",
+    ],
+  )
+}
+
 test "a log's remark after a clipped path doesn't name the folder" with scenarios {
   expect_report(
     [
