@@ -72,3 +72,12 @@ test "a name in quotes keeps its own dots and commas" {
     each("Annual trip, St.Ives, 1997.doc", "Annual plan v1.2, final.doc", "Annual R.E.M, live.doc")
   expect_name("ANNUAL~1.DOC", "\"{name}\"", name)
 }
+
+test "a name comes back without the clipped name in front, whatever parts the two" {
+  name = each("Annual Report.doc", "1997 Annual Report.doc")
+  file = if name.starts_with("1") { "1997AN~1.DOC" } else { "ANNUAL~1.DOC" }
+  clipped = each(file, file.cut('.').0, "an3f2c~1")
+  joint = each(" ", "\t", ",", ", ", ";", "; ", " , ", ": ", "\u{a0}", "\u{a0}\u{a0}")
+  (before, after) = each(("", ""), ("\"", "\""), ("Disk A,", ",3"), ("See ", "."))
+  expect_name(file, "{before}{clipped}{joint}{name}{after}", name)
+}
