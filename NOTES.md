@@ -4,8 +4,9 @@
 - **Is a clipped name skipped in the middle of a path too?** It may be where a log's path ends, and
   `C:\GAMES\SPACEG~1 installed` shouldn't rename `INSTAL~1`. So after a slash, we read what follows
   as a name only if it has an extension or shortens to that word, as `SPACEG~1 Space Game` does.
-- **Should rule 8 cover a comma too?** The line `ANNUAL~1, Annual Report.doc` gives that whole text
-  as the name, since no space follows the clipped name directly. We've left it as the rule has it.
+- **May rule 8 cover a comma and a semicolon?** You asked for a space. We've added these and a hard
+  space, so that `ANNUAL~1, Annual Report.doc` gives `Annual Report.doc`. The price is a real name
+  such as `REPORT~1.DOC,v`. Other marks are left alone, since `ANNUAL~1-old.doc` is likely real.
 
 ## Rules that must always hold
 1. My recovered files are never changed, and nothing that I already have is overwritten.
@@ -15,7 +16,7 @@
 5. An entry with equally good candidates keeps its short name.
 6. Every restored name comes with the place where it was found.
 7. The copy has every file, byte for byte, or there's no copy.
-8. No restored name begins with a clipped name and a space.
+8. No restored name begins with a clipped name and a space, a comma or a semicolon.
 
 ## Other rules that a user would notice
 - A mention is about the entries that it fits best in the whole tree, so one disk's list doesn't

@@ -42,9 +42,9 @@ failure. The report comes first, so after a 2 it's only a plan.
 Text can be UTF-8, UTF-16, Windows-1252 or DOS code page 850.
 
 A clipped name in front of a name is skipped, so `ANNUAL~1 Annual Report.doc` gives
-`Annual Report.doc`. A name whose first word is a clipped name, followed by a space, is never a
-candidate. So a file that really was called `LETTER~1 copy.doc` can't get its name back.
-`Copy of LETTER~1.DOC` and `REPORT~1.DOC.bak` can.
+`Annual Report.doc`. A name whose first word is a clipped name, followed by a space, a comma or a
+semicolon, is never a candidate. So a file that really was called `LETTER~1 copy.doc` can't get its
+name back. `Copy of LETTER~1.DOC` and `REPORT~1.DOC.bak` can.
 
 ## The shortening rule
 It's that of Windows 95. The hashed names of Windows NT, such as `AN3F2C~1.DOC`, stay short.
@@ -86,8 +86,8 @@ with 8,400 files, in three such groups, took 3 s, and 1,000 disks with 28,000 to
   have gone. Finding and scoring the candidates, and that each match reaches the plan, are only
   tested.
 - A name that's empty, is `.` or `..`, or has a slash never counts as shortening to anything.
-- No restored name begins with a clipped name and a space. What counts as a clipped name, and
-  reading what follows one, are only tested.
+- No restored name begins with a clipped name and a space, a comma or a semicolon. Recognizing such
+  a beginning, and reading what follows it, are only tested.
 - No file is written except by the step that saves the copy. That step runs only if COPY was given,
   and only after a write to standard output has succeeded. That this is the report is only tested.
 

@@ -1,4 +1,5 @@
 // The references in a line of no known format, with a size if the line seems to give one.
+import unicode
 import ./file_types
 import ./listings
 import ./references { Reference, SizeClue }
@@ -55,13 +56,20 @@ fn may_have_stray_letters(name: Str) -> Bool {
     and file_types.of_extension(extension) is none
 }
 
-// Curly quotes are quotes, and the lines that TREE draws part columns.
+fn parts_thousands(before: Str, after: Str) -> Bool {
+  before.bytes is [.., '0'..='9']
+    and (after.bytes.find_where(byte => not byte.is_digit()) else after.size) == 3
+}
+
+// Curly quotes are quotes, the lines that TREE draws part columns, and a hard space is a space
+// unless it's inside a number.
 fn with_plain_marks(line: Str) -> Text {
   if line.is_ascii() { return line }
   var plain = ""
-  for c in line.chars {
+  for (at, c) in unicode.char_indices(line) {
     plain.push_char(match c {
       '“' | '”' => '"'
+      '\u{a0}' if not parts_thousands(plain, line[at + c.utf8_size()..]) => ' '
       '\u{2500}'..='\u{259f}' | '•' => '|'
       else => c
     })

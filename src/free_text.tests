@@ -2,6 +2,7 @@ fn size_in(line: Str) -> SizeClue { references_in(line, is_binary: false)[0].siz
 
 test size_in {
   "Annual Report.doc   19,456   03-14-97  2:15p"    => :stated(19456)
+  "Annual Report.doc\u{a0}19\u{a0}456"              => :stated(19456)
   "Annual Report.doc\t19456"                        => :stated(19456)
   "Annual Report.doc,19456"                         => :stated(19456)
   `"Annual Report.doc","19,456"`                    => :stated(19456)

@@ -40,9 +40,9 @@ fn strip_root(path: Str) -> (Str, Bool) {
 // Further along a path, a clipped name may be the end of it, as in "C:\GAMES\SPACEG~1 installed".
 // So what follows one is a name only if it has an extension, or shortens to it.
 fn name_in_step(step: Str) -> Str {
-  if not short_names.starts_with_clipped(step) { return step }
+  clipped = short_names.leading_clipped(step) else return step
   rest = short_names.skip_clipped(step)
-  if rest.has('.') or short_names.shortens_to(rest, step.cut(' ').0) { rest } else { step }
+  if rest.has('.') or short_names.shortens_to(rest, clipped) { rest } else { step }
 }
 
 // Reads a whole path, as DOS, Windows, Unix or a URL spells it, without any clipped names that

@@ -79,15 +79,30 @@ pub fn Clipped.with_longer_numbers(self) -> List<Clipped> {
   forms
 }
 
-// Whether the first word is a clipped name, and a space follows it.
-pub fn starts_with_clipped(text: Str) -> Bool {
-  text.cut(' ') is (word, some(_)) and Clipped.read(word) is not none
+// What may part a clipped name from the name after it.
+fn is_separator(c: Char) -> Bool { c is ' ' | '\u{a0}' | ',' | ';' }
+
+// Returns the first word, if it's a clipped name and a separator follows it.
+pub fn leading_clipped(text: Str) -> Str? {
+  var end = 0
+  for c in text.chars {
+    if is_separator(c) { break }
+    end += c.utf8_size()
+  }
+
+  if end < text.size and Clipped.read(text[..end]) is not none { text[..end] } else { none }
 }
 
-// Returns what follows any such words at the start of `text`, and the spaces after them.
+pub fn starts_with_clipped(text: Str) -> Bool { leading_clipped(text) is not none }
+
+// Returns what follows any such words at the start of `text`, and the separators after them.
 pub fn skip_clipped(text: Str) -> Str {
   var rest = text
-  while starts_with_clipped(rest) { rest = (rest.cut(' ').1 else "").trim_start() }
+  while leading_clipped(rest) is some(word) {
+    rest = rest[word.size..]
+    while rest.decode_char(0) is some((c, size)) and is_separator(c) { rest = rest[size..] }
+  }
+
   rest
 }
 
