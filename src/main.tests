@@ -543,6 +543,18 @@ test "a list in quotes isn't one name" with scenarios {
   )
 }
 
+test "a name that begins with a number doesn't also name another file" with scenarios {
+  expect_report(
+    [("in/1996BU~1.XLS", ""), ("in/BUDGET~1.XLS", ""), ("in/LIST.TXT", "1996 Budget Plan.xls")],
+    [
+      "restored 1996BU~1.XLS -> 1996 Budget Plan.xls",
+      "    LIST.TXT, line 1: name, folder",
+      "kept BUDGET~1.XLS: no long name found",
+      "1 of 2 clipped names restored",
+    ],
+  )
+}
+
 test "catalogs can be outside the tree" with scenarios {
   with_files(
     [
