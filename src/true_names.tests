@@ -81,3 +81,27 @@ test "a name comes back without the clipped name in front, whatever parts the tw
   (before, after) = each(("", ""), ("\"", "\""), ("Disk A,", ",3"), ("See ", "."))
   expect_name(file, "{before}{clipped}{joint}{name}{after}", name)
 }
+
+table Numbered | file: Str              | path: Str {
+  bare         | "BUDGET~1.XLS"         | "Budget Plan.xls"
+  other        | "BUDGET~1.XLS"         | "Budget Draft.xls"
+  dated        | "1996BU~1.XLS"         | "1996 Budget Plan.xls"
+  counted      | "01-BUD~1.XLS"         | "01 - Budget Plan.xls"
+  bracketed    | "(2)BUD~1.XLS"         | "(2) Budget Plan.xls"
+  unclipped    | "1997 Budget Plan.xls" | "1997 Budget Plan.xls"
+  bare_folder  | "OLDLET~1/A.TXT"       | `Old Letters\A.TXT`
+  dated_folder | "1996OL~1/A.TXT"       | `1996 Old Letters\A.TXT`
+}
+
+test "a list names the files that it lists, and no others" (drawn: List<(Numbered, Bool)>) {
+  bullet = each("", "- ", "7. ")
+  var list = "", expected = Map<Text, Text>()
+  on_disk = Map.of(drawn, ((name, is_listed)) => (Text(name.file), (name, is_listed)))
+  for file, (name, is_listed) in on_disk {
+    if not is_listed { continue }
+    list.add("{bullet}{name.path}\n")
+    if file.has('~') { expected[file.cut('/').0] = name.path.cut('\\').0 }
+  }
+
+  expect restore(on_disk.keys().map(file => file[..]), list) == expected
+}
