@@ -60,6 +60,12 @@ pub fn Candidates.add(
   text_folder: EntryId,
   citation: Citation,
 ) {
+  // "1996 Budget.xls" isn't about BUDGET~1.XLS if the tree has a 1996BU~1.XLS.
+  if reference.lead is some(lead)
+      and lead.longer_names().any(name => not tree.labels_for(name).is_empty()) {
+    return
+  }
+
   path = reference.folders + [reference.name]
   for at, spelling in path {
     if not tree.has_clipped(spelling) or short_names.starts_with_clipped(spelling) { continue }

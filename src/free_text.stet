@@ -2,7 +2,7 @@
 import unicode
 import ./file_types
 import ./listings
-import ./references { Reference, SizeClue }
+import ./references { Lead, Reference, SizeClue }
 import ./short_names
 import ./spans { Span }
 
@@ -92,6 +92,17 @@ fn sized_paths(line: Str, paths: [Span]) -> List<Span> {
   guesses.filter(path => path.start <= line.size - rest.size + first_letter)
 }
 
+// The text without letters that earlier guesses at the same path's start have in front of it.
+fn lead_of(line: Str, path: Span, earlier: [Span]) -> Str? {
+  var start = path.start
+  for guess in reverse earlier {
+    if guess.end != path.end or not spans.has_no_letters(line[guess.start..start]) { break }
+    start = guess.start
+  }
+
+  if start < path.start { line[start..path.start] } else { none }
+}
+
 const path_marks = ascii_set("./\\")
 
 pub fn references_in(original: Str, is_binary: Bool) -> List<Reference> {
@@ -105,10 +116,17 @@ pub fn references_in(original: Str, is_binary: Bool) -> List<Reference> {
     :unknown
   }
 
-  paths.filter_map(path => {
-    var reference = try Reference.of_path(line[path.start..path.end])
-    if is_binary and may_have_stray_letters(reference.name) { return none }
+  var found = List<Reference>()
+  for at, path in paths {
+    var reference = Reference.of_path(line[path.start..path.end]) else continue
+    if is_binary and may_have_stray_letters(reference.name) { continue }
     if reference.name.has('.') and sized.has(path) { reference.size = size }
-    some(reference)
-  })
+    if lead_of(line, path, earlier: paths[..at]) is some(text) {
+      reference.lead = Lead { text, first_name: reference.folders.first() else reference.name }
+    }
+
+    found.push(reference)
+  }
+
+  found
 }

@@ -55,7 +55,7 @@ fn Reader.under_heading(self, reference: Reference) -> Reference? {
   placed = try Reference.of_path("{@folder}/{reference.path()}", kind: reference.kind)
   folder_count = placed.folders.size - reference.folders.count(name => name != "..")
   heading = Heading { position: @heading_position, folder_count }
-  Reference { ..placed, size: reference.size, heading }
+  Reference { ..placed, size: reference.size, heading, lead: reference.lead }
 }
 
 fn row_reference(row: Row) -> Reference? {

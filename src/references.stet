@@ -13,6 +13,19 @@ pub type SizeClue = unknown | possible(Int) | stated(Int)
 // The heading that a row is listed under. The first folders of the row's path are written there.
 pub data Heading { position: Position, folder_count: Int }
 
+// A number or a bullet in front of a path, which may really be part of the path's first name.
+pub data Lead { text: Text, first_name: Text }
+
+// What that name would be with each of the lead's words as its start.
+pub fn Lead.longer_names(self) -> List<Text> {
+  var names = List<Text>()
+  for at in 0..@text.size {
+    if at == 0 or @text[at - 1] == ' ' { names.push("{@text[at..]}{@first_name}") }
+  }
+
+  names
+}
+
 pub data Reference {
   is_rooted: Bool,      // The path starts at the top of some disk, and not beside the text.
   folders: List<Text>,  // ".." can only come first.
@@ -20,6 +33,7 @@ pub data Reference {
   kind: Kind? = none,  // none if the text doesn't say
   size: SizeClue = :unknown,
   heading: Heading? = none,
+  lead: Lead? = none,
 }
 
 pub fn starts_with_drive(path: Str) -> Bool {

@@ -24,6 +24,10 @@ data Field { start: Size, end: Size, is_quoted: Bool }
 
 fn is_digit_at(text: Str, at: Int) -> Bool { text.get(at) is some(byte) and byte.is_digit() }
 
+pub fn has_no_letters(text: Str) -> Bool {
+  text.is_ascii() and not text.bytes.any(byte => byte.is_letter())
+}
+
 fn ends_field(line: Str, at: Size, is_quoted: Bool) -> Bool {
   match line[at] {
     ':' => line.get(at + 1) is not some('\\' | '/')
@@ -130,10 +134,9 @@ fn Scan.pass_word(edit self, word: Str, word_start: Size) {
     return
   }
 
-  has_no_letters = word.is_ascii() and word.bytes.count(byte => byte.is_letter()) == 0
-  if is_digit_at(word, 0) and (word.has(':') or (word.has('/') and has_no_letters)) {
+  if is_digit_at(word, 0) and (word.has(':') or (word.has('/') and has_no_letters(word))) {
     self = Scan.from(next)  // It's a time or a date.
-  } else if @starts.is_empty() or (has_no_letters and @starts.last()?.at == word_start) {
+  } else if @starts.is_empty() or (has_no_letters(word) and @starts.last()?.at == word_start) {
     @may_start(Start { at: next })  // It's the end of another name, a bullet or a number.
   } else if word.size <= 6 and sentence_words.has(word.lower_ascii()) {
     @last_sentence_word = word_start
