@@ -555,6 +555,23 @@ test "a name that begins with a number doesn't also name another file" with scen
   )
 }
 
+test "a web page's escapes don't end up in a name" with scenarios {
+  expect_report(
+    [
+      ("in/INDEX.HTM", "<li>Menu du caf&eacute;.doc\n<a href=\"Photos%20d'%E9t%E9.htm\">"),
+      ("in/MENUDU~1.DOC", ""),
+      ("in/PHOTOS~1.HTM", ""),
+    ],
+    [
+      "restored MENUDU~1.DOC -> Menu du café.doc",
+      "    INDEX.HTM, line 1: name, folder",
+      "restored PHOTOS~1.HTM -> Photos d'été.htm",
+      "    INDEX.HTM, line 2: name, folder",
+      "2 of 2 clipped names restored",
+    ],
+  )
+}
+
 test "catalogs can be outside the tree" with scenarios {
   with_files(
     [
