@@ -105,3 +105,38 @@ test "a list names the files that it lists, and no others" (drawn: List<(Numbere
 
   expect restore(on_disk.keys().map(file => file[..]), list) == expected
 }
+
+// A character, and the ways in which a page's text and its links could spell it.
+table Mark   | plain: Str | in_text: Str             | in_link: Str {
+  space      | " "        | "&nbsp; &#32;"           | "%20"
+  accent     | "é"        | "&eacute; &#233; &#xE9;" | "%E9 %C3%A9 %e9 &eacute;"
+  apostrophe | "’"        | "&rsquo; &#146;"         | "%92 %E2%80%99"
+  ampersand  | "&"        | "&amp; &#38;"            | "%26 &amp;"
+  plus       | "+"        | "+ &#43;"                | "+ %2B"
+  percent    | "%"        | "% &#37;"                | "% %25"
+}
+
+test "a name comes back from a web page, however it's escaped" {
+  mark = each(Mark.all)
+  (gap, escaped_gap) = each(("", ""), (" ", "%20"))
+  line = if each(false, true) {
+    (before, after) =
+      each((`<a href="`, `">`), ("<IMG SRC=", ">"), ("<a href = 'http://host/", "'>"))
+    "{before}Annual{escaped_gap}X{each(mark.in_link.words().list())}Z.doc{after}"
+  } else {
+    "<td>Annual{gap}X{each(mark.in_text.words().list())}Z.doc</td>"
+  }
+
+  expect_name("ANNUAL~1.DOC", line, "Annual{gap}X{mark.plain}Z.doc")
+}
+
+test "what only looks like an escape stays in a name" {
+  name = each("Annual R&D; final.doc", "Annual cut&copy.doc", "Annual10%fat.doc")
+  expect_name("ANNUAL~1.DOC", name, name)
+}
+
+test "a listing's names aren't escaped" {
+  name = each("Annual%20Report.doc", "Annual Q&amp;A.doc")
+  heading = each("", "Directory of A:\\\n")
+  expect_name("ANNUAL~1.DOC", "{heading}03/14/1997  02:15 PM  3 {name}", name)
+}
