@@ -1,8 +1,9 @@
 // The references in a line of no known format, with a size if the line seems to give one.
+import html
 import unicode
 import ./file_types
 import ./listings
-import ./references { Lead, Reference, SizeClue }
+import ./references { Escaping, Lead, Reference, SizeClue }
 import ./short_names
 import ./spans { Span }
 
@@ -56,6 +57,33 @@ fn may_have_stray_letters(name: Str) -> Bool {
     and file_types.of_extension(extension) is none
 }
 
+// Decodes &eacute; and &#233;. Unlike a browser it wants the semicolon, since the text may not be a
+// web page at all.
+fn without_entities(line: Str) -> Text {
+  pieces = line.split('&').list()
+  var plain = Text(pieces[0])
+  for piece in pieces[1..] {
+    if piece.cut(';') is (name, some(rest))
+        and (name.starts_with("#") or html.entity(name) is not none) {
+      plain.add("{html.unescape("&{name};")}{rest}")
+    } else {
+      plain.add("&{piece}")
+    }
+  }
+
+  plain
+}
+
+const attribute_marks = ascii_set(" =\"'")
+
+// A path is a URL if it's the target of a link or a picture.
+fn escaping_after(before: Str) -> Escaping {
+  end = before.bytes.find_last_where(byte => not attribute_marks.has(byte)) else return :unknown
+  attribute = before.bytes[..end + 1]
+  is_link = ["href", "src"].any(name => attribute.last_items(name.size).equals_no_case_ascii(name))
+  if is_link and before.bytes[end + 1..].has('=') { :url } else { :unknown }
+}
+
 fn parts_thousands(before: Str, after: Str) -> Bool {
   before.bytes is [.., '0'..='9']
     and (after.bytes.find_where(byte => not byte.is_digit()) else after.size) == 3
@@ -107,7 +135,7 @@ const path_marks = ascii_set("./\\")
 
 pub fn references_in(original: Str, is_binary: Bool) -> List<Reference> {
   if original.find_in(path_marks) is none { return [] }
-  line = with_plain_marks(original).replace("&amp;", "&")
+  line = with_plain_marks(without_entities(original))
   paths = spans.find(line)
   sized = sized_paths(line, paths)
   size: SizeClue = if not is_binary and not sized.is_empty() and paths.last() is some(last) {
@@ -118,7 +146,8 @@ pub fn references_in(original: Str, is_binary: Bool) -> List<Reference> {
 
   var found = List<Reference>()
   for at, path in paths {
-    var reference = Reference.of_path(line[path.start..path.end]) else continue
+    escaping = escaping_after(line[..path.start])
+    var reference = Reference.of_path(line[path.start..path.end], escaping: escaping) else continue
     if is_binary and may_have_stray_letters(reference.name) { continue }
     if reference.name.has('.') and sized.has(path) { reference.size = size }
     if lead_of(line, path, earlier: paths[..at]) is some(text) {

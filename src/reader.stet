@@ -38,7 +38,7 @@ fn Reader.read_catalog(edit self, line: Str, position: Position) -> List<Referen
   if listings.parse_heading(line) is some(folder) {
     @folder = folder
     @heading_position = position
-    return listed(Reference.of_path(folder, kind: :folder))
+    return listed(Reference.of_path(folder, kind: :folder, escaping: :literal))
   }
 
   found = if listings.parse_row(line) is some(row) {
@@ -52,14 +52,15 @@ fn Reader.read_catalog(edit self, line: Str, position: Position) -> List<Referen
 
 fn Reader.under_heading(self, reference: Reference) -> Reference? {
   if reference.is_rooted or @folder == "." { return reference }
-  placed = try Reference.of_path("{@folder}/{reference.path()}", kind: reference.kind)
+  placed =
+    try Reference.of_path("{@folder}/{reference.path()}", kind: reference.kind, escaping: :literal)
   folder_count = placed.folders.size - reference.folders.count(name => name != "..")
   heading = Heading { position: @heading_position, folder_count }
   Reference { ..placed, size: reference.size, heading, lead: reference.lead }
 }
 
 fn row_reference(row: Row) -> Reference? {
-  var reference = try Reference.of_path(row.name, kind: row.kind)
+  var reference = try Reference.of_path(row.name, kind: row.kind, escaping: :literal)
   if row.size is some(size) { reference.size = :stated(size) }
   reference
 }

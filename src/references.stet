@@ -1,4 +1,5 @@
 // What a line of text says about one file or folder.
+import ./code_pages { CodePage }
 import ./lines { Position }
 import ./short_names
 import ./tree { Kind }
@@ -59,13 +60,27 @@ fn name_in_step(step: Str) -> Str {
   if rest.has('.') or short_names.shortens_to(rest, clipped) { rest } else { step }
 }
 
+// Whether a path has a URL's escapes, such as %20.
+pub type Escaping = literal | url | unknown
+
+// Browsers of the time escaped the bytes of Windows, and later ones those of UTF-8.
+fn unescaped(path: Str, escaping: Escaping) -> Text {
+  looks_escaped = path.contains("://") or (path.contains("%20") and not path.has(' '))
+  if escaping == :literal or (escaping == :unknown and not looks_escaped) { return path }
+  bytes = path.bytes.percent_decode_lenient()
+  if bytes.utf8() is some(text) { text } else { CodePage.windows_1252.decode(bytes) }
+}
+
 // Reads a whole path, as DOS, Windows, Unix or a URL spells it, without any clipped names that
 // stand in front of it. Returns none if it names nothing.
-pub fn Reference.of_path(text: Str, kind: Kind? = none) -> Reference? {
+pub fn Reference.of_path(
+  text: Str,
+  kind: Kind? = none,
+  escaping: Escaping = :unknown,
+) -> Reference? {
   path = short_names.skip_clipped(text)
   if path.size > max_path_bytes { return none }
-  is_encoded = path.contains("://") or (path.contains("%20") and not path.has(' '))
-  plain: Text = if is_encoded { path.percent_decode() else Text(path) } else { path }
+  plain = unescaped(path, escaping)
   (below_root, is_rooted) = strip_root(plain)
   var folders = List<Text>()
   for written in below_root.split_in(slashes) {
