@@ -572,6 +572,24 @@ test "a web page's escapes don't end up in a name" with scenarios {
   )
 }
 
+test "a curly apostrophe and a capital umlaut are read in their own code pages" with scenarios {
+  expect_report(
+    [
+      ("in/A.TXT", concat(["Letter to O", [0x92], "Brien.doc"])),
+      ("in/B.TXT", concat(["Kosten ", [0x9a], "bersicht.xls"])),
+      ("in/KOSTEN~1.XLS", ""),
+      ("in/LETTER~1.DOC", ""),
+    ],
+    [
+      "restored KOSTEN~1.XLS -> Kosten Übersicht.xls",
+      "    B.TXT, line 1: name, folder",
+      "restored LETTER~1.DOC -> Letter to O’Brien.doc",
+      "    A.TXT, line 1: name, folder",
+      "2 of 2 clipped names restored",
+    ],
+  )
+}
+
 test "catalogs can be outside the tree" with scenarios {
   with_files(
     [
