@@ -2,6 +2,7 @@
 // people and programs did, and expect just those names back.
 import io
 import system { FakeDisk }
+import ./code_pages { CodePage }
 import ./gather
 import ./plan { Plan }
 import ./source { Source }
@@ -139,4 +140,31 @@ test "a listing's names aren't escaped" {
   name = each("Annual%20Report.doc", "Annual Q&amp;A.doc")
   heading = each("", "Directory of A:\\\n")
   expect_name("ANNUAL~1.DOC", "{heading}03/14/1997  02:15 PM  3 {name}", name)
+}
+
+type Words = List<Size> where 1 <= it.size <= 4
+
+fn expect_words(code_page: CodePage, known: Str, drawn: Words, before: Str) {
+  words = known.words().list()
+  name = "Annual {drawn.map(at => words[at % words.size]).join(" ")}.doc"
+  chars = code_page.decode(List.filled_by(256, byte => u8(byte))).char_list()
+  bytes = name.char_list().map(c => u8(chars.find(c) else panic("{c} isn't in the code page")))
+  expect_name("ANNUAL~1.DOC", concat([before, bytes]), name)
+}
+
+test "everyday words come back from a list in the code page of Windows" (drawn: Words) {
+  known = "café école Straße Größe für Übersicht Ärzte château Málaga señor São Færøerne Œuvre "
+    + "Škoda Miloš O’Brien I’m CD’s Bob’s BOB’S l’été ‘best’ Paris–Rome – Pepsi™ £5"
+  expect_words(:windows_1252, known, drawn, before: "")
+}
+
+const dos_words = "café Größe für Übersicht Ärzte MÜLLER château août señor blåbær æble voilà"
+
+test "everyday words come back from a list in the code page of DOS" (drawn: Words) {
+  expect_words(:dos_850, dos_words, drawn, before: "")
+}
+
+test "so do those that read as well in either, from the output of DIR" (drawn: Words) {
+  before = "Directory of A:\\\n03/14/1997  02:15 PM  3 "
+  expect_words(:dos_850, "{dos_words} Straße LÆSMIG São Álbum île", drawn, before)
 }
