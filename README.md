@@ -39,7 +39,9 @@ failure. The report comes first, so after a 2 it's only a plan.
   of a name is a guess, so look at the line that's cited.
 - Strings inside binary files, such as shortcuts and documents. Archives aren't unpacked.
 
-Text can be UTF-8, UTF-16, Windows-1252 or DOS code page 850.
+Text can be UTF-8, UTF-16, Windows-1252 or DOS code page 850. The last two are told apart by a guess,
+and a few letters read as well in either. So check the accents of a name from a DOS list that isn't
+the output of `DIR`: `Straße` can come back as `Straáe`.
 
 A clipped name in front of a name is skipped, so `ANNUAL~1 Annual Report.doc` gives
 `Annual Report.doc`. A name whose first word is a clipped name, followed by a space, a comma or a
