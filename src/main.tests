@@ -590,6 +590,36 @@ test "a curly apostrophe and a capital umlaut are read in their own code pages" 
   )
 }
 
+test "the headings of ls -lR needn't begin with a dot" with scenarios {
+  listing = """
+    HOME:
+    total 4
+    -rw-r--r-- 1 ann users 3 Mar 14  1997 Letter to Ann.doc
+
+    WORK:
+    total 4
+    -rw-r--r-- 1 ann users 3 Mar 14  1997 Letter to Bob.doc
+    """
+
+  expect_report(
+    [("in/HOME/LETTER~1.DOC", "ann"), ("in/LIST.TXT", listing), ("in/WORK/LETTER~1.DOC", "bob")],
+    [
+      "restored HOME/LETTER~1.DOC -> Letter to Ann.doc",
+      "    LIST.TXT, line 3: name, size, folder",
+      "restored WORK/LETTER~1.DOC -> Letter to Bob.doc",
+      "    LIST.TXT, line 7: name, size, folder",
+      "2 of 2 clipped names restored",
+    ],
+  )
+}
+
+test "a row of ls -l with no group keeps its name's first word" with scenarios {
+  expect_report(
+    [("in/LETTER~1/A", ""), ("in/LIST.TXT", "drwxr-xr-x 2 ann 512 Mar 14  1997 Old Letters Home")],
+    ["kept LETTER~1: no long name found", "0 of 1 clipped name restored"],
+  )
+}
+
 test "catalogs can be outside the tree" with scenarios {
   with_files(
     [
