@@ -168,3 +168,37 @@ test "so do those that read as well in either, from the output of DIR" (drawn: W
   before = "Directory of A:\\\n03/14/1997  02:15 PM  3 "
   expect_words(:dos_850, "{dos_words} Straße LÆSMIG São Álbum île", drawn, before)
 }
+
+test "a tree comes back from ls -lR, whatever its operands and columns" {
+  (first, second) =
+    each(("Old Letters", "WORK"), ("./Old Letters", "./WORK"), ("/Old Letters", "/WORK"))
+  owner = each("ann users", "ann", "", "ann Domain Users", "501 20", "ann 20")
+  date = each(
+    "Mar 14  1997",
+    "Mar  4 14:15",
+    "14. Mär 1997",
+    "1997-03-14 14:15",
+    "1997-03-14 14:15:00.000000000 +0100",
+  )
+
+  listing = """
+    {first}:
+    total 8
+    -rw-r--r-- 1 {owner} 3 {date} Letter to Ann.doc
+    drwxr-xr-x 2 {owner} 4096 {date} AM Radio Shows
+
+    {second}:
+    total 4
+    -rw-r--r-- 1 {owner} 3 {date} Letter to Bob.doc
+    """
+
+  files: [Str] = [
+    "OLDLET~1/LETTER~1.DOC", "OLDLET~1/AMRADI~1/A", "OLDLET~1/RADIOS~1/A", "WORK/LETTER~1.DOC",
+  ]
+  expect restore(files, listing) == Map.of_pairs([
+    ("OLDLET~1", "Old Letters"),
+    ("OLDLET~1/AMRADI~1", "AM Radio Shows"),
+    ("OLDLET~1/LETTER~1.DOC", "Letter to Ann.doc"),
+    ("WORK/LETTER~1.DOC", "Letter to Bob.doc"),
+  ])
+}
