@@ -43,6 +43,8 @@
   Nor is one like .partial-tree-of-COPY, which no copy can hold.
 - An accented letter stays accented when it's clipped. A name on disk that isn't UTF-8 is read in
   an old code page, and keeps its bytes if it stays short.
+- A line that ends with a colon is a heading of `ls` if it begins with `./` or `/`, or if `total`
+  and a number come next.
 - A `--catalog` is read as if it lay at the top of FOLDER.
 - A cited byte is where the string that holds the name begins, counted from 0. The name may be
   escaped there, as in `Q&amp;A%20list.htm`. A folder in a listing's heading is cited at the

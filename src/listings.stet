@@ -40,7 +40,14 @@ fn skip_timestamp(text: Str) -> Str? {
   (time, after_time) = first_word(after_date)
   if not is_time(time) or not is_date(date) { return none }
   (word, rest) = first_word(after_time)
-  if word is "AM" | "PM" and time[time.size - 1].is_digit() { rest } else { after_time }
+
+  // After a wider gap, as unzip -l leaves, AM is the first word of a name.
+  is_next_to_time = after_date.size == time.size + 1 + after_time.size
+  if word is "AM" | "PM" and time[time.size - 1].is_digit() and is_next_to_time {
+    rest
+  } else {
+    after_time
+  }
 }
 
 fn row(size_column: Str, name: Str) -> Row? {
@@ -74,19 +81,46 @@ fn windows_nt_row(line: Str) -> Row? {
   row(size_column, if has_both { long_name } else { names })
 }
 
+fn is_number(word: Str) -> Bool { word.trim_suffix(".").parse_digits(10) is not none }
+
+// Returns what follows a date of ls at the start of `text`. That's "Mar 14 1997", with the day
+// first or a time for the year, or "1997-03-14 14:15", which may have nanoseconds and a zone.
+fn skip_unix_date(text: Str) -> Str? {
+  (first, after_first) = first_word(text)
+  (second, after_second) = first_word(after_first)
+  (third, after_third) = first_word(after_second)
+  if is_date(first) and is_time(second) {
+    return if second.has('.') { after_third } else { after_second }
+  }
+
+  has_day = is_number(first) != is_number(second) and not is_date(second)
+  if has_day and (is_time(third) or (third.size == 4 and is_number(third))) {
+    after_third
+  } else {
+    none
+  }
+}
+
 // -rw-r--r-- 1 ann users 19456 Mar 14  1997 Annual Report.doc
+// The owner and the group may be missing or have spaces, so the size is known by the date after it.
 fn unix_row(line: Str) -> Row? {
   (mode, after_mode) = first_word(line)
   if mode.size < 10 or mode[0] is not 'd' | '-' or mode[1] is not 'r' | '-' { return none }
-  var rest = after_mode
-  for _ in 0..3 { rest = first_word(rest).1 }
-  (size_column, dated) = first_word(rest)
-  name = skip_timestamp(dated) else first_word(first_word(first_word(dated).1).1).1
-  row(if mode[0] == 'd' { "<DIR>" } else { size_column }, name)
+  var rest = first_word(after_mode).1
+  while not rest.is_empty() {
+    (word, after) = first_word(rest)
+    if word[0].is_digit() and skip_unix_date(after) is some(name) {
+      return row(if mode[0] == 'd' { "<DIR>" } else { word }, name)
+    }
+
+    rest = after
+  }
+
+  none
 }
 
 pub fn parse_row(line: Str) -> Row? {
-  windows_95_row(line) else windows_nt_row(line) else unix_row(line)
+  unix_row(line) else windows_95_row(line) else windows_nt_row(line)
 }
 
 const headings: List<Text> = [
@@ -101,4 +135,11 @@ pub fn parse_heading(line: Str) -> Str? {
 
   path = try line.strip_suffix(":")
   if path == "." or path.starts_with("./") or path.starts_with("/") { path } else { none }
+}
+
+// Whether this is the line that ls -l prints under each heading, such as "total 12".
+pub fn is_total(line: Str) -> Bool {
+  line.cut(' ') is ("total" | "insgesamt", some(blocks))
+    and not blocks.has(' ')
+    and blocks.bytes is ['0'..='9', ..]
 }

@@ -24,6 +24,8 @@ test "a folder's row has no size" {
   expect parse_row(line) == Row { name: "My Documents", kind: :folder }
 }
 
+expect parse_row("5  1997-03-14 02:15   AM Radio.mp3")?.name == "AM Radio.mp3"
+
 test "other lines aren't rows" {
   line = each(
     "",

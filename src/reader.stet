@@ -10,6 +10,7 @@ pub type Reader {
   format: Format,
   folder: Text = ".",  // the one that the latest heading of a listing named
   heading_position: Position = :line(1),
+  likely_heading: (Text, Position)? = none,  // the previous line, if it ended with a colon
 }
 
 pub fn Reader.new(file_name: Str) -> Reader {
@@ -35,6 +36,16 @@ pub fn Reader.read(edit self, untrimmed: Str, position: Position) -> List<Refere
 }
 
 fn Reader.read_catalog(edit self, line: Str, position: Position) -> List<Reference> {
+  // Only the line under it shows that "My Documents:" is a heading of ls.
+  if @likely_heading.take() is some((folder, above)) and listings.is_total(line) {
+    @folder = folder
+    @heading_position = above
+  }
+
+  if line.strip_suffix(":") is some(path) and not path.is_empty() {
+    @likely_heading = (path, position)
+  }
+
   if listings.parse_heading(line) is some(folder) {
     @folder = folder
     @heading_position = position
