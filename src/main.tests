@@ -620,6 +620,24 @@ test "a row of ls -l with no group keeps its name's first word" with scenarios {
   )
 }
 
+test "a text that quotes a playlist isn't one from there on" with scenarios {
+  expect_report(
+    [
+      ("in/ANNUAL~1.DOC", ""),
+      ("in/BUDGET~1.XLS", ""),
+      ("in/README.TXT", "A playlist begins with\n#EXTM3U\nAnnual figures: see Annual Report.doc"),
+      ("in/SETUP.INI", "[Playlist]\nShuffle=1\n[Files]\nBudget Plan.xls"),
+    ],
+    [
+      "restored ANNUAL~1.DOC -> Annual Report.doc",
+      "    README.TXT, line 3: name, folder",
+      "restored BUDGET~1.XLS -> Budget Plan.xls",
+      "    SETUP.INI, line 4: name, folder",
+      "2 of 2 clipped names restored",
+    ],
+  )
+}
+
 test "catalogs can be outside the tree" with scenarios {
   with_files(
     [
