@@ -202,3 +202,22 @@ test "a tree comes back from ls -lR, whatever its operands and columns" {
     ("WORK/LETTER~1.DOC", "Letter to Bob.doc"),
   ])
 }
+
+table Inset | text: Str {
+  m3u       | "#EXTM3U\n#EXTINF:1,A song\nA song.mp3\n"
+  pls       | "[playlist]\nFile1=A song.mp3\nNumberOfEntries=1\n"
+  settings  | "[Playlist]\nShuffle=1\n[Files]\n"
+  listing   | "SONG MP3  3  03-14-97  2:15p song.mp3\n"
+  zeros     | "\u{0}\u{0}"
+}
+
+test "what a file holds higher up doesn't change how a later line is read" (insets: List<Inset>) {
+  line = each(
+    "Annual Report.doc\t3",
+    "Annual figures are in Annual Report.doc.",
+    "ANNUAL~1 DOC  3  03-14-97  2:15p Annual Report.doc",
+  )
+
+  above = insets.map(inset => inset.text).join("")
+  expect_name("ANNUAL~1.DOC", "Notes\n{above}{line}", "Annual Report.doc")
+}
