@@ -38,6 +38,8 @@
 - Spellings that differ only in case are one candidate, and one in mixed case is preferred.
   Repeating a name adds no weight.
 - A number or a bullet in front of a name is part of it if any entry in the tree fits it that way.
+- A file is an M3U playlist only by its name or its first line. A PLS one ends at the first line
+  that isn't a setting or a comment.
 - A name without an extension is taken only from a playlist, a listing's row or a path.
 - A name that Windows or Linux couldn't store, or that has control characters, is never a candidate.
   Nor is one like .partial-tree-of-COPY, which no copy can hold.

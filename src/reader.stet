@@ -8,6 +8,7 @@ type Format = m3u | pls | unknown
 
 pub type Reader {
   format: Format,
+  is_first_line: Bool = true,
   folder: Text = ".",  // the one that the latest heading of a listing named
   heading_position: Position = :line(1),
   likely_heading: (Text, Position)? = none,  // the previous line, if it ended with a colon
@@ -22,8 +23,14 @@ pub fn Reader.new(file_name: Str) -> Reader {
 
 pub fn Reader.read(edit self, untrimmed: Str, position: Position) -> List<Reference> {
   line = untrimmed.trim()
-  if line == "#EXTM3U" { @format = :m3u }
+  if line.is_empty() { return [] }
+
+  // Other files quote playlists. Nothing shows where an M3U one ends, so it has to come first. A
+  // PLS one ends with its settings.
+  if line == "#EXTM3U" and @is_first_line { @format = :m3u }
+  if @format == :pls and not line.has('=') and not line.starts_with(";") { @format = :unknown }
   if line.equals_no_case_ascii("[playlist]") { @format = :pls }
+  @is_first_line = false
   match @format {
     :m3u => if line.starts_with("#") { [] } else { track(line) }
     :pls => if line.cut('=') is (key, some(path)) and key.lower_ascii().starts_with("file") {
