@@ -60,13 +60,15 @@ pub fn Candidates.add(
   text_folder: EntryId,
   citation: Citation,
 ) {
+  path = reference.folders + [reference.name]
+  if not path.any(name => tree.has_clipped(name)) { return }
+
   // "1996 Budget.xls" isn't about BUDGET~1.XLS if the tree has a 1996BU~1.XLS.
   if reference.lead is some(lead)
       and lead.longer_names().any(name => not tree.labels_for(name).is_empty()) {
     return
   }
 
-  path = reference.folders + [reference.name]
   for at, spelling in path {
     if not tree.has_clipped(spelling) or short_names.starts_with_clipped(spelling) { continue }
     if file_trees.is_unfinished(spelling) { continue }  // A copy can't hold such a name.

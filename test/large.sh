@@ -31,10 +31,18 @@ mkdir awkward
 head -c 10000000 /dev/urandom > awkward/NOISE
 touch awkward/ANNUAL~1.DOC
 count=0
-for piece in 'a ' '1 ' 'a/' 'a.b ' '( ' ') ' 'a ) ' 'x.doc,1,' '"' 'C:\a ' 'A~1 ' 'A~1.B ' 'x A~1 '; do
+for piece in 'a ' '1 ' 'a/' 'a.b ' '( ' ') ' 'a ) ' 'x.doc,1,' '"' 'C:\a ' 'A~1 ' 'A~1.B ' 'x A~1 ' \
+  '&amp;' 'A~1,' '( a.b ) '; do
   count=$((count + 1))
   yes "$piece" | tr -d '\n' | head -c 2000000 > "awkward/LINE$count"
 done
 
 timeout 60 "$PROGRAM" awkward > report
 test "$(tail -n 1 report)" = '0 of 1 clipped name restored'
+
+# A table of numbers, with a name at the end of each row. Any of its numbers could start that name.
+mkdir table
+touch table/ANNUAL~1.DOC
+yes "$(yes 1 | head -n 110 | tr '\n' ' ')Annual Report.doc" | head -n 16000 > table/ROWS.TXT
+timeout 60 "$PROGRAM" table > report
+test "$(tail -n 1 report)" = '1 of 1 clipped name restored'
