@@ -1,6 +1,18 @@
 # Notes
 
 ## Open questions
+- **Should words beside a name make it stay short?** A line can't show where a name begins or ends,
+  so these are each taken whole if they shorten to an entry: `Annual figures, Annual Report.doc`,
+  `Annual Report - ANNUAL~1.DOC`, `Annual figures are in Budget.doc` with no full stop, and the last
+  name of `C:\My Documents created`. Refusing them would also lose real names, such as
+  `Smith, John.doc`.
+- **May one mention name entries in two folders?** If it fits both equally, both get the name, as
+  suits copies on two disks. But if `Concert 1` could be `CONCER~1` or `CONCER~2`, then
+  `Concert 1/Encore fast.mid` names an `ENCORE~1.MID` in each, and one of those is likely wrong.
+  They could both stay short instead.
+- **Should the last line of a damaged catalog count?** A listing that's cut off at `My Docum` gives
+  that as a folder's name. We read it, since many whole lists don't end their last line either.
+- **Do you have a box of more than 1,000 disks?** If so, the time that README.md gives needs work.
 - **Is a clipped name skipped in the middle of a path too?** It may be where a log's path ends, and
   `C:\GAMES\SPACEG~1 installed` shouldn't rename `INSTAL~1`. So after a slash, we read what follows
   as a name only if it has an extension or shortens to that word, as `SPACEG~1 Space Game` does.
@@ -40,6 +52,9 @@
 - A number or a bullet in front of a name is part of it if any entry in the tree fits it that way.
 - A file is an M3U playlist only by its name or its first line. A PLS one ends at the first line
   that isn't a setting or a comment.
+- A name in free text never holds half of a pair of brackets, and a list in quotes is several names.
+- `%E9` and the like are decoded in a link, in a URL, or in a path with `%20` and no space. `&eacute;`
+  is decoded in any free text. A listing's names are taken as they stand.
 - A name without an extension is taken only from a playlist, a listing's row or a path.
 - A name that Windows or Linux couldn't store, or that has control characters, is never a candidate.
   Nor is one like .partial-tree-of-COPY, which no copy can hold.

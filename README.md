@@ -35,9 +35,11 @@ failure. The report comes first, so after a 2 it's only a plan.
 ## Where names come from
 - M3U and PLS playlists.
 - Saved listings from `DIR`, `ls -lR` and `unzip -l`, with their sizes and folders.
-- Any other text: setup lists, CSV, plain lists, web pages and sentences. In a sentence the start
-  of a name is a guess, so look at the line that's cited.
-- Strings inside binary files, such as shortcuts and documents. Archives aren't unpacked.
+- Any other text: setup lists, CSV, plain lists, web pages and sentences. If a name has other
+  words beside it, its start is a guess, and so is the end of a folder's. So look at the line that's
+  cited.
+- Strings inside binary files, such as shortcuts and documents. Archives aren't unpacked. A string
+  in UTF-16 is cut at any character beyond Latin-1, such as ’ or –, so part of a name may be offered.
 
 Text can be UTF-8, UTF-16, Windows-1252 or DOS code page 850. The last two are told apart by a guess,
 and a few letters read as well in either. So check the accents of a name from a DOS list that isn't
@@ -67,7 +69,8 @@ It's that of Windows 95. The hashed names of Windows NT, such as `AN3F2C~1.DOC`,
 
 A wrong size or type can rule a name out. In each folder, the best matches are made first. If two
 names tie for an entry, or two entries for a name, the short names stay. A name with no rival needs
-no points. The digit after the tilde is never used, even if a catalog prints it beside the name.
+no points, and one mention can name entries in several folders. The digit after the tilde is never
+used, even if a catalog prints it beside the name.
 
 Time grows with the square of the number of entries that share a clipped name. A box of 300 disks
 with 8,400 files, in three such groups, took 3 s, and 1,000 disks with 28,000 took 26 s.
@@ -83,10 +86,10 @@ with 8,400 files, in three such groups, took 3 s, and 1,000 disks with 28,000 to
 - A restored name is spelled as in the mention that's picked to be cited. That the mention was read
   correctly, and that the report prints its place, are only tested.
 - Given a folder's scored candidates, one that's ruled out is never chosen, and nor is one with an
-  equal rival, unless that rival has lost to a better match. Every other match is made, unless its
-  entry or its name has gone to a better one. That includes a name that's left over once its rivals
-  have gone. Finding and scoring the candidates, and that each match reaches the plan, are only
-  tested.
+  equal rival in that folder, unless that rival has lost to a better match. Every other match is
+  made, unless its entry or its name has gone to a better one. That includes a name that's left over
+  once its rivals have gone. Finding and scoring the candidates, and that each match reaches the
+  plan, are only tested.
 - A name that's empty, is `.` or `..`, or has a slash never counts as shortening to anything.
 - No restored name begins with a clipped name and a space, a comma or a semicolon. Recognizing such
   a beginning, and reading what follows it, are only tested.
@@ -96,13 +99,16 @@ with 8,400 files, in three such groups, took 3 s, and 1,000 disks with 28,000 to
 The proofs don't show that a run finishes, or that it never panics.
 
 **Checked at run time**
-- The runtime lets the program read only FOLDER and the catalogs, and write only COPY.
+- The runtime lets the program read only FOLDER and the catalogs, and write only COPY and the hidden
+  folder that it's built in.
 
 **Only tested, on generated inputs**
 - The shortening rule, against a plain version of the four steps above.
 - That the number after the tilde doesn't matter, on the disk or in a catalog, with several
   catalogs and numbers of up to six digits.
-- That a full and true catalog never leads to a wrong name.
+- That a full and true catalog of paths and sizes never leads to a wrong name.
+- That a path which is said to lead to an entry's folder doesn't contradict the copy's names.
+- That a name comes back as it was from brackets, lists, web pages, `ls -lR` and either code page.
 - That each cited line or byte holds the name, in each encoding and in binary files.
 - That the originals are untouched, and that the copy has each file's bytes, permissions and time
   under the path that the report gives. These trees are on a simulated disk, and their files are
