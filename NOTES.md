@@ -53,8 +53,8 @@
 - A file is an M3U playlist only by its name or its first line. A PLS one ends at the first line
   that isn't a setting or a comment.
 - A name in free text never holds half of a pair of brackets, and a list in quotes is several names.
-- `%E9` and the like are decoded in a link, in a URL, or in a path with `%20` and no space. `&eacute;`
-  is decoded in any free text. A listing's names are taken as they stand.
+- `%E9` and the like are decoded in a link, in a URL, or in a path with `%20` and no space.
+  `&eacute;` is decoded in any free text. A listing's names are taken as they stand.
 - A name without an extension is taken only from a playlist, a listing's row or a path.
 - A name that Windows or Linux couldn't store, or that has control characters, is never a candidate.
   Nor is one like .partial-tree-of-COPY, which no copy can hold.

@@ -39,11 +39,12 @@ failure. The report comes first, so after a 2 it's only a plan.
   words beside it, its start is a guess, and so is the end of a folder's. So look at the line that's
   cited.
 - Strings inside binary files, such as shortcuts and documents. Archives aren't unpacked. A string
-  in UTF-16 is cut at any character beyond Latin-1, such as ’ or –, so part of a name may be offered.
+  in UTF-16 is cut at any character beyond Latin-1, such as ’ or –, so part of a name may be
+  offered.
 
-Text can be UTF-8, UTF-16, Windows-1252 or DOS code page 850. The last two are told apart by a guess,
-and a few letters read as well in either. So check the accents of a name from a DOS list that isn't
-the output of `DIR`: `Straße` can come back as `Straáe`.
+Text can be UTF-8, UTF-16, Windows-1252 or DOS code page 850. The last two are told apart by a
+guess, and a few letters read as well in either. So check the accents of a name from a DOS list that
+isn't the output of `DIR`: `Straße` can come back as `Straáe`.
 
 A clipped name in front of a name is skipped, so `ANNUAL~1 Annual Report.doc` gives
 `Annual Report.doc`. A name whose first word is a clipped name, followed by a space, a comma or a
