@@ -1,38 +1,40 @@
 # Notes
 
 ## Open questions
-- **Should words beside a name make it stay short?** A line can't show where a name begins or ends,
-  so these are each taken whole if they shorten to an entry: `Annual figures, Annual Report.doc`,
-  `Annual Report - ANNUAL~1.DOC`, `Annual figures are in Budget.doc` with no full stop, and the last
-  name of `C:\My Documents created`. Refusing them would also lose real names, such as
-  `Smith, John.doc`.
-- **May one mention name entries in two folders?** If it fits both equally, both get the name, as
-  suits copies on two disks. But if `Concert 1` could be `CONCER~1` or `CONCER~2`, then
-  `Concert 1/Encore fast.mid` names an `ENCORE~1.MID` in each, and one of those is likely wrong.
-  They could both stay short instead.
-- **Should the last line of a damaged catalog count?** A listing that's cut off at `My Docum` gives
-  that as a folder's name. We read it, since many whole lists don't end their last line either.
-- **Do you have a box of more than 1,000 disks?** If so, the time that README.md gives needs work.
-- **Is a clipped name skipped in the middle of a path too?** It may be where a log's path ends, and
-  `C:\GAMES\SPACEG~1 installed` shouldn't rename `INSTAL~1`. So after a slash, we read what follows
-  as a name only if it has an extension or shortens to that word, as `SPACEG~1 Space Game` does.
-- **May rule 8 cover a comma and a semicolon?** You asked for a space. We've added these and a hard
-  space, so that `ANNUAL~1, Annual Report.doc` gives `Annual Report.doc`. The price is a real name
-  such as `REPORT~1.DOC,v`. Other marks are left alone, since `ANNUAL~1-old.doc` is likely real.
+- **May a refused name move to a look-alike in the same folder that it fits less well?** Say that
+  `Concert 1/ONE.MID` is listed, only `CONCER~1` holds a ONE.MID, and you refuse it `Concert 1`. It's
+  then no rival, but it's still what that mention fits best. So `CONCER~2` stays short, and
+  `--questions` doesn't offer it that name. A `name` line gives it.
+- **What should `--questions` do where no good line can be written?** Two entries can print as one
+  PATH, as when one is in DOS bytes and one in UTF-8, and a candidate can end in a hard space, which
+  FILE ignores. We leave those questions out, so that every line that's printed is good.
 
 ## Rules that must always hold
 1. My recovered files are never changed, and nothing that I already have is overwritten.
-2. A long name is used only if it shortens to the name found.
-3. No name is used twice in a folder, in any mix of capitals.
+2. A long name is used only if it shortens to the name found, even one that I chose.
+3. No name is used twice in a folder, in any mix of capitals, even one that I chose.
 4. The digit after the tilde never settles a match.
-5. An entry with equally good candidates keeps its short name.
-6. Every restored name comes with the place where it was found.
+5. An entry with equally good candidates keeps its short name, unless my choices settle it.
+6. Every restored name comes with the place where it was found, or the line where I chose it.
 7. The copy has every file, byte for byte, or there's no copy.
 8. No restored name begins with a clipped name and a space, a comma or a semicolon.
+9. Every one of my choices is obeyed, or the run fails and writes nothing.
 
 ## Other rules that a user would notice
+- A bad line of choices decides nothing, so a later line isn't blamed for clashing with it.
+- A line of choices ends at LF, CR LF or CR. One that isn't UTF-8 is bad, even as a comment. The
+  words of a line are parted by single spaces, since a PATH can begin with one.
+- A link or a pipe that's left out doesn't count as a name that its folder already has.
+- `keep` on a folder refuses every long name, so only a path with a clipped name leads to it.
+- `--questions` exits with 1 if something was left out, though only the report says what.
+- Words beside a name are taken as part of it if the whole shortens to an entry, as in
+  `Annual figures, Annual Report.doc`, `Annual Report - ANNUAL~1.DOC` and `C:\My Documents created`.
+- After a slash, what follows a clipped name is read as a name only if it has an extension or
+  shortens to that word. So `C:\GAMES\SPACEG~1 installed` doesn't rename `INSTAL~1`.
+- Rule 8 counts a hard space as a space. Other marks are left alone, as in `ANNUAL~1-old.doc`.
 - A mention is about the entries that it fits best in the whole tree, so one disk's list doesn't
-  name another disk's look-alike. It also covers any copy whose size or contents agree.
+  name another disk's look-alike. It also covers any copy whose size or contents agree. If it fits
+  entries in two folders equally, both get the name.
 - A size rules a name out only if it's plainly a size: in a listing, before "bytes", or as the only
   column after the name. Any other number on the line counts if it's right, and is otherwise
   ignored.

@@ -46,6 +46,9 @@ Text can be UTF-8, UTF-16, Windows-1252 or DOS code page 850. The last two are t
 guess, and a few letters read as well in either. So check the accents of a name from a DOS list that
 isn't the output of `DIR`: `Straße` can come back as `Straáe`.
 
+A catalog's last line is read even if it has no line ending. So one that's cut off in the middle of
+a name can give the part that's left, such as `My Docum` for a folder.
+
 A clipped name in front of a name is skipped, so `ANNUAL~1 Annual Report.doc` gives
 `Annual Report.doc`. A name whose first word is a clipped name, followed by a space, a comma or a
 semicolon, is never a candidate. So a file that really was called `LETTER~1 copy.doc` can't get its
