@@ -51,6 +51,11 @@ pub type Candidates {
 
 pub fn Candidates.new() -> Candidates { Candidates {} }
 
+// Whether a long name is never used, whatever it shortens to. A copy can't hold an unfinished one.
+pub fn is_barred(name: Str) -> Bool {
+  short_names.starts_with_clipped(name) or file_trees.is_unfinished(name)
+}
+
 // Takes note of the name in a reference, and of each folder on its path. `text_folder` holds the
 // file that the reference is in.
 pub fn Candidates.add(
@@ -70,8 +75,7 @@ pub fn Candidates.add(
   }
 
   for at, spelling in path {
-    if not tree.has_clipped(spelling) or short_names.starts_with_clipped(spelling) { continue }
-    if file_trees.is_unfinished(spelling) { continue }  // A copy can't hold such a name.
+    if not tree.has_clipped(spelling) or is_barred(spelling) { continue }
     place = Place(tree, text_folder, reference.is_rooted, path[..at])
     clue = if path.get(at + 1) is some(inner) {
       (labels, holds) = (tree.labels_for(spelling), tree.labels_for(inner))

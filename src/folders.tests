@@ -63,7 +63,7 @@ fn expect_true_folders(files: [File]) {
   plan = Plan(disk, survey)
   paths = plan.new_paths(disk)
   for id, outcome in plan.outcomes {
-    :restored(_, choice) = outcome else continue
+    :restored(_, :found(choice)) = outcome else continue
     finding = choice.verdict.location else continue
     mention = survey.candidates.all[choice.candidate].mentions[finding.mention]
     if finding.agreement == :folder and mention.citation.position is :line(number) {

@@ -1,7 +1,10 @@
-// longnames FOLDER [COPY] [--catalog FILE]...
+// longnames FOLDER [COPY] [--catalog FILE]... [--choices FILE]
 import cli
 import io
 import sockets
+import system
+import ./choices_file
+import ./decisions { Decisions }
 import ./gather
 import ./plan { Plan }
 import ./renamed_copy
@@ -14,10 +17,14 @@ data Options {
   folder: cli.File,
   destination: cli.File?,
   catalogs: List<cli.File>,  // also search this file, from outside FOLDER
+  choices: cli.File?,        // obey the decisions in this file, from outside FOLDER
 }
 
 Options is cli.Cli {
-  folder as "FOLDER", destination as "COPY", catalogs as "-c --catalog FILE"
+  folder as "FOLDER",
+  destination as "COPY",
+  catalogs as "-c --catalog FILE",
+  choices as "--choices FILE"
 }
 
 // Returns false if a time couldn't be kept. Ctrl-C removes what has been copied so far.
@@ -42,14 +49,28 @@ fn run(options: Options) -> u8 {
     renamed_copy.check_destination(options.folder.path(), to.path())
   }
 
+  decided = if options.choices is some(file) {
+    choices_file.load(file.text(), file.path(), options.folder.path(), source.tree)
+  } else {
+    Decisions()
+  }
+
   survey = gather.gather(source, options.catalogs)
-  plan = Plan(source.tree, survey)
-  io.write_stdout(report.write(source.tree, survey.candidates, plan, source.left_out))
+  plan = Plan(source.tree, survey, decided)
+  io.write_stdout(report.write(source.tree, survey.candidates, plan, source.left_out, decided))
   if options.destination is some(to) and not save_copy(source, plan, to.path()) { return 1 }
   if source.left_out.is_empty() { 0 } else { 1 }
 }
 
 fn main() -> u8 {
-  options = cli.read<Options>("longnames") catch e { return cli.report(e) }
-  run(options) catch e { io.report(2, "longnames: {e}") }
+  // A second --choices would otherwise replace the first, whose decisions wouldn't be obeyed.
+  options = cli.read<Options>("longnames", reject_repeats: true) catch e { return cli.report(e) }
+  run(options) catch e {
+    if e is choices_file.BadLines(bad) {
+      for message in bad.messages { Log.line("longnames: {system.unquoted_line(message)}") }
+      return 2
+    }
+
+    io.report(2, "longnames: {e}")
+  }
 }

@@ -1,6 +1,7 @@
 // Decides what becomes of each clipped entry.
 import ./candidates { CandidateId, Candidates }
 import ./choosing { Choice }
+import ./decisions { Decisions, LineNumber }
 import ./evidence { Judge }
 import ./gather { Survey }
 import ./places { FolderNames }
@@ -17,8 +18,11 @@ pub table Reason | text: Str {
   contested      | "another entry fits its candidate as well"
 }
 
+// Where a restored name comes from: a mention, or a line of the user's choices.
+pub type Origin = found(Choice) | chosen(LineNumber)
+
 pub type Outcome =
-  | restored(name: UsableName, Choice)
+  | restored(name: UsableName, Origin)
   | kept(Reason, shown: List<Choice>, not_shown: Size)
 
 pub type Plan { pub readonly outcomes: Map<EntryId, Outcome> }
@@ -41,10 +45,11 @@ spec fn may_have(tree: Tree, id: EntryId, name: Str) -> Bool {
     }
 }
 
-// Whether any name in an outcome may be used, and is spelled as in the mention that's cited for it.
+// Whether any name in an outcome may be used, and is spelled as in any mention that's cited for it.
 spec fn is_allowed(outcome: Outcome, id: EntryId, tree: Tree, candidates: Candidates) -> Bool {
-  if outcome is :restored(name, choice) {
-    may_have(tree, id, name) and name == spelling_of(choice, candidates)
+  if outcome is :restored(name, origin) {
+    may_have(tree, id, name)
+      and if origin is :found(choice) { name == spelling_of(choice, candidates) }
   }
 }
 
@@ -63,7 +68,7 @@ spec fn repeats_no_name(outcomes: Map<EntryId, Outcome>, tree: Tree) -> Bool {
   }
 }
 
-pub fn Plan.new(tree: Tree, survey: Survey) -> Plan {
+pub fn Plan.new(tree: Tree, survey: Survey, decided: Decisions = Decisions()) -> Plan {
   claim every id, outcome in result.outcomes { is_allowed(outcome, id, tree, survey.candidates) }
   claim repeats_no_name(result.outcomes, tree)
 
@@ -73,9 +78,10 @@ pub fn Plan.new(tree: Tree, survey: Survey) -> Plan {
   }
 
   // A first round names just the folders, so that a path can tell two clipped ones apart.
-  first = decide(tree, survey, FolderNames(tree, Map()), id => tree.entries[id].kind == :folder)
+  first =
+    decide(tree, survey, decided, FolderNames(tree, Map()), id => tree.entries[id].kind == :folder)
   var given = folders_named(first, tree)
-  var outcomes = decide(tree, survey, FolderNames(tree, given), _ => true)
+  var outcomes = decide(tree, survey, decided, FolderNames(tree, given), _ => true)
 
   // Those names can settle the folders below them, and so on down. Each round leaves one more level
   // as it is, so every entry ends up judged by the names that the folders above it really get.
@@ -85,7 +91,7 @@ pub fn Plan.new(tree: Tree, survey: Survey) -> Plan {
     latest = folders_named(outcomes, tree)
     if latest == given { break }
     given = latest
-    revised = decide(tree, survey, FolderNames(tree, given), _ => true)
+    revised = decide(tree, survey, decided, FolderNames(tree, given), _ => true)
     revise_below(depth, edit outcomes, revised, tree)
   }
 
@@ -182,6 +188,7 @@ pub fn Plan.new_paths(self, tree: Tree) -> List<Text> {
 fn decide(
   tree: Tree,
   survey: Survey,
+  decided: Decisions,
   known: FolderNames,
   is_judged: fn(EntryId) -> Bool,
 ) -> Map<EntryId, Outcome> {
@@ -211,7 +218,7 @@ fn decide(
 
     clipped = folder.children.filter(id => tree.entries[id].clipped is not none and is_judged(id))
     if clipped.is_empty() { continue }
-    add_all(edit outcomes, decide_folder(judge, folder_id, clipped))
+    add_all(edit outcomes, decide_folder(judge, decided, folder_id, clipped))
   }
 
   outcomes
@@ -225,8 +232,9 @@ fn add_all(edit outcomes: Map<EntryId, Outcome>, more: Map<EntryId, Outcome>) {
   for id, outcome in more { outcomes[id] = outcome }
 }
 
-// Weighs every candidate that shortens to the entry's name.
-fn choices_for(judge: Judge, id: EntryId, in_use: Set<Text>) -> List<Choice> {
+// Weighs every candidate that shortens to the entry's name. An entry that the user has settled has
+// none, so it's nobody's rival.
+fn choices_for(judge: Judge, decided: Decisions, id: EntryId, in_use: Set<Text>) -> List<Choice> {
   proved require every other, entry in judge.tree.entries {
     if are_neighbors(judge.tree, id, other) { in_use.has(short_names.key(entry.name)) }
   }
@@ -239,15 +247,28 @@ fn choices_for(judge: Judge, id: EntryId, in_use: Set<Text>) -> List<Choice> {
     }
   }
 
-  form = judge.tree.entries[id].clipped else return []
+  if decided.named.has(id) { return [] }
+  entry = judge.tree.entries[id]
+  form = entry.clipped else return []
   judge.survey.candidates.shortening_to(form).map(candidate => {
     var verdict = judge.weigh(id, candidate)
-    if in_use.has(judge.survey.candidates.all[candidate].key) { verdict.objection = :name_in_use }
+    key = judge.survey.candidates.all[candidate].key
+    if in_use.has(key) {
+      verdict.objection = :name_in_use
+    } else if verdict.objection is none and decided.gives(entry.parent, key) {
+      verdict.objection = :name_given
+    }
+
     Choice { candidate, verdict }
   })
 }
 
-fn decide_folder(judge: Judge, folder: EntryId, clipped: [EntryId]) -> Map<EntryId, Outcome> {
+fn decide_folder(
+  judge: Judge,
+  decided: Decisions,
+  folder: EntryId,
+  clipped: [EntryId],
+) -> Map<EntryId, Outcome> {
   proved require folder < judge.tree.entries.size
   proved require every id in clipped { judge.tree.entries[folder].children.has(id) }
   claim every id: EntryId { result.has(id) == clipped.has(id) }
@@ -256,21 +277,23 @@ fn decide_folder(judge: Judge, folder: EntryId, clipped: [EntryId]) -> Map<Entry
 
   entries = judge.tree.entries
   in_use = Set.of(entries[folder].children.map(id => short_names.key(entries[id].name)))
-  choices = clipped.map(id => choices_for(judge, id, in_use))
+  choices = clipped.map(id => choices_for(judge, decided, id, in_use))
   winners = choosing.choose(choices)
   given = Set.of(winners.values().map(choice => choice.candidate))
   var outcomes = Map<EntryId, Outcome>()
   for at, id in clipped {
     invariant every done: EntryId { outcomes.has(done) == clipped[..at].has(done) }
     invariant every done, outcome in outcomes {
-      if outcome is :restored(_, choice) {
+      if outcome is :restored(_, :found(choice)) {
         is_allowed(outcome, done, judge.tree, judge.survey.candidates)
           and any place, winner in winners { clipped[place] == done and identical(winner, choice) }
       }
     }
 
-    outcomes[id] = if winners.get(at) is some(choice) {
-      :restored(spelling_of(choice, judge.survey.candidates), choice)
+    outcomes[id] = if decided.named.get(id) is some(chosen) {
+      :restored(chosen.name, :chosen(chosen.line))
+    } else if winners.get(at) is some(choice) {
+      :restored(spelling_of(choice, judge.survey.candidates), :found(choice))
     } else {
       explain(choices[at], given)
     }

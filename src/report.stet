@@ -1,7 +1,9 @@
 // Says what became of each clipped entry, and where each name was found.
 import printf
 import ./candidates { Candidates, Citation }
+import ./choices_file
 import ./choosing { Choice }
+import ./decisions { Decisions }
 import ./plan { Plan }
 import ./tree { Tree }
 
@@ -35,13 +37,22 @@ fn unused_line(choice: Choice, candidates: Candidates) -> Text {
   "    {mention.clue.spelling} ({cite(mention.citation)}){objection}"
 }
 
-pub fn write(tree: Tree, candidates: Candidates, plan: Plan, left_out: [Text]) -> Text {
+pub fn write(
+  tree: Tree,
+  candidates: Candidates,
+  plan: Plan,
+  left_out: [Text],
+  decided: Decisions = Decisions(),
+) -> Text {
   var lines = List<Text>()
   for id, entry in tree.entries {
     match plan.outcomes.get(id) else continue {
-      :restored(name, choice) => {
+      :restored(name, origin) => {
         lines.push("restored {entry.path} -> {name}")
-        lines.append(source_lines(choice, candidates))
+        match origin {
+          :found(choice) => lines.append(source_lines(choice, candidates))
+          :chosen(line) => lines.push("    {choices_file.cite(decided.file, line)}: chosen")
+        }
       }
       :kept(reason, shown, not_shown) => {
         lines.push("kept {entry.path}: {reason.text}")

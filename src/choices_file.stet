@@ -1,0 +1,93 @@
+// Reads the file that --choices names.
+import error
+import io
+import printf
+import unicode
+import ./decisions { Decision, Decisions, LineNumber, Mistake, NamesInUse }
+import ./tree { EntryId, Tree }
+
+// The clipped entries, by their paths as the report prints them. A path that several share has
+// none.
+type Paths { entries: Map<Text, EntryId?> }
+
+fn Paths.new(tree: Tree) -> Paths {
+  var entries = Map<Text, EntryId?>()
+  for id, entry in tree.entries {
+    if entry.clipped is none { continue }
+    path = printf.replace_control_chars(entry.path)
+    entries[path] = if entries.has(path) { none } else { some(id) }
+  }
+
+  Paths { entries }
+}
+
+fn Paths.find(self, path: Str) -> EntryId {
+  found = @entries.get(path) else fail Mistake.no_entry
+  found else fail Mistake.several_entries
+}
+
+// Splits "PATH -> Long name" at its last arrow, since a path can hold one and a name can't.
+fn cut_arrow(text: Str) -> (Str, Str)? {
+  (before, after) = text.cut_last('>')
+  (try before.strip_suffix(" -"), try (try after).strip_prefix(" "))
+}
+
+// Returns none for a blank line or a comment.
+fn parse(line: [u8], paths: Paths) -> Decision? {
+  text = unicode.trim(line.utf8() else fail Mistake.not_utf8)
+  if text.is_empty() or text.starts_with("#") { return none }
+  ("name", some(rest)) = text.cut(' ') else fail Mistake.no_form
+  (path, name) = cut_arrow(rest) else fail Mistake.no_form
+  Decision { entry: paths.find(path), action: :give(name) }
+}
+
+fn reason_for(mistake: Mistake) -> Text {
+  match mistake {
+    :not_utf8 => "it isn't UTF-8"
+    :no_form => "expected `name PATH -> Long name`"
+    :no_entry => "no clipped entry has this path"
+    :several_entries => "several clipped entries have this path"
+    :never_a_candidate => "this name could never be a candidate"
+    :other_short_name => "this name doesn't shorten to the entry's"
+    :name_in_use => "the folder already has this name"
+    :name_given(line) => "line {line} gave this name to another entry of the folder"
+    :other_name(line) => "line {line} gave the entry another name or spelling"
+  }
+}
+
+// A message for each bad line.
+pub data BadLines { messages: List<Text> }
+
+pub fn cite(file: Str, line: LineNumber) -> Text { "{file}, line {line}" }
+
+// A lone CR ends a line too, or a comment could hide the choices after it.
+fn split_lines(bytes: [u8]) -> List<List<u8>> {
+  unmarked = bytes.strip_prefix("\u{feff}") else bytes
+  unmarked.replace("\r\n", "\n").replace("\r", "\n").split('\n').map(line => copy line)
+}
+
+fn read_lines(file: Str, lines: [List<u8>], tree: Tree) -> Decisions {
+  paths = Paths(tree)
+  in_use = NamesInUse(tree)
+  var decided = Decisions(file), messages = List<Text>()
+  for at, line in lines {
+    {
+      if parse(line, paths) is some(decision) { decided.add(decision, at + 1, tree, in_use) }
+    } catch mistake {
+      messages.push("{cite(file, at + 1)}: {reason_for(mistake)}")
+    }
+  }
+
+  if not messages.is_empty() { fail BadLines { messages } }
+  decided
+}
+
+// `file` is how `path` is cited, and `tree` is what `folder` holds.
+pub fn load(file: Str, path: Path, folder: Path, tree: Tree) -> Decisions {
+  // There it would be searched as a catalog, and copied.
+  if io.is_within(path, folder) {
+    fail error.other("{file}: the choices can't be inside the recovered folder")
+  }
+
+  read_lines(file, split_lines(io.read(path)), tree)
+}

@@ -1,0 +1,162 @@
+// These tests run the real main with --choices, on a simulated machine.
+import file_details
+import system
+import server/scenarios { CommandResult, main_host, read_file, run_command }
+import ./main
+
+fn with_choices(files: [(Str, [u8])], choices: [u8], scene: fn()) {
+  scenarios.run(main.main, autostart: false, files: files + [("my.txt", choices)], scene)
+}
+
+fn all_files() -> List<Text> { main_host().edit_disk(disk => disk.files.keys().sorted()) }
+
+fn printing(lines: [Str]) -> CommandResult {
+  CommandResult { stdout: lines.map(line => "{line}\n").join("") }
+}
+
+fn expect_report(files: [(Str, [u8])], choices: [u8], lines: [Str]) {
+  with_choices(files, choices, () => {
+    expect run_command("disk --choices my.txt") == printing(lines)
+  })
+}
+
+// Expects just these bad lines, with no report and no copy.
+fn expect_mistakes(files: [(Str, [u8])], choices: [u8], mistakes: [Str]) {
+  with_choices(files, choices, () => {
+    before = all_files()
+    stderr = mistakes.map(mistake => "longnames: my.txt, {mistake}\n").join("")
+    expect run_command("disk out --choices my.txt") == CommandResult { exit_code: 2, stderr }
+    expect all_files() == before
+  })
+}
+
+const letters: [(Str, [u8])] = [
+  ("disk/LETTER~1.DOC", "one"),
+  ("disk/LETTER~2.DOC", "two"),
+  ("disk/LIST.TXT", "Letter to Ann.doc\nLetter to Bob.doc\n"),
+]
+
+test "naming one of two letters settles the other" with scenarios {
+  expect_report(letters, "# It begins with Dear Ann.\nname LETTER~2.DOC -> Letter to Ann.doc\n", [
+    "restored LETTER~1.DOC -> Letter to Bob.doc",
+    "    LIST.TXT, line 2: name, folder",
+    "restored LETTER~2.DOC -> Letter to Ann.doc",
+    "    my.txt, line 2: chosen",
+    "2 of 2 clipped names restored",
+  ])
+}
+
+test "a chosen name wins over a size and a type, and other objections to it stand" with scenarios {
+  expect_report(
+    [
+      ("disk/ANTHEM~1.MID", "GIF89a"),
+      ("disk/ANTHEM~2.MID", "123"),
+      ("disk/ANTHEM~3.MID", "1234"),
+      ("disk/LIST.TXT", "Anthem.midi  3 bytes"),
+    ],
+    "name ANTHEM~1.MID -> ANTHEM.midi",
+    [
+      "restored ANTHEM~1.MID -> ANTHEM.midi",
+      "    my.txt, line 1: chosen",
+      "kept ANTHEM~2.MID: every candidate is ruled out",
+      "    Anthem.midi (LIST.TXT, line 1): it went to another entry of the folder",
+      "kept ANTHEM~3.MID: every candidate is ruled out",
+      "    Anthem.midi (LIST.TXT, line 1): the size differs",
+      "1 of 3 clipped names restored",
+    ],
+  )
+}
+
+test "a mark, white space and a repeat are ignored, whatever ends the lines" with scenarios {
+  line = "name TAXRET~1.XLS -> Tax return.xls"
+  lines = ["\u{feff} # Taxes", " \t", "\t{line} \u{a0}", line]
+  expect_report([("disk/TAXRET~1.XLS", "")], lines.join(each("\n", "\r\n", "\r")), [
+    "restored TAXRET~1.XLS -> Tax return.xls",
+    "    my.txt, line 3: chosen",
+    "1 of 1 clipped name restored",
+  ])
+}
+
+test "a path is as the report prints it, and a name can be chosen in two folders" with scenarios {
+  in_dos = system.decode_file_name(concat(["disk/CAF", [0x90], "ME~1.TXT"]))
+  choices = "name  a -> b\u{fffd}/CAFÉME~1.TXT -> Café menu.txt\nname CAFÉME~1.TXT -> Café menu.txt"
+  with_choices([("disk/ a -> b\n/CAFÉME~1.TXT", "one"), (in_dos, "two")], choices, () => {
+    expect run_command("disk out --choices my.txt").exit_code == 0
+    expect read_file("out/ a -> b\n/Café menu.txt") == "one"
+    expect read_file("out/Café menu.txt") == "two"
+  })
+}
+
+test "a line needs a form, and the path of one clipped entry" with scenarios {
+  files = letters + [("disk/A\t/LETTER~1.DOC", ""), ("disk/A\n/LETTER~1.DOC", "")]
+  lines = [
+    "name LETTER~1.DOC ->",
+    "name letter~1.doc -> Letter to Ann.doc",
+    "name LIST.TXT -> List of all.txt",
+    "name A\u{fffd}/LETTER~1.DOC -> Letter to Ann.doc",
+  ]
+
+  expect_mistakes(files, concat([lines.join("\n"), "\n# caf", [0xe9]]), [
+    "line 1: expected `name PATH -> Long name`",
+    "line 2: no clipped entry has this path",
+    "line 3: no clipped entry has this path",
+    "line 4: several clipped entries have this path",
+    "line 5: it isn't UTF-8",
+  ])
+}
+
+test "a name that could never be a candidate is a mistake" with scenarios {
+  too_long = "Letter {"x".repeat(245)}.doc"
+  choice = each(
+    "LETTER~1.DOC -> LETTER~1 to Ann.doc",
+    "LETTER~1.DOC -> Letter/../../Ann.doc",
+    "LETTER~1.DOC -> Letter to Ann?.doc",
+    "LETTER~1.DOC -> Letter to\tAnn.doc",
+    "LETTER~1.DOC ->  Letter to Ann.doc",
+    "LETTER~1.DOC -> Letter.doc",
+    "LETTER~1.DOC -> {too_long}",
+    "PARTIA~1 -> .partial-tree-of-out",
+  )
+
+  expect_mistakes(letters + [("disk/PARTIA~1", "")], "name {choice}", [
+    "line 1: this name could never be a candidate",
+  ])
+}
+
+test "a name has to shorten to the entry's, and be free in its folder" with scenarios {
+  choices = """
+    name LETTER~1.DOC -> Note to Bob.doc
+    name LETTER~1.DOC -> Letter to Zoé.doc
+    name LETTER~1.DOC -> Letter to Ann.doc
+    name LETTER~2.DOC -> letter to ann.DOC
+    name LETTER~1.DOC -> Letter to ANN.doc
+    name LETTER~1.DOC -> Letter to Bob.doc
+    name LETTER~2.DOC -> Letter to Bob.doc
+    name LETTER~1.DOC -> Letter to Ann.doc
+    """
+
+  expect_mistakes(letters + [("disk/LETTER TO ZOÉ.DOC", "")], choices, [
+    "line 1: this name doesn't shorten to the entry's",
+    "line 2: the folder already has this name",
+    "line 4: line 3 gave this name to another entry of the folder",
+    "line 5: line 3 gave the entry another name or spelling",
+    "line 6: line 3 gave the entry another name or spelling",
+  ])
+}
+
+test "the choices are one file that can be read, outside the folder" with scenarios {
+  with_choices(letters + [("disk/my.txt", "")], "", () => {
+    main_host().run_function(() => file_details.make_symlink("disk/my.txt", "link.txt"))
+    before = all_files()
+    (file, message) = each(
+      ("gone.txt", "\"gone.txt\": no such file or folder"),
+      ("disk/my.txt", "\"disk/my.txt\": the choices can't be inside the recovered folder"),
+      ("link.txt", "\"link.txt\": the choices can't be inside the recovered folder"),
+    )
+
+    expect run_command("disk out --choices {file}")
+      == CommandResult { exit_code: 2, stderr: "longnames: {message}\n" }
+    expect run_command("disk out --choices my.txt --choices my.txt").exit_code == 2
+    expect all_files() == before
+  })
+}

@@ -1,0 +1,90 @@
+// What the user has decided about clipped entries. A decision that can't be obeyed never gets in.
+import ./candidates
+import ./short_names { UsableName }
+import ./tree { EntryId, Tree }
+
+pub type LineNumber = Size
+
+pub type Action = give(Text)
+
+pub data Decision { entry: EntryId, action: Action }
+
+// Why a line is bad.
+pub type Mistake =
+  | not_utf8
+  | no_form
+  | no_entry
+  | several_entries
+  | never_a_candidate
+  | other_short_name
+  | name_in_use
+  | name_given(LineNumber)
+  | other_name(LineNumber)
+
+pub data Chosen { name: UsableName, line: LineNumber }
+
+// A name in a folder, in any mix of capitals.
+data Slot { folder: EntryId, key: Text }
+
+pub type Decisions {
+  pub readonly file: Text,  // as it's cited
+  pub readonly named: Map<EntryId, Chosen> = Map(),
+  given: Map<Slot, LineNumber> = Map(),
+}
+
+pub fn Decisions.new(file: Str = "") -> Decisions { Decisions { file } }
+
+// The names that a tree's folders have already.
+pub type NamesInUse { slots: Set<Slot> }
+
+pub fn NamesInUse.new(tree: Tree) -> NamesInUse {
+  NamesInUse { slots: Set.of(tree.entries.map(entry => slot_of(entry.parent, entry.name))) }
+}
+
+fn slot_of(folder: EntryId, name: Str) -> Slot { Slot { folder, key: short_names.key(name) } }
+
+// Whether the name with this key was chosen for an entry of `folder`.
+pub fn Decisions.gives(self, folder: EntryId, key: Str) -> Bool { @given.has(Slot { folder, key }) }
+
+// Fails with a Mistake, and changes nothing, if the decision can't be obeyed with those before it.
+// One that's repeated keeps its first line.
+pub fn Decisions.add(
+  edit self,
+  decision: Decision,
+  line: LineNumber,
+  tree: Tree,
+  in_use: NamesInUse,
+) {
+  match decision.action {
+    :give(name) => @give(decision.entry, name, line, tree, in_use)
+  }
+}
+
+fn check_name(name: Str, id: EntryId, tree: Tree) {
+  if not short_names.is_long_name(name) or candidates.is_barred(name) {
+    fail Mistake.never_a_candidate
+  }
+
+  if not short_names.shortens_to(name, tree.entries[id].name) { fail Mistake.other_short_name }
+}
+
+fn Decisions.give(
+  edit self,
+  id: EntryId,
+  name: Str,
+  line: LineNumber,
+  tree: Tree,
+  in_use: NamesInUse,
+) {
+  check_name(name, id, tree)
+  slot = slot_of(tree.entries[id].parent, name)
+  if in_use.slots.has(slot) { fail Mistake.name_in_use }
+  if @named.get(id) is some(earlier) {
+    if earlier.name != name { fail Mistake.other_name(earlier.line) }
+    return
+  }
+
+  if @given.get(slot) is some(earlier) { fail Mistake.name_given(earlier) }
+  @given[slot] = line
+  @named[id] = Chosen { name, line }
+}
