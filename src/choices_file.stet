@@ -36,15 +36,19 @@ fn cut_arrow(text: Str) -> (Str, Str)? {
 fn parse(line: [u8], paths: Paths) -> Decision? {
   text = unicode.trim(line.utf8() else fail Mistake.not_utf8)
   if text.is_empty() or text.starts_with("#") { return none }
-  ("name", some(rest)) = text.cut(' ') else fail Mistake.no_form
-  (path, name) = cut_arrow(rest) else fail Mistake.no_form
-  Decision { entry: paths.find(path), action: :give(name) }
+  (verb, some(rest)) = text.cut(' ') else fail Mistake.no_form
+  match (verb, cut_arrow(rest)) {
+    ("name", some((path, name))) => Decision { entry: paths.find(path), action: :give(name) }
+    ("not", some((path, name))) => Decision { entry: paths.find(path), action: :refuse(name) }
+    ("keep", _) => Decision { entry: paths.find(rest), action: :keep }
+    else => fail Mistake.no_form
+  }
 }
 
 fn reason_for(mistake: Mistake) -> Text {
   match mistake {
     :not_utf8 => "it isn't UTF-8"
-    :no_form => "expected `name PATH -> Long name`"
+    :no_form => "expected `name PATH -> Long name`, `not PATH -> Long name` or `keep PATH`"
     :no_entry => "no clipped entry has this path"
     :several_entries => "several clipped entries have this path"
     :never_a_candidate => "this name could never be a candidate"
@@ -52,6 +56,8 @@ fn reason_for(mistake: Mistake) -> Text {
     :name_in_use => "the folder already has this name"
     :name_given(line) => "line {line} gave this name to another entry of the folder"
     :other_name(line) => "line {line} gave the entry another name or spelling"
+    :was_given(line) => "line {line} gave the entry a name that this line refuses"
+    :was_refused(line) => "line {line} refused the entry this name"
   }
 }
 

@@ -97,7 +97,7 @@ test "a line needs a form, and the path of one clipped entry" with scenarios {
   ]
 
   expect_mistakes(files, concat([lines.join("\n"), "\n# caf", [0xe9]]), [
-    "line 1: expected `name PATH -> Long name`",
+    "line 1: expected `name PATH -> Long name`, `not PATH -> Long name` or `keep PATH`",
     "line 2: no clipped entry has this path",
     "line 3: no clipped entry has this path",
     "line 4: several clipped entries have this path",
@@ -118,7 +118,7 @@ test "a name that could never be a candidate is a mistake" with scenarios {
     "PARTIA~1 -> .partial-tree-of-out",
   )
 
-  expect_mistakes(letters + [("disk/PARTIA~1", "")], "name {choice}", [
+  expect_mistakes(letters + [("disk/PARTIA~1", "")], "{each("name", "not")} {choice}", [
     "line 1: this name could never be a candidate",
   ])
 }
@@ -159,4 +159,123 @@ test "the choices are one file that can be read, outside the folder" with scenar
     expect run_command("disk out --choices my.txt --choices my.txt").exit_code == 2
     expect all_files() == before
   })
+}
+
+test "a refused name makes way for the next, and doesn't move to another folder" with scenarios {
+  expect_report(
+    [
+      ("disk/D1/ANNUAL~1.DOC", "one"),
+      ("disk/D1/BUDGET~1.XLS", "sums"),
+      ("disk/D1/LIST.TXT", "Budget 1998.xls\nAnnual Report.doc\n"),
+      ("disk/D2/ANNUAL~1.DOC", "other"),
+      ("disk/D2/LIST.TXT", "Budget 1993.xls  4 bytes\n"),
+    ],
+    "not D1/BUDGET~1.XLS -> budget 1993.XLS\nnot D1/ANNUAL~1.DOC -> Annual Report.doc\n",
+    [
+      "kept D1/ANNUAL~1.DOC: every candidate is ruled out",
+      "    Annual Report.doc (D1/LIST.TXT, line 2): refused in my.txt, line 2",
+      "restored D1/BUDGET~1.XLS -> Budget 1998.xls",
+      "    D1/LIST.TXT, line 1: name, folder",
+      "kept D2/ANNUAL~1.DOC: every candidate is ruled out",
+      "    Annual Report.doc (D1/LIST.TXT, line 2): that mention fits another entry better",
+      "1 of 3 clipped names restored",
+    ],
+  )
+}
+
+test "a refusal replaces any other objection, and its first line is cited" with scenarios {
+  choices = """
+    not LETTER~1.DOC -> Letter to Ann.doc
+    not LETTER~1.DOC -> Letter to Bob.doc
+    not LETTER~1.DOC -> Letter to Eve.doc
+    not LETTER~1.DOC -> LETTER TO ANN.DOC
+    not LETTER~1.DOC -> Letter to nobody.doc
+    """
+
+  expect_report(
+    [
+      ("disk/LETTER~1.DOC", "one"),
+      ("disk/LETTER~2.DOC", "two"),
+      ("disk/LIST.TXT", "Letter to Ann.doc\nLetter to Bob.doc\nLetter to Eve.doc  9 bytes"),
+      ("disk/Letter to Bob.doc", ""),
+    ],
+    choices,
+    [
+      "kept LETTER~1.DOC: every candidate is ruled out",
+      "    Letter to Ann.doc (LIST.TXT, line 1): refused in my.txt, line 1",
+      "    Letter to Bob.doc (LIST.TXT, line 2): refused in my.txt, line 2",
+      "    Letter to Eve.doc (LIST.TXT, line 3): refused in my.txt, line 3",
+      "restored LETTER~2.DOC -> Letter to Ann.doc",
+      "    LIST.TXT, line 1: name, folder",
+      "1 of 2 clipped names restored",
+    ],
+  )
+}
+
+test "a kept entry is no rival, and the copy obeys every choice" with scenarios {
+  files: [(Str, [u8])] = [
+    ("disk/LETTER~1.DOC", "one"),
+    ("disk/LETTER~2.DOC", "three"),
+    ("disk/LIST.TXT", "Letter to Ann.doc  3 bytes\nSymphony 1.mid\n"),
+    ("disk/SYMPHO~1.MID", "a"),
+    ("disk/SYMPHO~2.MID", "bb"),
+    ("disk/TAXRET~1.XLS", "sums"),
+  ]
+
+  choices = [
+    "name LETTER~2.DOC -> Letter to ANN.doc",
+    "",
+    "  keep SYMPHO~1.MID",
+    "name TAXRET~1.XLS -> Tax return 1996.xls ",
+    "keep SYMPHO~1.MID",
+  ]
+
+  with_choices(files, choices.join("\r\n") + "\r\n", () => {
+    expect run_command("disk out --choices my.txt") == printing([
+      "kept LETTER~1.DOC: every candidate is ruled out",
+      "    Letter to Ann.doc (LIST.TXT, line 1): it went to another entry of the folder",
+      "restored LETTER~2.DOC -> Letter to ANN.doc",
+      "    my.txt, line 1: chosen",
+      "kept SYMPHO~1.MID: by choice",
+      "    my.txt, line 3",
+      "restored SYMPHO~2.MID -> Symphony 1.mid",
+      "    LIST.TXT, line 2: name, folder",
+      "restored TAXRET~1.XLS -> Tax return 1996.xls",
+      "    my.txt, line 4: chosen",
+      "3 of 5 clipped names restored",
+    ])
+
+    expect read_file("out/Letter to ANN.doc") == "three"
+    expect read_file("out/SYMPHO~1.MID") == "a"
+    expect read_file("out/Tax return 1996.xls") == "sums"
+  })
+}
+
+test "a name can't be both given and refused, in either order" with scenarios {
+  given = "name LETTER~1.DOC -> Letter to Ann.doc"
+  refused = each("keep LETTER~1.DOC", "not LETTER~1.DOC -> LETTER TO ANN.doc")
+  (choices, mistake) = each(
+    ("{given}\n{refused}", "line 2: line 1 gave the entry a name that this line refuses"),
+    ("{refused}\n{given}", "line 2: line 1 refused the entry this name"),
+  )
+
+  expect_mistakes(letters, choices, [mistake])
+}
+
+test "every bad line is reported, of whichever form" with scenarios {
+  choices = """
+    keep LETTER~3.DOC
+    name LETTER~1.DOC -> Letter to Ann.doc
+    name LETTER~2.DOC -> Note to Bob.doc
+    not LETTER~2.DOC -> Note to Bob.doc
+    not LETTER~1.DOC -> Letter to Bob.doc
+    keep LETTER~2.DOC -> Letter to Bob.doc
+    """
+
+  expect_mistakes(letters, choices, [
+    "line 1: no clipped entry has this path",
+    "line 3: this name doesn't shorten to the entry's",
+    "line 4: this name doesn't shorten to the entry's",
+    "line 6: no clipped entry has this path",
+  ])
 }

@@ -5,7 +5,7 @@ import ./tree { EntryId, Tree }
 
 pub type LineNumber = Size
 
-pub type Action = give(Text)
+pub type Action = give(Text) | refuse(Text) | keep
 
 pub data Decision { entry: EntryId, action: Action }
 
@@ -20,6 +20,8 @@ pub type Mistake =
   | name_in_use
   | name_given(LineNumber)
   | other_name(LineNumber)
+  | was_given(LineNumber)
+  | was_refused(LineNumber)
 
 pub data Chosen { name: UsableName, line: LineNumber }
 
@@ -29,6 +31,8 @@ data Slot { folder: EntryId, key: Text }
 pub type Decisions {
   pub readonly file: Text,  // as it's cited
   pub readonly named: Map<EntryId, Chosen> = Map(),
+  pub readonly kept: Map<EntryId, LineNumber> = Map(),
+  refused: Map<EntryId, Map<Text, LineNumber>> = Map(),  // and then by the name's key
   given: Map<Slot, LineNumber> = Map(),
 }
 
@@ -46,6 +50,15 @@ fn slot_of(folder: EntryId, name: Str) -> Slot { Slot { folder, key: short_names
 // Whether the name with this key was chosen for an entry of `folder`.
 pub fn Decisions.gives(self, folder: EntryId, key: Str) -> Bool { @given.has(Slot { folder, key }) }
 
+// Whether the entry is named or kept, so that no candidate matters to it.
+pub fn Decisions.settles(self, id: EntryId) -> Bool { @named.has(id) or @kept.has(id) }
+
+// The line that refuses an entry the name with this key, or else every name.
+pub fn Decisions.refusal(self, id: EntryId, key: Str) -> LineNumber? {
+  if @refused.get(id) is some(lines) and lines.get(key) is some(line) { return line }
+  @kept.get(id)
+}
+
 // Fails with a Mistake, and changes nothing, if the decision can't be obeyed with those before it.
 // One that's repeated keeps its first line.
 pub fn Decisions.add(
@@ -57,6 +70,8 @@ pub fn Decisions.add(
 ) {
   match decision.action {
     :give(name) => @give(decision.entry, name, line, tree, in_use)
+    :refuse(name) => @refuse(decision.entry, name, line, tree)
+    :keep => @keep(decision.entry, line)
   }
 }
 
@@ -79,6 +94,7 @@ fn Decisions.give(
   check_name(name, id, tree)
   slot = slot_of(tree.entries[id].parent, name)
   if in_use.slots.has(slot) { fail Mistake.name_in_use }
+  if @refusal(id, slot.key) is some(earlier) { fail Mistake.was_refused(earlier) }
   if @named.get(id) is some(earlier) {
     if earlier.name != name { fail Mistake.other_name(earlier.line) }
     return
@@ -87,4 +103,20 @@ fn Decisions.give(
   if @given.get(slot) is some(earlier) { fail Mistake.name_given(earlier) }
   @given[slot] = line
   @named[id] = Chosen { name, line }
+}
+
+fn Decisions.refuse(edit self, id: EntryId, name: Str, line: LineNumber, tree: Tree) {
+  check_name(name, id, tree)
+  key = short_names.key(name)
+  if @named.get(id) is some(earlier) and short_names.key(earlier.name) == key {
+    fail Mistake.was_given(earlier.line)
+  }
+
+  edit lines = @refused.get_or_insert(id, Map())
+  if not lines.has(key) { lines[key] = line }
+}
+
+fn Decisions.keep(edit self, id: EntryId, line: LineNumber) {
+  if @named.get(id) is some(earlier) { fail Mistake.was_given(earlier.line) }
+  if not @kept.has(id) { @kept[id] = line }
 }

@@ -16,6 +16,7 @@ pub table Agreement | points: Int | text: Str {
 }
 
 pub table Objection | text: Str {
+  refused           | "refused"
   name_in_use       | "the folder already has this name"
   name_given        | "it went to another entry of the folder"
   other_kind        | "one is a file and the other a folder"

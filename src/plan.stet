@@ -24,6 +24,7 @@ pub type Origin = found(Choice) | chosen(LineNumber)
 pub type Outcome =
   | restored(name: UsableName, Origin)
   | kept(Reason, shown: List<Choice>, not_shown: Size)
+  | kept_by_choice(LineNumber)
 
 pub type Plan { pub readonly outcomes: Map<EntryId, Outcome> }
 
@@ -247,13 +248,15 @@ fn choices_for(judge: Judge, decided: Decisions, id: EntryId, in_use: Set<Text>)
     }
   }
 
-  if decided.named.has(id) { return [] }
+  if decided.settles(id) { return [] }
   entry = judge.tree.entries[id]
   form = entry.clipped else return []
   judge.survey.candidates.shortening_to(form).map(candidate => {
     var verdict = judge.weigh(id, candidate)
     key = judge.survey.candidates.all[candidate].key
-    if in_use.has(key) {
+    if decided.refusal(id, key) is not none {
+      verdict.objection = :refused
+    } else if in_use.has(key) {
       verdict.objection = :name_in_use
     } else if verdict.objection is none and decided.gives(entry.parent, key) {
       verdict.objection = :name_given
@@ -292,6 +295,8 @@ fn decide_folder(
 
     outcomes[id] = if decided.named.get(id) is some(chosen) {
       :restored(chosen.name, :chosen(chosen.line))
+    } else if decided.kept.get(id) is some(line) {
+      :kept_by_choice(line)
     } else if winners.get(at) is some(choice) {
       :restored(spelling_of(choice, judge.survey.candidates), :found(choice))
     } else {

@@ -5,7 +5,7 @@ import ./choices_file
 import ./choosing { Choice }
 import ./decisions { Decisions }
 import ./plan { Plan }
-import ./tree { Tree }
+import ./tree { EntryId, Tree }
 
 fn cite(citation: Citation) -> Text {
   match citation.position {
@@ -31,9 +31,14 @@ fn source_lines(choice: Choice, candidates: Candidates) -> List<Text> {
   by_place.map((place, agreements) => "    {place}: {agreements.join(", ")}")
 }
 
-fn unused_line(choice: Choice, candidates: Candidates) -> Text {
-  mention = candidates.all[choice.candidate].mentions[choice.verdict.mention]
-  objection: Text = if choice.verdict.objection is some(why) { ": {why.text}" } else { "" }
+fn unused_line(id: EntryId, choice: Choice, candidates: Candidates, decided: Decisions) -> Text {
+  candidate = candidates.all[choice.candidate]
+  mention = candidate.mentions[choice.verdict.mention]
+  var objection: Text = if choice.verdict.objection is some(why) { ": {why.text}" } else { "" }
+  if decided.refusal(id, candidate.key) is some(line) {
+    objection.add(" in {choices_file.cite(decided.file, line)}")
+  }
+
   "    {mention.clue.spelling} ({cite(mention.citation)}){objection}"
 }
 
@@ -56,8 +61,12 @@ pub fn write(
       }
       :kept(reason, shown, not_shown) => {
         lines.push("kept {entry.path}: {reason.text}")
-        for choice in shown { lines.push(unused_line(choice, candidates)) }
+        for choice in shown { lines.push(unused_line(id, choice, candidates, decided)) }
         if not_shown > 0 { lines.push("    and {not_shown} more") }
+      }
+      :kept_by_choice(line) => {
+        lines.push("kept {entry.path}: by choice")
+        lines.push("    {choices_file.cite(decided.file, line)}")
       }
     }
   }
