@@ -279,3 +279,56 @@ test "every bad line is reported, of whichever form" with scenarios {
     "line 6: no clipped entry has this path",
   ])
 }
+
+test "a folder's chosen name steers the paths through it and its neighbor" with scenarios {
+  expect_report(
+    [
+      ("disk/CONCER~1/ENCORE~1.MID", "a"),
+      ("disk/CONCER~2/ENCORE~1.MID", "bb"),
+      ("disk/PARTY.M3U", "Concert 1/Encore fast.mid\nConcert 2/Encore slow.mid\n"),
+    ],
+    "name CONCER~2 -> Concert 1\n",
+    [
+      "restored CONCER~1 -> Concert 2",
+      "    PARTY.M3U, line 2: name, folder",
+      "restored CONCER~1/ENCORE~1.MID -> Encore slow.mid",
+      "    PARTY.M3U, line 2: name, folder",
+      "restored CONCER~2 -> Concert 1",
+      "    my.txt, line 1: chosen",
+      "restored CONCER~2/ENCORE~1.MID -> Encore fast.mid",
+      "    PARTY.M3U, line 1: name, folder",
+      "4 of 4 clipped names restored",
+    ],
+  )
+}
+
+test "no path leads to a folder by a name that it was refused" with scenarios {
+  expect_report(
+    [("disk/LIST.TXT", "My Documents\\Letter to Ann.doc\n"), ("disk/MYDOCU~1/LETTER~1.DOC", "one")],
+    "not MYDOCU~1 -> My Documents\n",
+    [
+      "kept MYDOCU~1: every candidate is ruled out",
+      "    My Documents (LIST.TXT, line 1): refused in my.txt, line 1",
+      "restored MYDOCU~1/LETTER~1.DOC -> Letter to Ann.doc",
+      "    LIST.TXT, line 1: name",
+      "1 of 2 clipped names restored",
+    ],
+  )
+}
+
+test "only a clipped name leads to a folder that's kept" with scenarios {
+  expect_report(
+    [
+      ("disk/LIST.TXT", "My Documents\\Letter to Ann.doc\nMYDOCU~1\\Letter to Bob.doc"),
+      ("disk/MYDOCU~1/LETTER~1.DOC", "one"),
+    ],
+    "keep MYDOCU~1",
+    [
+      "kept MYDOCU~1: by choice",
+      "    my.txt, line 1",
+      "restored MYDOCU~1/LETTER~1.DOC -> Letter to Bob.doc",
+      "    LIST.TXT, line 2: name, folder",
+      "1 of 2 clipped names restored",
+    ],
+  )
+}

@@ -79,10 +79,15 @@ pub fn Plan.new(tree: Tree, survey: Survey, decided: Decisions = Decisions()) ->
   }
 
   // A first round names just the folders, so that a path can tell two clipped ones apart.
-  first =
-    decide(tree, survey, decided, FolderNames(tree, Map()), id => tree.entries[id].kind == :folder)
+  first = decide(
+    tree,
+    survey,
+    decided,
+    FolderNames(tree, Map(), decided),
+    id => tree.entries[id].kind == :folder,
+  )
   var given = folders_named(first, tree)
-  var outcomes = decide(tree, survey, decided, FolderNames(tree, given), _ => true)
+  var outcomes = decide(tree, survey, decided, FolderNames(tree, given, decided), _ => true)
 
   // Those names can settle the folders below them, and so on down. Each round leaves one more level
   // as it is, so every entry ends up judged by the names that the folders above it really get.
@@ -92,7 +97,7 @@ pub fn Plan.new(tree: Tree, survey: Survey, decided: Decisions = Decisions()) ->
     latest = folders_named(outcomes, tree)
     if latest == given { break }
     given = latest
-    revised = decide(tree, survey, decided, FolderNames(tree, given), _ => true)
+    revised = decide(tree, survey, decided, FolderNames(tree, given, decided), _ => true)
     revise_below(depth, edit outcomes, revised, tree)
   }
 
