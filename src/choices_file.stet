@@ -1,4 +1,4 @@
-// Reads the file that --choices names.
+// Reads the file that --choices names, and writes the lines that --questions offers for it.
 import error
 import io
 import printf
@@ -8,9 +8,9 @@ import ./tree { EntryId, Tree }
 
 // The clipped entries, by their paths as the report prints them. A path that several share has
 // none.
-type Paths { entries: Map<Text, EntryId?> }
+pub type Paths { entries: Map<Text, EntryId?> }
 
-fn Paths.new(tree: Tree) -> Paths {
+pub fn Paths.new(tree: Tree) -> Paths {
   var entries = Map<Text, EntryId?>()
   for id, entry in tree.entries {
     if entry.clipped is none { continue }
@@ -43,6 +43,14 @@ fn parse(line: [u8], paths: Paths) -> Decision? {
     ("keep", _) => Decision { entry: paths.find(rest), action: :keep }
     else => fail Mistake.no_form
   }
+}
+
+// The line that would give an entry this name. Returns none if it wouldn't be read that way, as
+// when two entries have one path.
+pub fn naming_line(id: EntryId, name: Str, tree: Tree, paths: Paths) -> Text? {
+  line = "name {printf.replace_control_chars(tree.entries[id].path)} -> {name}"
+  read_back = parse(line, paths) catch _ { return none }
+  if read_back == (Decision { entry: id, action: :give(name) }) { line } else { none }
 }
 
 fn reason_for(mistake: Mistake) -> Text {

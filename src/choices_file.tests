@@ -332,3 +332,80 @@ test "only a clipped name leads to a folder that's kept" with scenarios {
     ],
   )
 }
+
+test "the questions have every candidate that's still open, even beyond five" with scenarios {
+  people = ["Ann", "Bob", "Carl", "Dora", "Eve", "Fred", "Gina"]
+  list = people.map(who => "Letter to {who}.doc\n").join("")
+    + "Letter to Hugo.doc  9 bytes\nBudget 1997.xls\nSymphony 1.mid\n"
+  files: [(Str, [u8])] = [
+    ("disk/BUDGET~1.XLS", "sums"),
+    ("disk/LETTER~1.DOC", "one"),
+    ("disk/LIST.TXT", list),
+    ("disk/NOTHIN~1.TXT", "x"),
+    ("disk/SYMPHO~1.MID", "a"),
+    ("disk/SYMPHO~2.MID", "bb"),
+  ]
+
+  with_choices(files, "not LETTER~1.DOC -> Letter to Bob.doc\n", () => {
+    expect run_command("disk --choices my.txt --questions") == printing([
+      "#name LETTER~1.DOC -> Letter to Ann.doc",
+      "#name LETTER~1.DOC -> Letter to Carl.doc",
+      "#name LETTER~1.DOC -> Letter to Dora.doc",
+      "#name LETTER~1.DOC -> Letter to Eve.doc",
+      "#name LETTER~1.DOC -> Letter to Fred.doc",
+      "#name LETTER~1.DOC -> Letter to Gina.doc",
+      "#name SYMPHO~1.MID -> Symphony 1.mid",
+      "#name SYMPHO~2.MID -> Symphony 1.mid",
+    ])
+  })
+}
+
+test "the questions heed a catalog, and have its weaker candidate last" with scenarios {
+  files = letters + [("more.txt", "Old\\Letter to Abe.doc")]
+  with_choices(files, "keep LETTER~1.DOC", () => {
+    expect run_command("disk --questions --choices my.txt -c more.txt") == printing([
+      "#name LETTER~2.DOC -> Letter to Ann.doc",
+      "#name LETTER~2.DOC -> Letter to Bob.doc",
+      "#name LETTER~2.DOC -> Letter to Abe.doc",
+    ])
+  })
+}
+
+test "no question is asked that a line couldn't answer" with scenarios {
+  songs = "Symphony 1.mid\nSymphony 2.mid\nSymphony 3.mid\u{a0}"
+  files: [(Str, [u8])] = [
+    ("disk/A\t/SYMPHO~1.MID", ""),
+    ("disk/A\n/SYMPHO~1.MID", ""),
+    ("disk/B\n/SYMPHO~1.MID", ""),
+    ("disk/A.M3U", songs),
+  ]
+
+  with_choices(files, "", () => {
+    expect run_command("disk").stdout.count("Symphony") == 9
+    expect run_command("disk --questions") == printing([
+      "#name B\u{fffd}/SYMPHO~1.MID -> Symphony 1.mid",
+      "#name B\u{fffd}/SYMPHO~1.MID -> Symphony 2.mid",
+    ])
+  })
+}
+
+test "the questions are refused with a copy, or with a bad choice" with scenarios {
+  with_choices(letters, "keep", () => {
+    before = all_files()
+    (command, message) = each(
+      ("disk out --questions", "--questions can't be used with COPY"),
+      ("disk --questions --choices my.txt", "my.txt, line 1"),
+    )
+
+    result = run_command(command)
+    expect result.exit_code == 2 and result.stdout == "" and result.stderr.contains(message)
+    expect all_files() == before
+  })
+}
+
+test "the questions don't mention what's left out, but the exit code does" with scenarios {
+  with_choices([("disk/A.TXT", "")], "", () => {
+    main_host().run_function(() => file_details.make_symlink("A.TXT", "disk/LINK"))
+    expect run_command("disk --questions") == CommandResult { exit_code: 1 }
+  })
+}

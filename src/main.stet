@@ -1,4 +1,4 @@
-// longnames FOLDER [COPY] [--catalog FILE]... [--choices FILE]
+// longnames FOLDER [COPY] [--catalog FILE]... [--choices FILE] [--questions]
 import cli
 import io
 import sockets
@@ -18,7 +18,8 @@ data Options {
   destination: cli.File?,
   catalogs: List<cli.File>,  // also search this file, from outside FOLDER
   choices: cli.File?,        // obey the decisions in this file, from outside FOLDER
-}
+  questions: Bool,           // in place of the report, print lines to paste into the choices
+} where not questions or destination is none, "--questions can't be used with COPY"
 
 Options is cli.Cli {
   folder as "FOLDER",
@@ -56,9 +57,15 @@ fn run(options: Options) -> u8 {
   }
 
   survey = gather.gather(source, options.catalogs)
-  plan = Plan(source.tree, survey, decided)
-  io.write_stdout(report.write(source.tree, survey.candidates, plan, source.left_out, decided))
-  if options.destination is some(to) and not save_copy(source, plan, to.path()) { return 1 }
+  if options.questions {
+    plan = Plan(source.tree, survey, decided, :all_open)
+    io.write_stdout(report.questions(source.tree, survey.candidates, plan))
+  } else {
+    plan = Plan(source.tree, survey, decided)
+    io.write_stdout(report.write(source.tree, survey.candidates, plan, source.left_out, decided))
+    if options.destination is some(to) and not save_copy(source, plan, to.path()) { return 1 }
+  }
+
   if source.left_out.is_empty() { 0 } else { 1 }
 }
 

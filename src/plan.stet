@@ -11,6 +11,10 @@ import ./tree { EntryId, Tree, top }
 // How many of an entry's candidates are kept to explain why it stays short.
 const max_shown = 5
 
+// Which of them are kept. The questions need every one that isn't ruled out, but that can take far
+// more memory than the report should.
+pub type Shortlist = first_few | all_open
+
 pub table Reason | text: Str {
   no_candidate   | "no long name found"
   ruled_out      | "every candidate is ruled out"
@@ -69,7 +73,12 @@ spec fn repeats_no_name(outcomes: Map<EntryId, Outcome>, tree: Tree) -> Bool {
   }
 }
 
-pub fn Plan.new(tree: Tree, survey: Survey, decided: Decisions = Decisions()) -> Plan {
+pub fn Plan.new(
+  tree: Tree,
+  survey: Survey,
+  decided: Decisions = Decisions(),
+  shortlist: Shortlist = :first_few,
+) -> Plan {
   claim every id, outcome in result.outcomes { is_allowed(outcome, id, tree, survey.candidates) }
   claim repeats_no_name(result.outcomes, tree)
 
@@ -83,11 +92,13 @@ pub fn Plan.new(tree: Tree, survey: Survey, decided: Decisions = Decisions()) ->
     tree,
     survey,
     decided,
+    :first_few,
     FolderNames(tree, Map(), decided),
     id => tree.entries[id].kind == :folder,
   )
   var given = folders_named(first, tree)
-  var outcomes = decide(tree, survey, decided, FolderNames(tree, given, decided), _ => true)
+  var outcomes =
+    decide(tree, survey, decided, shortlist, FolderNames(tree, given, decided), _ => true)
 
   // Those names can settle the folders below them, and so on down. Each round leaves one more level
   // as it is, so every entry ends up judged by the names that the folders above it really get.
@@ -97,7 +108,7 @@ pub fn Plan.new(tree: Tree, survey: Survey, decided: Decisions = Decisions()) ->
     latest = folders_named(outcomes, tree)
     if latest == given { break }
     given = latest
-    revised = decide(tree, survey, decided, FolderNames(tree, given, decided), _ => true)
+    revised = decide(tree, survey, decided, shortlist, FolderNames(tree, given, decided), _ => true)
     revise_below(depth, edit outcomes, revised, tree)
   }
 
@@ -195,6 +206,7 @@ fn decide(
   tree: Tree,
   survey: Survey,
   decided: Decisions,
+  shortlist: Shortlist,
   known: FolderNames,
   is_judged: fn(EntryId) -> Bool,
 ) -> Map<EntryId, Outcome> {
@@ -224,7 +236,7 @@ fn decide(
 
     clipped = folder.children.filter(id => tree.entries[id].clipped is not none and is_judged(id))
     if clipped.is_empty() { continue }
-    add_all(edit outcomes, decide_folder(judge, decided, folder_id, clipped))
+    add_all(edit outcomes, decide_folder(judge, decided, shortlist, folder_id, clipped))
   }
 
   outcomes
@@ -274,6 +286,7 @@ fn choices_for(judge: Judge, decided: Decisions, id: EntryId, in_use: Set<Text>)
 fn decide_folder(
   judge: Judge,
   decided: Decisions,
+  shortlist: Shortlist,
   folder: EntryId,
   clipped: [EntryId],
 ) -> Map<EntryId, Outcome> {
@@ -305,19 +318,19 @@ fn decide_folder(
     } else if winners.get(at) is some(choice) {
       :restored(spelling_of(choice, judge.survey.candidates), :found(choice))
     } else {
-      explain(choices[at], given)
+      explain(choices[at], given, shortlist)
     }
   }
 
   outcomes
 }
 
-fn spelling_of(choice: Choice, candidates: Candidates) -> UsableName {
+pub fn spelling_of(choice: Choice, candidates: Candidates) -> UsableName {
   candidates.all[choice.candidate].mentions[choice.verdict.mention].clue.spelling
 }
 
 // Says why an entry got none of its choices. `given` has the names that went to its neighbors.
-fn explain(take choices: List<Choice>, given: Set<CandidateId>) -> Outcome {
+fn explain(take choices: List<Choice>, given: Set<CandidateId>, shortlist: Shortlist) -> Outcome {
   claim result is :kept(_, _, _)
 
   for edit choice in choices {
@@ -337,5 +350,10 @@ fn explain(take choices: List<Choice>, given: Set<CandidateId>) -> Outcome {
     else => :tied
   }
 
-  :kept(reason, copy choices.first_items(max_shown), max(choices.size - max_shown, 0))
+  shown_count = match shortlist {
+    :first_few => min(choices.size, max_shown)
+    :all_open => choices.count(choice => choice.verdict.objection is none)
+  }
+
+  :kept(reason, copy choices[..shown_count], choices.size - shown_count)
 }

@@ -4,7 +4,7 @@ import ./candidates { Candidates, Citation }
 import ./choices_file
 import ./choosing { Choice }
 import ./decisions { Decisions }
-import ./plan { Plan }
+import ./plan { Plan, spelling_of }
 import ./tree { EntryId, Tree }
 
 fn cite(citation: Citation) -> Text {
@@ -79,4 +79,21 @@ pub fn write(
 
   // Anyone may have named these files, and the report often goes to a terminal.
   lines.map(line => printf.replace_control_chars(line) + "\n").join("")
+}
+
+// A line to paste into the choices for each candidate that's still open. `plan` has to be made with
+// the shortlist :all_open.
+pub fn questions(tree: Tree, candidates: Candidates, plan: Plan) -> Text {
+  paths = choices_file.Paths(tree)
+  var text = ""
+  for id, _ in tree.entries {
+    some(:kept(_, open, _)) = plan.outcomes.get(id) else continue
+    for choice in open {
+      line =
+        choices_file.naming_line(id, spelling_of(choice, candidates), tree, paths) else continue
+      text.add("#{line}\n")
+    }
+  }
+
+  text
 }
