@@ -26,6 +26,18 @@ done
 "$PROGRAM" crowd > report
 test "$(tail -n 1 report)" = '999 of 999 clipped names restored'
 
+# Without the sizes, any of them could have any name. Then each is chosen, and then contradicted.
+seq -f 'Picture %g.jpg' 999 > crowd/LIST.TXT
+timeout 60 "$PROGRAM" crowd --questions > questions
+test "$(wc -l < questions)" = 998001
+sed -n '1~1000s/#//p' questions > choices
+"$PROGRAM" crowd --choices choices > report
+test "$(grep -c ': chosen$' report)" = 999
+sed -n '1,99900s/#name/not/p' questions >> choices
+code=0
+"$PROGRAM" crowd --choices choices > report 2> errors || code=$?
+test "$code $(wc -c < report) $(wc -l < errors)" = '2 0 100'
+
 # Noise, and lines of two megabytes that repeat whatever might start or end a name.
 mkdir awkward
 head -c 10000000 /dev/urandom > awkward/NOISE

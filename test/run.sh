@@ -76,3 +76,26 @@ expect_exit 1 alias/ second/
 grep -q '^left out PIPE' report
 test -d second/EMPTY
 test ! -e second/PIPE
+
+# A round of questions and choices, which may also come through a pipe.
+mkdir letters
+echo 'Dear Bob' > letters/LETTER~1.DOC
+echo 'Dear Ann' > letters/LETTER~2.DOC
+printf 'Letter to Ann.doc\nLetter to Bob.doc\n' > letters/LIST.TXT
+expect_exit 0 letters --questions
+sed '3s/#//' report > 'my choices'
+expect_exit 0 letters letters-copy --choices 'my choices'
+grep -qx '    my choices, line 3: chosen' report
+cmp letters/LETTER~1.DOC 'letters-copy/Letter to Bob.doc'
+cmp letters/LETTER~2.DOC 'letters-copy/Letter to Ann.doc'
+mkfifo piped
+timeout 20 sh -c 'cat "my choices" > piped' &
+expect_exit 0 letters --questions --choices piped
+wait
+test ! -s report
+
+# A link doesn't hide that the choices are inside the tree, and a folder can't be read as them.
+touch in/MINE.TXT
+expect_exit 2 in third --choices alias/MINE.TXT
+expect_exit 2 in third --choices letters
+test ! -e third
