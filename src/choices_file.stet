@@ -96,10 +96,18 @@ fn read_lines(file: Str, lines: [List<u8>], tree: Tree) -> Decisions {
   decided
 }
 
+// A shell's pipe, as in <(cat a b), can be read, but has no place that we may look up.
+fn lies_within(path: Path, folder: Path) -> Bool {
+  io.is_within(path, folder) catch e {
+    if e.reason is :denied and io.stat(path)?.kind != :file { return false }
+    fail e
+  }
+}
+
 // `file` is how `path` is cited, and `tree` is what `folder` holds.
 pub fn load(file: Str, path: Path, folder: Path, tree: Tree) -> Decisions {
   // There it would be searched as a catalog, and copied.
-  if io.is_within(path, folder) {
+  if lies_within(path, folder) {
     fail error.other("{file}: the choices can't be inside the recovered folder")
   }
 

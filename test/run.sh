@@ -93,6 +93,8 @@ timeout 20 sh -c 'cat "my choices" > piped' &
 expect_exit 0 letters --questions --choices piped
 wait
 test ! -s report
+cat 'my choices' | expect_exit 0 letters --choices /dev/fd/7 7<&0 < /dev/null
+grep -qx '    /dev/fd/7, line 3: chosen' report
 
 # A link doesn't hide that the choices are inside the tree, and a folder can't be read as them.
 touch in/MINE.TXT
