@@ -80,11 +80,27 @@ fn split_lines(bytes: [u8]) -> List<List<u8>> {
   unmarked.replace("\r\n", "\n").replace("\r", "\n").split('\n').map(line => copy line)
 }
 
-fn read_lines(file: Str, lines: [List<u8>], tree: Tree) -> Decisions {
-  paths = Paths(tree)
+spec fn is_recorded(line: [u8], paths: Paths, decided: Decisions) -> Bool {
+  parsed = parse(line, paths) catch _ { return false }
+  if parsed is some(decision) { decided.has(decision.entry, decision.action) }
+}
+
+fn read_lines(file: Str, lines: [List<u8>], tree: Tree, paths: Paths) -> Decisions {
+  claim if succeeds { result.suit(tree) }
+
+  // Unless the run is to fail, no line is passed over.
+  claim if succeeds {
+    every line in lines { is_recorded(line, paths, result) }
+  }
+
   in_use = NamesInUse(tree)
   var decided = Decisions(file), messages = List<Text>()
   for at, line in lines {
+    invariant decided.suit(tree)
+    invariant if messages.is_empty() {
+      every done in lines[..at] { is_recorded(done, paths, decided) }
+    }
+
     {
       if parse(line, paths) is some(decision) { decided.add(decision, at + 1, tree, in_use) }
     } catch mistake {
@@ -106,10 +122,12 @@ fn lies_within(path: Path, folder: Path) -> Bool {
 
 // `file` is how `path` is cited, and `tree` is what `folder` holds.
 pub fn load(file: Str, path: Path, folder: Path, tree: Tree) -> Decisions {
+  claim if succeeds { result.suit(tree) }
+
   // There it would be searched as a catalog, and copied.
   if lies_within(path, folder) {
     fail error.other("{file}: the choices can't be inside the recovered folder")
   }
 
-  read_lines(file, split_lines(io.read(path)), tree)
+  read_lines(file, split_lines(io.read(path)), tree, Paths(tree))
 }

@@ -1,7 +1,7 @@
 // What the user has decided about clipped entries. A decision that can't be obeyed never gets in.
 import ./candidates
 import ./short_names { UsableName }
-import ./tree { EntryId, Tree }
+import ./tree { EntryId, Tree, are_neighbors, may_have }
 
 pub type LineNumber = Size
 
@@ -35,13 +35,47 @@ pub type Decisions {
   refused: Map<EntryId, Map<Text, LineNumber>> = Map(),  // and then by the name's key
   given: Map<Slot, LineNumber> = Map(),
 }
+  // No name is both given and refused.
+  claim every id, chosen in @named {
+    not @kept.has(id)
+      and not (@refused.get(id) is some(lines) and lines.has(short_names.key(chosen.name)))
+  }
+
+// Whether this has been decided for the entry.
+pub spec fn Decisions.has(self, id: EntryId, action: Action) -> Bool {
+  match action {
+    :give(name) => @named.get(id) is some(chosen) and chosen.name == name
+    :refuse(name) => @refused.get(id) is some(lines) and lines.has(short_names.key(name))
+    :keep => @kept.has(id)
+  }
+}
+
+// Whether each chosen name may be used in this tree, and is chosen just once in its folder.
+pub spec fn Decisions.suit(self, tree: Tree) -> Bool {
+  every id, chosen in @named {
+    id < tree.entries.size
+      and may_have(tree, id, chosen.name)
+      and @gives(tree.entries[id].parent, short_names.key(chosen.name))
+      and every other, rival in @named {
+        if are_neighbors(tree, id, other) {
+          short_names.key(rival.name) != short_names.key(chosen.name)
+        }
+      }
+  }
+}
 
 pub fn Decisions.new(file: Str = "") -> Decisions { Decisions { file } }
 
 // The names that a tree's folders have already.
 pub type NamesInUse { slots: Set<Slot> }
 
+pub spec fn NamesInUse.cover(self, tree: Tree) -> Bool {
+  every entry in tree.entries { @slots.has(slot_of(entry.parent, entry.name)) }
+}
+
 pub fn NamesInUse.new(tree: Tree) -> NamesInUse {
+  claim result.cover(tree)
+
   NamesInUse { slots: Set.of(tree.entries.map(entry => slot_of(entry.parent, entry.name))) }
 }
 
@@ -68,6 +102,17 @@ pub fn Decisions.add(
   tree: Tree,
   in_use: NamesInUse,
 ) {
+  proved require @suit(tree) and in_use.cover(tree)
+  claim @suit(tree)
+  claim if fails { identical(self, old self) } else { @has(decision.entry, decision.action) }
+
+  // No later line undoes an earlier one.
+  claim every id: EntryId {
+    every action: Action {
+      if (old self).has(id, action) { @has(id, action) }
+    }
+  }
+
   match decision.action {
     :give(name) => @give(decision.entry, name, line, tree, in_use)
     :refuse(name) => @refuse(decision.entry, name, line, tree)

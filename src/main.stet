@@ -43,7 +43,11 @@ fn run(options: Options) -> u8 {
   // There's never a copy whose sources weren't printed, or one that wasn't asked for.
   claim before renamed_copy.save(_, _, _) { io.write_stdout returned _ }
   claim if options.destination is none { renamed_copy.save never called }
+  claim if options.questions { renamed_copy.save never called }
   claim never uses files except [files.read, renamed_copy.save]
+
+  // Nothing is printed, and so nothing is copied, unless the choices were read without a mistake.
+  claim before io.write_stdout(_) { options.choices is none or choices_file.load returned _ }
 
   source = Source.open(options.folder.path())
   if options.destination is some(to) {

@@ -6,7 +6,7 @@ import ./evidence { Judge }
 import ./gather { Survey }
 import ./places { FolderNames }
 import ./short_names { UsableName }
-import ./tree { EntryId, Tree, top }
+import ./tree { EntryId, Tree, are_neighbors, may_have, top }
 
 // How many of an entry's candidates are kept to explain why it stays short.
 const max_shown = 5
@@ -32,29 +32,25 @@ pub type Outcome =
 
 pub type Plan { pub readonly outcomes: Map<EntryId, Outcome> }
 
-// Whether two entries lie side by side. The top folder is its own parent, but lies beside nothing.
-spec fn are_neighbors(tree: Tree, a: EntryId, b: EntryId) -> Bool {
-  a != b
-    and top < a < tree.entries.size
-    and top < b < tree.entries.size
-    and tree.entries[a].parent == tree.entries[b].parent
-}
-
-// Whether a name shortens to the entry's, and no neighbor has it already in any mix of capitals.
-spec fn may_have(tree: Tree, id: EntryId, name: Str) -> Bool {
-  opaque
-  id < tree.entries.size
-    and short_names.shortens_to(name, tree.entries[id].name)
-    and every other, entry in tree.entries {
-      if are_neighbors(tree, id, other) { short_names.key(entry.name) != short_names.key(name) }
-    }
-}
-
 // Whether any name in an outcome may be used, and is spelled as in any mention that's cited for it.
 spec fn is_allowed(outcome: Outcome, id: EntryId, tree: Tree, candidates: Candidates) -> Bool {
   if outcome is :restored(name, origin) {
     may_have(tree, id, name)
       and if origin is :found(choice) { name == spelling_of(choice, candidates) }
+  }
+}
+
+// Whether an outcome does all that the user decided for its entry, and cites only such a decision.
+spec fn obeys(outcome: Outcome, id: EntryId, decided: Decisions) -> Bool {
+  match outcome {
+    :restored(name, :chosen(line)) => {
+      decided.named.get(id) is some(chosen) and chosen.name == name and chosen.line == line
+    }
+    :restored(name, :found(_)) => {
+      not decided.settles(id) and decided.refusal(id, short_names.key(name)) is none
+    }
+    :kept_by_choice(line) => decided.kept.get(id) == line and not decided.named.has(id)
+    :kept(_, _, _) => not decided.settles(id)
   }
 }
 
@@ -79,8 +75,19 @@ pub fn Plan.new(
   decided: Decisions = Decisions(),
   shortlist: Shortlist = :first_few,
 ) -> Plan {
+  proved require decided.suit(tree)
   claim every id, outcome in result.outcomes { is_allowed(outcome, id, tree, survey.candidates) }
   claim repeats_no_name(result.outcomes, tree)
+  claim every id, outcome in result.outcomes { obeys(outcome, id, decided) }
+
+  // No entry ever gets a name that the user refused it, from a mention or from another line.
+  claim every id, outcome in result.outcomes {
+    if outcome is :restored(name, _) {
+      not decided.has(id, :keep) and every refused: Text {
+        if decided.has(id, :refuse(refused)) { short_names.key(refused) != short_names.key(name) }
+      }
+    }
+  }
 
   // Every clipped entry is decided, and no other.
   claim every id, entry in tree.entries {
@@ -104,6 +111,7 @@ pub fn Plan.new(
   // as it is, so every entry ends up judged by the names that the folders above it really get.
   for depth in 0..(tree.entries.map(entry => entry.depth).max() else 0) {
     invariant every id, outcome in outcomes { is_allowed(outcome, id, tree, survey.candidates) }
+    invariant every id, outcome in outcomes { obeys(outcome, id, decided) }
 
     latest = folders_named(outcomes, tree)
     if latest == given { break }
@@ -210,7 +218,9 @@ fn decide(
   known: FolderNames,
   is_judged: fn(EntryId) -> Bool,
 ) -> Map<EntryId, Outcome> {
+  proved require decided.suit(tree)
   claim every id, outcome in result { is_allowed(outcome, id, tree, survey.candidates) }
+  claim every id, outcome in result { obeys(outcome, id, decided) }
   claim repeats_no_name(result, tree)
   claim every id, entry in tree.entries {
     id == top or result.has(id) == (entry.clipped is not none and is_judged(id))
@@ -220,6 +230,7 @@ fn decide(
   var outcomes = Map<EntryId, Outcome>()
   for folder_id, folder in tree.entries {
     invariant every id, outcome in outcomes { is_allowed(outcome, id, tree, survey.candidates) }
+    invariant every id, outcome in outcomes { obeys(outcome, id, decided) }
     invariant repeats_no_name(outcomes, tree)
     invariant every id, _ in outcomes {
       id < tree.entries.size
@@ -236,18 +247,44 @@ fn decide(
 
     clipped = folder.children.filter(id => tree.entries[id].clipped is not none and is_judged(id))
     if clipped.is_empty() { continue }
-    add_all(edit outcomes, decide_folder(judge, decided, shortlist, folder_id, clipped))
+    add_all(edit outcomes, decide_folder(judge, decided, shortlist, folder_id, clipped), tree)
   }
 
   outcomes
 }
 
-fn add_all(edit outcomes: Map<EntryId, Outcome>, more: Map<EntryId, Outcome>) {
+fn add_all(edit outcomes: Map<EntryId, Outcome>, more: Map<EntryId, Outcome>, tree: Tree) {
+  proved require repeats_no_name(outcomes, tree) and repeats_no_name(more, tree)
+  proved require every a, _ in outcomes {
+    every b, _ in more { not are_neighbors(tree, a, b) }
+  }
+
+  claim repeats_no_name(outcomes, tree)
   claim every id: EntryId {
     identical(outcomes.get(id), if more.has(id) { more.get(id) } else { (old outcomes).get(id) })
   }
 
-  for id, outcome in more { outcomes[id] = outcome }
+  for id, outcome in more {
+    invariant every other: EntryId {
+      is_added = more.has(other) and not _rest.has(other)
+      identical(
+        outcomes.get(other),
+        if is_added { more.get(other) } else { (old outcomes).get(other) },
+      )
+    }
+
+    outcomes[id] = outcome
+  }
+
+  // Two neighbors both come from `more`, or neither does.
+  prove every a, first in outcomes {
+    every b, second in outcomes {
+      if are_neighbors(tree, a, b) {
+        from = if more.has(a) { more } else { old outcomes }
+        identical(from.get(a), some(first)) and identical(from.get(b), some(second))
+      }
+    }
+  }
 }
 
 // Weighs every candidate that shortens to the entry's name. An entry that the user has settled has
@@ -262,6 +299,14 @@ fn choices_for(judge: Judge, decided: Decisions, id: EntryId, in_use: Set<Text>)
       every mention in judge.survey.candidates.all[choice.candidate].mentions {
         may_have(judge.tree, id, mention.clue.spelling)
       }
+    }
+  }
+
+  claim if decided.settles(id) { result.is_empty() }
+  claim every choice in result {
+    if choice.verdict.objection is none {
+      key = judge.survey.candidates.all[choice.candidate].key
+      decided.refusal(id, key) is none and not decided.gives(judge.tree.entries[id].parent, key)
     }
   }
 
@@ -290,11 +335,13 @@ fn decide_folder(
   folder: EntryId,
   clipped: [EntryId],
 ) -> Map<EntryId, Outcome> {
+  proved require decided.suit(judge.tree)
   proved require folder < judge.tree.entries.size
   proved require every id in clipped { judge.tree.entries[folder].children.has(id) }
   claim every id: EntryId { result.has(id) == clipped.has(id) }
   claim every id, outcome in result { is_allowed(outcome, id, judge.tree, judge.survey.candidates) }
   claim repeats_no_name(result, judge.tree)
+  claim every id, outcome in result { obeys(outcome, id, decided) }
 
   entries = judge.tree.entries
   in_use = Set.of(entries[folder].children.map(id => short_names.key(entries[id].name)))
@@ -304,9 +351,15 @@ fn decide_folder(
   var outcomes = Map<EntryId, Outcome>()
   for at, id in clipped {
     invariant every done: EntryId { outcomes.has(done) == clipped[..at].has(done) }
+    invariant every done, outcome in outcomes { obeys(outcome, done, decided) }
     invariant every done, outcome in outcomes {
-      if outcome is :restored(_, :found(choice)) {
-        is_allowed(outcome, done, judge.tree, judge.survey.candidates)
+      is_allowed(outcome, done, judge.tree, judge.survey.candidates)
+    }
+
+    invariant every done, outcome in outcomes {
+      if outcome is :restored(name, :found(choice)) {
+        short_names.key(name) == judge.survey.candidates.all[choice.candidate].key
+          and not decided.gives(folder, short_names.key(name))
           and any place, winner in winners { clipped[place] == done and identical(winner, choice) }
       }
     }
@@ -319,6 +372,31 @@ fn decide_folder(
       :restored(spelling_of(choice, judge.survey.candidates), :found(choice))
     } else {
       explain(choices[at], given, shortlist)
+    }
+  }
+
+  // Two names that were found differ, as do two that were chosen, and no chosen one was found.
+  prove every a, first in outcomes {
+    every b, second in outcomes {
+      if a != b and first is :restored(_, :found(_)) and second is :restored(_, :found(_)) {
+        not give_one_name(first, second)
+      }
+    }
+  }
+
+  prove every a, first in outcomes {
+    every b, second in outcomes {
+      if are_neighbors(judge.tree, a, b)
+          and first is :restored(_, :chosen(_))
+          and second is :restored(_, :chosen(_)) {
+        not give_one_name(first, second)
+      }
+    }
+  }
+
+  prove every _, outcome in outcomes {
+    if outcome is :restored(name, origin) {
+      decided.gives(folder, short_names.key(name)) == (origin is :chosen(_))
     }
   }
 

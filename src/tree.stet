@@ -193,3 +193,21 @@ pub fn Tree.common_folder(self, first: EntryId, second: EntryId) -> EntryId {
 
   a
 }
+
+// Whether two entries lie side by side. The top folder is its own parent, but lies beside nothing.
+pub spec fn are_neighbors(tree: Tree, a: EntryId, b: EntryId) -> Bool {
+  a != b
+    and top < a < tree.entries.size
+    and top < b < tree.entries.size
+    and tree.entries[a].parent == tree.entries[b].parent
+}
+
+// Whether a name shortens to the entry's, and no neighbor has it already in any mix of capitals.
+pub spec fn may_have(tree: Tree, id: EntryId, name: Str) -> Bool {
+  opaque
+  id < tree.entries.size
+    and short_names.shortens_to(name, tree.entries[id].name)
+    and every other, entry in tree.entries {
+      if are_neighbors(tree, id, other) { short_names.key(entry.name) != short_names.key(name) }
+    }
+}
