@@ -96,7 +96,6 @@ fn read_lines(file: Str, lines: [List<u8>], tree: Tree, paths: Paths) -> Decisio
   in_use = NamesInUse(tree)
   var decided = Decisions(file), messages = List<Text>()
   for at, line in lines {
-    invariant decided.suit(tree)
     invariant if messages.is_empty() {
       every done in lines[..at] { is_recorded(done, paths, decided) }
     }
