@@ -7,6 +7,8 @@ copy. It runs on Linux. `stet build` writes the program to tmp/main, which is `l
     longnames FOLDER                    # prints the report, and writes nothing
     longnames FOLDER COPY > report.txt  # also builds the copy, in a new folder
     longnames FOLDER --catalog FILE     # also searches a file from elsewhere (can be repeated)
+    longnames FOLDER --choices FILE     # also obeys your own decisions
+    longnames FOLDER --questions        # prints lines to paste into that file, and no report
 
 To try it:
 
@@ -31,6 +33,49 @@ The copy keeps contents, permissions and modification times, except that you can
 and enter its folders. It appears whole or not at all. The exit code is 0 even if names stay short,
 1 if something was left out (a link, a pipe or a time that the disk can't store), and 2 for a
 failure. The report comes first, so after a 2 it's only a plan.
+
+## Settling names yourself
+To go on from above, ask what's still open:
+
+    longnames disk --questions > my.txt
+
+my.txt now has a line for each candidate that isn't ruled out:
+
+    #name SYMPHO~1.MID -> Symphony 1.mid
+    #name SYMPHO~1.MID -> Symphony 2.mid
+
+Play the song, and remove the `#` from the line that's right, say the second. Then
+`longnames disk --choices my.txt` prints:
+
+    restored LETTER~1.TXT -> Letter to Bob.txt
+        FILES.TXT, line 2: name, size, folder
+    restored SYMPHO~1.MID -> Symphony 2.mid
+        my.txt, line 2: chosen
+    2 of 2 clipped names restored
+
+One choice can settle other entries, so for the next round, run
+`longnames disk --choices my.txt --questions`. When you're done, give a COPY in place of
+`--questions`.
+
+| Line | What it does |
+|-|-|
+| `name PATH -> Long name` | Gives that name, as you spelled it, whatever the evidence says |
+| `not PATH -> Long name` | Refuses that name, in any mix of capitals. The others compete as usual |
+| `keep PATH` | Refuses every name |
+
+PATH is a clipped entry's, exactly as the report prints it. The file is UTF-8, and lies outside
+FOLDER. Blank lines, lines that begin with `#` and white space at a line's ends are ignored. The
+order of the lines changes no name, and a repeat is harmless.
+
+The rest is matched around your choices. An entry is no rival for a name that you refused it, or for
+any once you've named it. A folder's chosen name steers paths, and no path leads to a folder by a
+name that you refused it. Otherwise a mention still fits the same entries best, so a name that you
+refuse for a file doesn't move to another folder.
+
+A line is bad if it has none of these forms, or PATH isn't exactly one clipped entry. It's also bad
+if its name doesn't shorten to the entry's or could never be a candidate, if it gives a name that's
+taken in the folder, or if it contradicts an earlier line. Every bad line is reported with its
+number, and the run exits with 2, with no report and no copy.
 
 ## Where names come from
 - M3U and PLS playlists.
@@ -81,14 +126,19 @@ with 8,400 files, in three such groups, took 3 s, and 1,000 disks with 28,000 to
 
 ## What's proved, and what's tested
 **Proved**
-- Every restored name shortens to its entry's name. No other entry of its folder has that name or
-  is given it, in any mix of capitals. The proof takes the shortening rule and the comparison of
-  capitals as the code has them, and those two are only tested.
+- Every restored name, found or chosen, shortens to its entry's name. No other entry of its folder
+  has that name or is given it, in any mix of capitals. The proof takes the shortening rule and the
+  comparison of capitals as the code has them, and those two are only tested.
+- If the choices are accepted, each line's decision is recorded, and the plan obeys every one: a
+  named entry gets that very name, a kept one stays short, and none gets a name that it was refused.
+  Nothing is printed or copied unless they were accepted. Reading a line and finding its entry, that
+  good lines are accepted, that the plan is handed these choices, and the line that's cited are only
+  tested.
 - Every clipped entry is either restored or kept. Its path in the copy is its folder's, followed by
   its long name or the name that it had. Listing the disk and writing to those paths are only
   tested.
-- A restored name is spelled as in the mention that's picked to be cited. That the mention was read
-  correctly, and that the report prints its place, are only tested.
+- A name that was found is spelled as in the mention that's picked to be cited. That the mention was
+  read correctly, and that the report prints its place, are only tested.
 - Given a folder's scored candidates, one that's ruled out is never chosen, and nor is one with an
   equal rival in that folder, unless that rival has lost to a better match. Every other match is
   made, unless its entry or its name has gone to a better one. That includes a name that's left over
@@ -98,13 +148,15 @@ with 8,400 files, in three such groups, took 3 s, and 1,000 disks with 28,000 to
 - No restored name begins with a clipped name and a space, a comma or a semicolon. Recognizing such
   a beginning, and reading what follows it, are only tested.
 - No file is written except by the step that saves the copy. That step runs only if COPY was given,
-  and only after a write to standard output has succeeded. That this is the report is only tested.
+  never with `--questions`, and only after a write to standard output has succeeded. That this is
+  the report is only tested.
 
 The proofs don't show that a run finishes, or that it never panics.
 
 **Checked at run time**
-- The runtime lets the program read only FOLDER and the catalogs, and write only COPY and the hidden
-  folder that it's built in.
+- The runtime lets the program read only FOLDER, the catalogs and the choices, and write only COPY
+  and the hidden folder that it's built in.
+- A question is printed only if it reads back as naming its entry.
 
 **Only tested, on generated inputs**
 - The shortening rule, against a plain version of the four steps above.
@@ -117,8 +169,12 @@ The proofs don't show that a run finishes, or that it never panics.
 - That the originals are untouched, and that the copy has each file's bytes, permissions and time
   under the path that the report gives. These trees are on a simulated disk, and their files are
   small.
+- That just the lines of choices that clash are reported, that the rest are obeyed and cited in the
+  report and the copy, and that their order changes no name.
+- That the questions are the report's open candidates, and that each makes a good line.
 
 **Only tested, on examples**
 - The readers of each format, and the points.
+- The other mistakes in choices, and how choices settle other entries and steer paths.
 - Large files and a real disk.
 - That the copy is whole or absent after a kill, a power cut or a disk error.
