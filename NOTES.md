@@ -2,8 +2,8 @@
 
 ## Open questions
 - **May a refused name move to a look-alike in the same folder that it fits less well?** Say that
-  `Concert 1/ONE.MID` is listed, only `CONCER~1` holds a ONE.MID, and you refuse it `Concert 1`. It's
-  then no rival, but it's still what that mention fits best. So `CONCER~2` stays short, and
+  `Concert 1/ONE.MID` is listed, only `CONCER~1` holds a ONE.MID, and you refuse it `Concert 1`.
+  It's then no rival, but it's still what that mention fits best. So `CONCER~2` stays short, and
   `--questions` doesn't offer it that name. A `name` line gives it.
 - **What should `--questions` do where no good line can be written?** Two entries can print as one
   PATH, as when one is in DOS bytes and one in UTF-8, and a candidate can end in a hard space, which
@@ -21,6 +21,7 @@
 9. Every one of my choices is obeyed, or the run fails and writes nothing.
 
 ## Other rules that a user would notice
+- `--choices` can be given only once. It may name a pipe.
 - A bad line of choices decides nothing, so a later line isn't blamed for clashing with it.
 - A line of choices ends at LF, CR LF or CR. One that isn't UTF-8 is bad, even as a comment. The
   words of a line are parted by single spaces, since a PATH can begin with one.
