@@ -1,13 +1,12 @@
 # Notes
 
 ## Open questions
-- **May a refused name move to a look-alike in the same folder that it fits less well?** Say that
-  `Concert 1/ONE.MID` is listed, only `CONCER~1` holds a ONE.MID, and you refuse it `Concert 1`.
-  It's then no rival, but it's still what that mention fits best. So `CONCER~2` stays short, and
-  `--questions` doesn't offer it that name. A `name` line gives it.
-- **What should `--questions` do where no good line can be written?** Two entries can print as one
-  PATH, as when one is in DOS bytes and one in UTF-8, and a candidate can end in a hard space, which
-  FILE ignores. We leave those questions out, so that every line that's printed is good.
+- **What should `--save-report` do if the copy's top already has a `Long names.txt`?** FOLDER may be
+  an earlier copy, or `LONGNA~1.TXT` may get that name. Rules 3, 7 and 9 leave no room for both, in
+  any mix of capitals. So the run names that entry and exits with 2, with no report and no copy.
+- **May COPY be made less open where others can list FOLDER but not enter it?** A FOLDER of mode 744
+  gives a COPY of 755, which lets them in. That's left, since every copy was to stay as before. The
+  saved report is private there.
 
 ## Rules that must always hold
 1. My recovered files are never changed, and nothing that I already have is overwritten.
@@ -19,8 +18,17 @@
 7. The copy has every file, byte for byte, or there's no copy.
 8. No restored name begins with a clipped name and a space, a comma or a semicolon.
 9. Every one of my choices is obeyed, or the run fails and writes nothing.
+10. The saved report is the very one that was printed.
+11. A copy that I asked to have its report never appears without it, even if the run is killed.
 
 ## Other rules that a user would notice
+- `--save-report` needs COPY, and saves the report at its top as `Long names.txt`. That's dated now,
+  and has FOLDER's permissions to read and write, less the umask. Its owner can do both even if
+  FOLDER is read-only. If some can read or write FOLDER but not enter it, only the owner can.
+- A refused name doesn't move to a look-alike in the same folder that its mention fits less well,
+  and `--questions` doesn't offer it there. A `name` line gives it.
+- `--questions` leaves out a question that no good line could answer, as when two entries print as
+  one PATH, or a candidate ends in a hard space.
 - `--choices` can be given only once. It may name a pipe.
 - A bad line of choices decides nothing, so a later line isn't blamed for clashing with it.
 - A line of choices ends at LF, CR LF or CR. One that isn't UTF-8 is bad, even as a comment. The
@@ -69,10 +77,10 @@
 - A cited byte is where the string that holds the name begins, counted from 0. The name may be
   escaped there, as in `Q&amp;A%20list.htm`. A folder in a listing's heading is cited at the
   heading.
-- The report shows up to five candidates for an entry that stays short. It isn't put in the copy,
-  and references inside the copied files aren't rewritten.
+- The report shows up to five candidates for an entry that stays short.
+- References inside the copied files aren't rewritten.
 - COPY can't exist already or be inside FOLDER. A file that can't be read, or that changes during
   the run, means no copy. Times are kept to the second. COPY itself is dated now, and is no more
-  open to other users than FOLDER.
+  open to other users than FOLDER, apart from the open question above.
 - A run that's killed leaves a hidden .partial-tree-of-COPY, which the next run removes. Such
   leftovers inside FOLDER are left out, and no copy is made of a FOLDER that's in one.
