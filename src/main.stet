@@ -1,4 +1,4 @@
-// longnames FOLDER [COPY] [--catalog FILE]... [--choices FILE] [--questions]
+// longnames FOLDER [COPY] [--catalog FILE]... [--choices FILE] [--questions] [--save-report]
 import cli
 import io
 import sockets
@@ -19,7 +19,10 @@ data Options {
   catalogs: List<cli.File>,  // also search this file, from outside FOLDER
   choices: cli.File?,        // obey the decisions in this file, from outside FOLDER
   questions: Bool,           // in place of the report, print lines to paste into the choices
-} where not questions or destination is none, "--questions can't be used with COPY"
+  save_report: Bool,         // also save the report in COPY, as "Long names.txt"
+}
+  where not questions or destination is none, "--questions can't be used with COPY",
+    not save_report or destination is not none, "--save-report needs COPY"
 
 Options is cli.Cli {
   folder as "FOLDER",
@@ -29,9 +32,9 @@ Options is cli.Cli {
 }
 
 // Returns false if a time couldn't be kept. Ctrl-C removes what has been copied so far.
-fn save_copy(source: Source, plan: Plan, to: Path) -> Bool {
+fn save_copy(source: Source, paths: [Text], to: Path, saved_report: Str?) -> Bool {
   (undated, signal) = sockets.until_signal([:int, :term, :hup], 30s, () => {
-    renamed_copy.save(source, plan.new_paths(source.tree), to)
+    renamed_copy.save(source, paths, to, saved_report)
   })
 
   if signal is some(received) { Signals.exit_with_signal(received) }
@@ -41,7 +44,7 @@ fn save_copy(source: Source, plan: Plan, to: Path) -> Bool {
 
 fn run(options: Options) -> u8 {
   // There's never a copy whose sources weren't printed, or one that wasn't asked for.
-  claim before renamed_copy.save(_, _, _) { io.write_stdout returned _ }
+  claim before renamed_copy.save(_, _, _, _) { io.write_stdout returned _ }
   claim if options.destination is none { renamed_copy.save never called }
   claim if options.questions { renamed_copy.save never called }
   claim never uses files except [files.read, renamed_copy.save]
@@ -66,8 +69,12 @@ fn run(options: Options) -> u8 {
     io.write_stdout(report.questions(source.tree, survey.candidates, plan))
   } else {
     plan = Plan(source.tree, survey, decided)
-    io.write_stdout(report.write(source.tree, survey.candidates, plan, source.left_out, decided))
-    if options.destination is some(to) and not save_copy(source, plan, to.path()) { return 1 }
+    text = report.write(source.tree, survey.candidates, plan, source.left_out, decided)
+    io.write_stdout(text)
+    if options.destination is some(to) {
+      saved_report: Str? = if options.save_report { text } else { none }
+      if not save_copy(source, plan.new_paths(source.tree), to.path(), saved_report) { return 1 }
+    }
   }
 
   if source.left_out.is_empty() { 0 } else { 1 }

@@ -6,6 +6,8 @@ import system
 import ./source { Source }
 import ./tree { EntryId, top }
 
+const report_name = "Long names.txt"
+
 // Refuses a destination before any time is spent on the search.
 pub fn check_destination(from: Path, to: Path) {
   if io.exists(to) {
@@ -24,8 +26,11 @@ pub fn check_destination(from: Path, to: Path) {
 
 data OpenEntry { id: EntryId, file: io.File, offset: Size = 0 }
 
+// What's left to do for the report. Its file is made in one step, and filled in the next.
+type ReportStage = to_make(Str) | to_fill(Str) | nothing
+
 // How far the copy has got.
-type Progress { next: EntryId = top + 1, open: OpenEntry? = none }
+type Progress { report: ReportStage, next: EntryId = top + 1, open: OpenEntry? = none }
 
 fn Progress.step(
   edit self,
@@ -33,6 +38,19 @@ fn Progress.step(
   paths: [Text],
   edit bytes: List<u8>,
 ) -> system.UnpackStep {
+  match @report {
+    :to_make(text) => {
+      @report = :to_fill(text)
+      return :file(report_name, system.EntryMetadata {})
+    }
+    :to_fill(text) => {
+      bytes.extend(text)
+      @report = :nothing
+      return :bytes
+    }
+    :nothing => {}
+  }
+
   if edit @open is some(open) {
     if open.file.next_at(edit open.offset) is some(chunk) {
       bytes.append(chunk)
@@ -51,8 +69,9 @@ fn Progress.step(
   :file(paths[id], source.metadata(id))
 }
 
-// Copies each entry to its place in `paths`. Returns the paths whose time the disk couldn't keep.
-pub fn save(source: Source, paths: [Text], to: Path) -> List<Text> {
+// Copies each entry to its place in `paths`. Any report is part of the same tree, so the copy can't
+// appear without it. Returns the paths whose time the disk couldn't keep.
+pub fn save(source: Source, paths: [Text], to: Path, report: Str? = none) -> List<Text> {
   // The library's limits are against hostile archives. This tree is on the user's disk already.
   options = system.TreeOptions {
     max_total_bytes: Size.largest(),
@@ -63,7 +82,7 @@ pub fn save(source: Source, paths: [Text], to: Path) -> List<Text> {
     mode: source.shared_bits() | 0o600,  // This is the only way to set the top folder's mode.
   }
 
-  var progress = Progress {}
+  var progress = Progress { report: if report is some(text) { :to_make(text) } else { :nothing } }
   keep = file_trees.Preserve { times: true, modes: true }
   file_trees.save_tree_preserving(to, options, keep, none, (_, edit bytes) => {
     progress.step(source, paths, edit bytes)
