@@ -69,11 +69,13 @@ fn run(options: Options) -> u8 {
     io.write_stdout(report.questions(source.tree, survey.candidates, plan))
   } else {
     plan = Plan(source.tree, survey, decided)
+    paths = plan.new_paths(source.tree)
+    if options.save_report { renamed_copy.check_report_name(source.tree, paths) }
     text = report.write(source.tree, survey.candidates, plan, source.left_out, decided)
     io.write_stdout(text)
-    if options.destination is some(to) {
-      saved_report: Str? = if options.save_report { text } else { none }
-      if not save_copy(source, plan.new_paths(source.tree), to.path(), saved_report) { return 1 }
+    saved_report: Str? = if options.save_report { text } else { none }
+    if options.destination is some(to) and not save_copy(source, paths, to.path(), saved_report) {
+      return 1
     }
   }
 

@@ -3,8 +3,9 @@ import error
 import file_trees
 import io
 import system
+import ./short_names
 import ./source { Source }
-import ./tree { EntryId, top }
+import ./tree { EntryId, Tree, top }
 
 const report_name = "Long names.txt"
 
@@ -22,6 +23,16 @@ pub fn check_destination(from: Path, to: Path) {
   if io.real_path(from).split('/').any(name => file_trees.is_unfinished(name)) {
     fail error.other("the recovered folder is part of an unfinished copy, so move it out first")
   }
+}
+
+// Refuses to save the report if one of the copy's `paths` has its name. Linux would keep both if
+// their capitals differed, but the disk of whoever gets the copy may not.
+pub fn check_report_name(tree: Tree, paths: [Text]) {
+  key = short_names.key(report_name)
+  id = paths.find_where(path => short_names.key(path) == key) else return
+  fail error.other(
+    "the report can't be saved as {report_name}, since {tree.entries[id].path} takes that name in the copy"
+  )
 }
 
 data OpenEntry { id: EntryId, file: io.File, offset: Size = 0 }

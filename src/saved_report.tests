@@ -98,6 +98,54 @@ test "it's saved though nothing is restored, and a link of its name is left out"
   })
 }
 
+// Expects that this entry stops a run with the option, and only such a run.
+fn expect_name_taken(files: [(Str, [u8])], command: Str, entry: Str) {
+  with_files(files, () => {
+    before = all_files()
+    reason = "the report can't be saved as \"Long names.txt\", since \"{entry}\" takes that name in the copy"
+    expect run_command("{command} --save-report")
+      == CommandResult { exit_code: 2, stderr: "longnames: {reason}\n" }
+    expect all_files() == before
+    expect run_command(command).exit_code == 0
+  })
+}
+
+test "a file or a folder with the report's name, in any capitals, stops the run" with scenarios {
+  name = each("Long names.txt", "LONG NAMES.TXT", "long Names.txt")
+  expect_name_taken([("disk/{name}{each("", "/A.TXT")}", "mine")], "disk out", name)
+}
+
+test "so does an entry that gets that name, from a mention or by choice" with scenarios {
+  name = each("Long names.txt", "Long Names.TXT")
+  files: [(Str, [u8])] = [
+    ("disk/LONGNA~1.TXT", "mine"),
+    ("box.txt", "{name}\n"),
+    ("my.txt", "name LONGNA~1.TXT -> {name}\n"),
+  ]
+
+  expect_name_taken(files, "disk out {each("-c box.txt", "--choices my.txt")}", "LONGNA~1.TXT")
+}
+
+test "the name is free if it's used lower down, or its entry stays short" with scenarios {
+  files: [(Str, [u8])] = [
+    ("disk/D1/Long names.txt", "an earlier report"),
+    ("disk/LONGNA~1.TXT", "mine"),
+    ("box.txt", "Long names.txt\n"),
+    ("my.txt", "keep LONGNA~1.TXT\n"),
+  ]
+
+  with_files(files, () => {
+    expect_saved("disk out -c box.txt --choices my.txt --save-report", printing([
+      "kept LONGNA~1.TXT: by choice",
+      "    my.txt, line 1",
+      "0 of 1 clipped name restored",
+    ]))
+
+    expect read_file("out/D1/Long names.txt") == "an earlier report"
+    expect read_file("out/LONGNA~1.TXT") == "mine"
+  })
+}
+
 test "the option needs COPY" with scenarios {
   with_files(letter, () => {
     before = all_files()
