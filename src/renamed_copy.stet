@@ -52,7 +52,11 @@ fn Progress.step(
   match @report {
     :to_make(text) => {
       @report = :to_fill(text)
-      return :file(report_name, system.EntryMetadata {})
+
+      // With no mode of its own it gets COPY's, which can be entered by whoever may read it. But
+      // the report quotes files that are hidden from those who can't enter FOLDER.
+      mode: Int? = if source.is_half_open() { 0o600 } else { none }
+      return :file(report_name, system.EntryMetadata { mode })
     }
     :to_fill(text) => {
       bytes.extend(text)

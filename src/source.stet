@@ -52,3 +52,9 @@ pub fn Source.metadata(self, id: EntryId) -> system.EntryMetadata {
 
 // What the top folder lets the group and others read and write.
 pub fn Source.shared_bits(self) -> Int { file_details.metadata_of(@folder).mode & 0o066 }
+
+// Whether the group or others may read or write the top folder, and yet not enter it.
+pub fn Source.is_half_open(self) -> Bool {
+  mode = file_details.metadata_of(@folder).mode
+  [mode >> 3, mode].any(bits => bits & 0o6 != 0 and bits & 0o1 == 0)
+}

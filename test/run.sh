@@ -77,6 +77,19 @@ grep -q '^left out PIPE' report
 test -d second/EMPTY
 test ! -e second/PIPE
 
+# The saved report is dated now, and is open only to those who can get at FOLDER's files.
+mkdir dated
+touch -d '1997-03-14 14:15:00 UTC' "dated/$stray" dated
+for row in '755 022 644' '700 022 600' '750 022 640' '555 022 644' '775 002 664' '777 077 600' \
+  '711 022 600' '744 022 600' '764 000 600' '752 000 600'; do
+  set -- $row # FOLDER's mode, the umask, and the report's mode
+  chmod "$1" dated
+  (umask "$2" && expect_exit 0 --save-report dated "dated-$1")
+  cmp report "dated-$1/Long names.txt"
+  test "$(stat -c '%F %a' "dated-$1/Long names.txt")" = "regular file $3"
+  test "$(stat -c %Y "dated-$1/Long names.txt")" -ge "$(stat -c %Y before)"
+done
+
 # A round of questions and choices, which may also come through a pipe.
 mkdir letters
 echo 'Dear Bob' > letters/LETTER~1.DOC
