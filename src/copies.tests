@@ -4,7 +4,7 @@ import file_details
 import io
 import printf
 import system { FileTime }
-import server/scenarios { main_host, run_command }
+import server/scenarios { CommandResult, main_host, run_command }
 import ./main
 
 table Name     | text: Str {
@@ -16,6 +16,8 @@ table Name     | text: Str {
   partial      | "PARTIA~1"
   long         | "Annual Report.doc"
   shouted      | "ANNUAL REPORT.DOC"
+  saved        | "LONG NAMES.TXT"
+  clipped_save | "LONGNA~1.TXT"
   odd          | " a\\b:\n."
 }
 
@@ -34,6 +36,7 @@ table Offered | text: Str {
   documents   | "My Documents"
   menu        | "Café menu.txt"
   partial     | ".partial-tree-of-out"
+  saved       | "Long Names.txt"
   outside     | "../../My Documents/"
 }
 
@@ -121,6 +124,20 @@ fn look() -> Map<Text, Seen> {
   })
 }
 
+// What's in the copy of this name, and all that's outside it.
+fn look_at_copy(name: Str) -> (Map<Text, Kept>, Map<Text, Seen>) {
+  var copied = Map<Text, Kept>(), others = Map<Text, Seen>()
+  for path, seen in look() {
+    if path.strip_prefix("{name}/") is some(below) {
+      copied[below] = seen.kept
+    } else if path != name {
+      others[path] = seen
+    }
+  }
+
+  (copied, others)
+}
+
 // The long names that a report promises, by the path that it shows.
 fn promised(report: Str) -> Map<Text, Text> {
   var names = Map<Text, Text>()
@@ -140,6 +157,24 @@ fn new_path(path: Str, shown: Map<Text, Text>, names: Map<Text, Text>) -> Text {
   if after is none { name } else { "{new_path(before, shown, names)}/{name}" }
 }
 
+// With --save-report, a run prints what `plain` did, and adds just that to the same copy. If the
+// report's name is taken there, it fails and changes nothing.
+fn expect_only_report_added(plain: CommandResult, plain_copy: Map<Text, Kept>) {
+  before = look()
+  result = run_command("in shared --save-report")
+  if plain_copy.any((path, _) => path.equals_no_case_ascii("Long names.txt")) {
+    expect result.exit_code == 2 and result.stdout == ""
+    expect look() == before
+    return
+  }
+
+  expect result == plain
+  var (copied, others) = look_at_copy("shared")
+  expect others == before
+  expect copied.swap_remove("Long names.txt")?.bytes == some(plain.stdout.bytes)
+  expect copied == plain_copy
+}
+
 fn expect_faithful_copy(items: [Item]) {
   scenarios.run(main.main, autostart: false, () => {
     shown = main_host().run_function(() => build(items))
@@ -149,15 +184,7 @@ fn expect_faithful_copy(items: [Item]) {
     expect look() == before
     expect run_command("in out") == preview
 
-    var others = Map<Text, Seen>(), copied = Map<Text, Kept>()
-    for path, seen in look() {
-      if path.strip_prefix("out/") is some(below) {
-        copied[below] = seen.kept
-      } else if path != "out" {
-        others[path] = seen
-      }
-    }
-
+    (copied, others) = look_at_copy("out")
     expect others == before
     expect copied.size == shown.size
     names = promised(preview.stdout)
@@ -173,6 +200,8 @@ fn expect_faithful_copy(items: [Item]) {
         }) == 1
       }
     }
+
+    expect_only_report_added(preview, copied)
   })
 }
 

@@ -16,6 +16,14 @@ done
 test "$(tail -n 1 report)" = '1,000 of 1,000 clipped names restored'
 grep -q ' 57-3$' 'box-copy/DISK57/My Documents/Letter 57-3.doc'
 
+# A report of six megabytes is saved whole.
+long=$(printf '%0200d' 0)
+mkdir -p "deep/$long/$long/$long"
+(cd "deep/$long/$long/$long" && seq -f '%05g~1' 10000 | xargs touch)
+"$PROGRAM" deep deep-copy --save-report > report
+test "$(wc -c < report)" -gt 6000000
+cmp report 'deep-copy/Long names.txt'
+
 # One folder of 999 look-alikes, whose stems shrink as their numbers grow.
 mkdir crowd
 for n in $(seq 999); do
