@@ -9,6 +9,7 @@ import ./gather
 import ./plan { Plan }
 import ./renamed_copy
 import ./report
+import ./short_names
 import ./source { Source }
 
 // Finds the long names of the clipped files in FOLDER, and says where each was found. With COPY, it
@@ -51,6 +52,25 @@ fn run(options: Options) -> u8 {
 
   // Nothing is printed, and so nothing is copied, unless the choices were read without a mistake.
   claim before io.write_stdout(_) { options.choices is none or choices_file.load returned _ }
+
+  // A copy is given a report just if one was asked for, and that's all that the run prints.
+  claim before renamed_copy.save(_, _, _, saved) {
+    if saved is some(text) {
+      options.save_report and io.printed() == text.bytes
+    } else {
+      not options.save_report
+    }
+  }
+
+  claim io.write_stdout.calls.size <= 1
+  claim never uses Stdout except [io.write_stdout]
+
+  // The report never takes a recovered file's place, even on a disk that ignores capitals.
+  claim before renamed_copy.save(_, paths, _, saved) {
+    if saved is not none {
+      every path in paths { short_names.key(path) != short_names.key("Long names.txt") }
+    }
+  }
 
   source = Source.open(options.folder.path())
   if options.destination is some(to) {

@@ -49,6 +49,20 @@ fn Progress.step(
   paths: [Text],
   edit bytes: List<u8>,
 ) -> system.UnpackStep {
+  // Nothing else is added, and the copy isn't finished, until the report is in it.
+  claim if succeeds {
+    match old @report {
+      :to_make(text) => {
+        result is :file(name, _)
+          and name == "Long names.txt"
+          and bytes == old bytes
+          and @report == :to_fill(text)
+      }
+      :to_fill(text) => result is :bytes and bytes == old bytes + text.bytes and @report is :nothing
+      :nothing => @report is :nothing
+    }
+  }
+
   match @report {
     :to_make(text) => {
       @report = :to_fill(text)
