@@ -4,11 +4,12 @@ Gives long file names back to trees that were copied from old floppies. It searc
 the names that `ANNUAL~1.DOC` and the like once had, says where it found each, and builds a renamed
 copy. It runs on Linux. `stet build` writes the program to tmp/main, which is `longnames` below.
 
-    longnames FOLDER                    # prints the report, and writes nothing
-    longnames FOLDER COPY > report.txt  # also builds the copy, in a new folder
-    longnames FOLDER --catalog FILE     # also searches a file from elsewhere (can be repeated)
-    longnames FOLDER --choices FILE     # also obeys your own decisions
-    longnames FOLDER --questions        # prints lines to paste into that file, and no report
+    longnames FOLDER                     # prints the report, and writes nothing
+    longnames FOLDER COPY > report.txt   # also builds the copy, in a new folder
+    longnames FOLDER COPY --save-report  # also saves the report in the copy
+    longnames FOLDER --catalog FILE      # also searches a file from elsewhere (can be repeated)
+    longnames FOLDER --choices FILE      # also obeys your own decisions
+    longnames FOLDER --questions         # prints lines to paste into that file, and no report
 
 To try it:
 
@@ -34,8 +35,20 @@ and enter its folders. It appears whole or not at all. The exit code is 0 even i
 1 if something was left out (a link, a pipe or a time that the disk can't store), and 2 for a
 failure. The report comes first, so after a 2 it's only a plan.
 
+## Passing a copy on
+    longnames disk shared --save-report
+
+This prints the report, and saves the same bytes as `shared/Long names.txt`. So whoever gets the
+copy can tell what each name was, and where it came from. Catalogs and choices are cited by the
+paths that you typed. The copy never appears without the report. If that can't be saved, the run
+exits with 2 and makes no copy, as when another entry at the top has or gets its name, in any mix of
+capitals.
+
+**Do further rounds on the original folder, and not on the copy.** To a later run, the saved report
+is a text file like any other, and the names that it lists as turned down are candidates again.
+
 ## Settling names yourself
-To go on from above, ask what's still open:
+To go on from the first example, ask what's still open:
 
     longnames disk --questions > my.txt
 
@@ -150,6 +163,10 @@ with 8,400 files, in three such groups, took 3 s, and 1,000 disks with 28,000 to
 - No file is written except by the step that saves the copy. That step runs only if COPY was given,
   never with `--questions`, and only after a write to standard output has succeeded. That this is
   the report is only tested.
+- With `--save-report`, that step is given exactly the bytes that were printed, and nothing is
+  printed afterward. Without it, that step is given no report. It's given one only if no entry's
+  path in the copy is `Long names.txt`, in any mix of capitals as the code compares them. That the
+  bytes reach the disk, and that a free name is accepted, are only tested.
 
 The proofs don't show that a run finishes, or that it never panics.
 
@@ -169,6 +186,8 @@ The proofs don't show that a run finishes, or that it never panics.
 - That the originals are untouched, and that the copy has each file's bytes, permissions and time
   under the path that the report gives. These trees are on a simulated disk, and their files are
   small.
+- That `--save-report` adds the printed report to the copy and changes nothing else, and is refused
+  just if the report's name is taken.
 - That just the lines of choices that clash are reported, that the rest are obeyed and cited in the
   report and the copy, and that their order changes no name.
 - That the questions are the report's open candidates, and that each makes a good line.
@@ -177,4 +196,6 @@ The proofs don't show that a run finishes, or that it never panics.
 - The readers of each format, and the points.
 - The other mistakes in choices, and how choices settle other entries and steer paths.
 - Large files and a real disk.
-- That the copy is whole or absent after a kill, a power cut or a disk error.
+- That the copy is whole or absent after a kill, a power cut or a disk error, with its report if one
+  was asked for.
+- The saved report's permissions and date.
