@@ -33,9 +33,9 @@ Options is cli.Cli {
 }
 
 // Returns false if a time couldn't be kept. Ctrl-C removes what has been copied so far.
-fn save_copy(source: Source, paths: [Text], to: Path, saved_report: Str?) -> Bool {
+fn save_copy(source: Source, plan: Plan, to: Path, saved_report: Str?) -> Bool {
   (undated, signal) = sockets.until_signal([:int, :term, :hup], 30s, () => {
-    renamed_copy.save(source, paths, to, saved_report)
+    renamed_copy.save(source, plan.new_paths(source.tree), to, saved_report)
   })
 
   if signal is some(received) { Signals.exit_with_signal(received) }
@@ -89,12 +89,14 @@ fn run(options: Options) -> u8 {
     io.write_stdout(report.questions(source.tree, survey.candidates, plan))
   } else {
     plan = Plan(source.tree, survey, decided)
-    paths = plan.new_paths(source.tree)
-    if options.save_report { renamed_copy.check_report_name(source.tree, paths) }
+    if options.save_report {
+      renamed_copy.check_report_name(source.tree, plan.new_paths(source.tree))
+    }
+
     text = report.write(source.tree, survey.candidates, plan, source.left_out, decided)
     io.write_stdout(text)
     saved_report: Str? = if options.save_report { text } else { none }
-    if options.destination is some(to) and not save_copy(source, paths, to.path(), saved_report) {
+    if options.destination is some(to) and not save_copy(source, plan, to.path(), saved_report) {
       return 1
     }
   }
