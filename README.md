@@ -138,35 +138,38 @@ Time grows with the square of the number of entries that share a clipped name. A
 with 8,400 files, in three such groups, took 3 s, and 1,000 disks with 28,000 took 26 s.
 
 ## What's proved, and what's tested
+The proofs are about the plan, which says what each entry will be called, and about when the copy is
+saved. They don't show that a restored name is the true one.
+
 **Proved**
-- Every restored name, found or chosen, shortens to its entry's name. No other entry of its folder
-  has that name or is given it, in any mix of capitals. The proof takes the shortening rule and the
-  comparison of capitals as the code has them, and those two are only tested.
-- If the choices are accepted, each line's decision is recorded, and the plan obeys every one: a
-  named entry gets that very name, a kept one stays short, and none gets a name that it was refused.
-  Nothing is printed or copied unless they were accepted. Reading a line and finding its entry, that
-  good lines are accepted, that the plan is handed these choices, and the line that's cited are only
-  tested.
-- Every clipped entry is either restored or kept. Its path in the copy is its folder's, followed by
-  its long name or the name that it had. Listing the disk and writing to those paths are only
-  tested.
-- A name that was found is spelled as in the mention that's picked to be cited. That the mention was
-  read correctly, and that the report prints its place, are only tested.
-- Given a folder's scored candidates, one that's ruled out is never chosen, and nor is one with an
-  equal rival in that folder, unless that rival has lost to a better match. Every other match is
-  made, unless its entry or its name has gone to a better one. That includes a name that's left over
-  once its rivals have gone. Finding and scoring the candidates, and that each match reaches the
-  plan, are only tested.
-- A name that's empty, is `.` or `..`, or has a slash never counts as shortening to anything.
-- No restored name begins with a clipped name and a space, a comma or a semicolon. Recognizing such
-  a beginning, and reading what follows it, are only tested.
-- No file is written except by the step that saves the copy. That step runs only if COPY was given,
-  never with `--questions`, and only after a write to standard output has succeeded. That this is
-  the report is only tested.
-- With `--save-report`, that step is given exactly the bytes that were printed, and nothing is
-  printed afterward. Without it, that step is given no report. It's given one only if no entry's
-  path in the copy is `Long names.txt`, in any mix of capitals as the code compares them. That the
-  bytes reach the disk, and that a free name is accepted, are only tested.
+- Every restored name, found or chosen, shortens to its entry's name.
+- No other entry of the folder has that name or is given it, in any mix of capitals.
+- No restored name is empty, is `.` or `..`, or has a slash. None begins with a clipped name and a
+  space, a comma or a semicolon.
+- A name that was found is spelled as in the mention that's picked to be cited.
+- Every clipped entry is either restored or kept. Its planned path is its folder's, followed by its
+  long name or the name that it had.
+- The step that matches a folder's candidates by their points never breaks a tie. It never picks a
+  candidate that's ruled out, or one that still has a rival as good. A rival is out once its entry or
+  its name has gone to a better match. Every match that's left is made. That the plan holds just
+  these matches is only tested.
+- A plan obeys the choices that it's given. A named entry gets that very name, a kept one stays
+  short, and none gets a name that you refused it.
+- There's no report and no copy unless every line of your choices was accepted and recorded. That
+  good lines are accepted, and that they reach the plan, are only tested.
+- Only the step that saves the copy writes files. It runs only if you gave COPY, never with
+  `--questions`, and only after something has been printed. That this is the report is only tested.
+- That step is given a report just if you asked for `--save-report`, and it's exactly what the run
+  prints. No entry of that copy then has the path `Long names.txt`, in any mix of capitals. That the
+  option is accepted when the name is free is only tested.
+
+**What those proofs rely on, which is only tested**
+- Reading: listing the disk, finding the names in the files, giving them points, and understanding
+  a line of choices. A name that's missed is nobody's rival, so another can win what should have
+  been a tie. REVIEWS.md has examples.
+- The rules for names: what counts as clipped, how a name is shortened, and how capitals compare.
+- Writing: that the report shows the plan and cites the right places, and that the copy and the
+  saved report reach the disk as planned.
 
 The proofs don't show that a run finishes, or that it never panics.
 
