@@ -112,3 +112,114 @@ Each of these was seen. Most are deliberate, or are named in README.md or NOTES.
 - **A year is read as a size.** `Annual Report.doc,1997` is ruled out, as "the size differs".
 - **Some changes during a run go unnoticed.** A file that's added after the listing is missing from
   the copy, and the exit code is 0. It's also 0 if a file is rewritten with its old size and time.
+
+## 2027-01-09, second review, at a906bcb
+The code is as in the review above, so its eight bugs still stand. These are numbered on from them.
+
+**Tried,** on the built program: about 150 small trees with other layouts of catalogs, RTF, shortcuts
+and damaged text; 250 random trees, each listed in eight ways by the real `ls`, `find`, `unzip` and
+`tar`; rounds of `--questions` and true answers on 400 more; unreadable and read-only files and
+folders, with root's right to override modes dropped; odd paths for COPY; links; the program piped
+into itself; a limit on file size; and signals during the copy, both caught and ignored. The random
+trees gave no wrong name, though they led to bug 9. Nothing panicked, and no copy appeared in part.
+1,000 disks with 31,000 clipped names took 3 s. A full disk and a FAT destination weren't tried.
+
+### Bugs, worst first
+Every run below is `longnames FOLDER`, and exits with 0. L.TXT lies at the top of FOLDER.
+
+**9. A path isn't read if a number stands on each side of a slash, and its tail names another file.**
+- Input: `CONCER~1/01INTR~1.MP3`, `INTROS~1.MP3`, and this line, as `find` prints it:
+
+      ./Concert 1/01 Intro song.mp3
+
+  Right: the folder is `Concert 1` and its file `01 Intro song.mp3`, as they are with a backslash.
+  `./Concert A/01 Intro song.mp3` works too. Got: both have "no long name found", and
+  `restored INTROS~1.MP3 -> Intro song.mp3`. `./Concert 1/1997 Budget.xls` is missed likewise.
+
+**10. A plain size is ignored in several common layouts, so a file of another size gets the name.**
+- Input: `LETTER~1.TXT` of 5 bytes, and any one of these lines:
+
+      Letter to Ann.txt  3 bytes  14.03.1997
+      14.03.1997  Letter to Ann.txt  3 bytes
+      Letter to Ann.txt  3 bytes  WordPad 1.0
+      Letter to Ann.txt [3 bytes]
+      Letter to Ann.txt;12.288
+      <tr><td>Letter to Ann.txt</td><td>3 bytes</td></tr>
+      <a href="Letter%20to%20Ann.txt">Letter to Ann.txt</a> 3 bytes
+
+  Right: it's ruled out, since each line has one file, and its size is before "bytes" or is the only
+  column (NOTES.md). It is with `14/03/1997`, `(3 bytes)` or `12,288`. Got:
+  `restored LETTER~1.TXT -> Letter to Ann.txt`. A second such line for Bob, with `5 bytes`, gives a
+  tie where Bob should win.
+- Input: that file, `DOCS/LETTER~1.TXT` of 7 bytes, and `"A:\DOCS","Letter to Bob.txt",7`. Right: the
+  file in DOCS gets the name, as it does if the first column is `"DOCS"`. Got: the top's file gets
+  it, and the one whose size and folder are both on the line is ruled out.
+
+**11. After a zero byte, a list's sizes are ignored.**
+- Input: `LETTER~1.TXT` of 5 bytes, and an L.TXT of 512 zeros, as an unreadable sector may leave,
+  followed by `Letter to Ann.txt  3 bytes`. Right: it's ruled out, as it is without the zeros, or if
+  the line is a row of `ls -l`. Neither README.md nor NOTES.md makes an exception. Got:
+  `restored LETTER~1.TXT -> Letter to Ann.txt`. With `Letter to Bob.txt  5 bytes` after it, it's a
+  tie. Sizes are ignored too inside a binary .DOC, and in UTF-16 with no byte-order mark.
+
+**12. A list that's saved as RTF loses its names.**
+- Input: `LETTER~1.DOC`, and this L.RTF:
+
+      {\rtf1\ansi Files:\par
+      Letter to Ann.doc\par
+      Letter to Bob.doc}
+
+  Right: a tie, since "any other text" and documents are read (README.md). Got:
+  `restored LETTER~1.DOC -> Letter to Bob.doc`. No name with `\par` right after it is found, nor one
+  on a line such as `\par Letter to Ann.doc`. So a usual RTF list gives nothing.
+
+**13. More names that stand alone on a line aren't read whole.** The harm is that of bug 1, but these
+inputs are of other kinds, so a cure for that one may miss them.
+- Input: `LOVEIS~1.MID`, and the lines `Love is blue.mid` and `Love is all around.mid`. Right: a tie,
+  as in a playlist. Got: the second is restored. `How to read music.doc` and `Where is the love.mp3`
+  aren't found either.
+- Input: the folder `MYFILE~1`, and the lines `A:\My File Cabinet` and `A:\My Files`, as `DIR /S /B`
+  prints them. Right: a tie. Got: `My Files`.
+- Input: `LETTER~1.DOC`, and the lines `Letter to Acme Inc..doc` and `Letter to Bob.doc`. Right: a
+  tie. Got: Bob's. The same goes for `Letter to Ann .doc`.
+- Input: `SOURCE~1.C__`, `SOURCE~1.C`, and `Source file.c++`. Right: the first gets the name. Got: it
+  has "no long name found", and the second is restored as `Source file.c`.
+
+**14. Two strings of a shortcut are joined into a folder's name.**
+- Input: the folder `MYDOCU~1`, and a hand-built .LNK with the working folder `C:\My Documents` and
+  the icon `%SystemRoot%\system32\SHELL32.dll`. As the format has it, each is in UTF-16 after a
+  two-byte length, with nothing between them. Right: `My Documents`, as with the icon
+  `C:\WINDOWS\SHELL32.dll`. Got: `restored MYDOCU~1 -> My Documents!%SystemRoot%`. No text has the `!`.
+
+**15. The folders in a search path aren't read, or take the rest of it as their name.**
+- Input: the folder `PROGRA~1/SPACEG~1`, and `SET PATH=C:\Program Files\Space Game;C:\DOS`. Right:
+  both are restored, as they are without `;C:\DOS`. Got: "no long name found" for both. With
+  `SET PATH="C:\Program Files\Space Game;%PATH%"`, the inner one becomes `Space Game;%PATH%`.
+
+**16. A `.java` name in a binary file is never found.**
+- Input: `HELLOW~1.JAV`, and a class file's bytes with the string `HelloWorld.java`, followed by byte
+  1. Right: it's restored, since strings in binary files are read (README.md), as `HelloWorld.html`
+  is in the same place. Got: "no long name found".
+
+**17. A folder's row in a French `DIR` gives no name.**
+- Input: the folder `MESDOC~1`, and under `Répertoire de A:\` the row
+  `14/03/1997  14:15    <REP>          Mes documents`. Right: it's restored, as it is with `<DIR>`,
+  and as that listing's files are. Got: "no long name found". The folders in a `DIR /V` are missed
+  too, and so is a file that `ls -lF` marks with `*`.
+
+### For the owner to decide
+Each of these was seen.
+- **A listing whose headings aren't known puts every name at the top.** With `LETTER~1.TXT` both at
+  the top and in DOCS, `Letter to Bob.txt` under DOCS in the output of `TREE` or `ls -R` names the
+  top's file, with "name, folder", and the right one is ruled out. An Italian `Directory di A:\DOCS`
+  does the same to folders. README.md doesn't say which languages of `DIR` are read.
+- **A name on disk in Latin-1 can be misread, and no choice mends it.** `ÖSTERR~1.DOC`, with the byte
+  d6, is reported as `ÍSTERR~1.DOC`. `Österreich.doc` isn't matched, and a `name` line that gives it
+  is refused, as it "doesn't shorten to the entry's".
+- **One line can name two files.** `Books to read Summer 1997.doc` names `BOOKST~1.DOC`, and also
+  gives `Summer 1997.doc` to `SUMMER~1.DOC`.
+- **A worse spelling can win.** `ANNUAL REPORT.doc` counts as mixed case, and is preferred to
+  `Annual Report.doc`. Another disk's `Annual REPORT.doc` of the same size beats a disk's own list.
+- **Other numbers are read as sizes, and rule the right name out.** That's so of `Symphony 1.mp3  128`,
+  of the 0 in `"C:\Program Files\Space Game.exe,0"` in a setup file, and of the year in
+  `Annual review.txt  from the May 1995 Byte magazine`.
