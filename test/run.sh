@@ -114,3 +114,12 @@ touch in/MINE.TXT
 expect_exit 2 in third --choices alias/MINE.TXT
 expect_exit 2 in third --choices letters
 test ! -e third
+
+# COPY gives the group and others no right that FOLDER denies them.
+for row in '744 700' '754 750' '755 755' '750 750' '700 700'; do
+  set -- $row # FOLDER's mode and COPY's
+  chmod "$1" dated
+  (umask 022 && expect_exit 0 dated "plain-$1" && expect_exit 0 dated "saved-$1" --save-report)
+  modes="$(stat -c %a "plain-$1") $(stat -c %a "saved-$1")"
+  test "$modes" = "$2 $2" || { echo "a FOLDER of $1 gave copies of $modes"; exit 1; }
+done
