@@ -217,3 +217,27 @@ fn file_of(name: Name, contents: Contents) -> Item {
 test "a name that a copy can't hold doesn't stop the copy" with scenarios {
   expect_faithful_copy([file_of(:partial, :bytes([])), file_of(:long, :playlist([:partial]))])
 }
+
+fn mode_of(folder: Path) -> Int {
+  file_details.metadata_of(io.Folder.open_to_read(folder)).mode
+}
+
+test "COPY gives the group and others no right that FOLDER denies them" with scenarios {
+  (umask, option) = each((0, ""), (0o022, " --save-report"))
+  scenarios.run(main.main, autostart: false, files: [("in/A.TXT", "a")], () => {
+    main_host().edit_disk(disk => { disk.default_umask = umask })
+    for rights in 0..=0o77 {
+      main_host().run_function(() => file_details.chmod("in", 0o500 | rights))
+      expect run_command("in out{rights}{option}").exit_code == 0
+      mode = main_host().run_function(() => mode_of("./out{rights}"))
+      expect mode & ~rights == 0o700
+
+      // Whoever may list and enter FOLDER keeps all that the umask allows.
+      for shift in [0, 3] {
+        if (rights >> shift) & 0o5 == 0o5 {
+          expect (mode >> shift) & 0o7 == ((rights & ~umask) >> shift) & 0o7
+        }
+      }
+    }
+  })
+}
