@@ -1,12 +1,7 @@
 # Notes
 
 ## Open questions
-- **What should `--save-report` do if the copy's top already has a `Long names.txt`?** FOLDER may be
-  an earlier copy, or `LONGNA~1.TXT` may get that name. Rules 3, 7 and 9 leave no room for both, in
-  any mix of capitals. So the run names that entry and exits with 2, with no report and no copy.
-- **May COPY be made less open where others can list FOLDER but not enter it?** A FOLDER of mode 744
-  gives a COPY of 755, which lets them in. That's left, since every copy was to stay as before. The
-  saved report is private there.
+None.
 
 ## Rules that must always hold
 1. My recovered files are never changed, and nothing that I already have is overwritten.
@@ -20,6 +15,7 @@
 9. Every one of my choices is obeyed, or the run fails and writes nothing.
 10. The saved report is the very one that was printed.
 11. A copy that I asked to have its report never appears without it, even if the run is killed.
+12. COPY's mode is never more open to the group or to others than FOLDER's.
 
 ## Other rules that a user would notice
 - `--save-report` needs COPY, and saves the report at its top as `Long names.txt`. That's dated now,
@@ -80,7 +76,8 @@
 - The report shows up to five candidates for an entry that stays short.
 - References inside the copied files aren't rewritten.
 - COPY can't exist already or be inside FOLDER. A file that can't be read, or that changes during
-  the run, means no copy. Times are kept to the second. COPY itself is dated now, and is no more
-  open to other users than FOLDER, apart from the open question above.
+  the run, means no copy. Times are kept to the second. COPY itself is dated now.
+- The group or others may list and enter COPY only if they may do both in FOLDER, and the umask
+  allows it. So a FOLDER of 744 or 711 gives 700, and one of 754 gives 750.
 - A run that's killed leaves a hidden .partial-tree-of-COPY, which the next run removes. Such
   leftovers inside FOLDER are left out, and no copy is made of a FOLDER that's in one.

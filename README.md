@@ -31,9 +31,13 @@ That prints each name's source, and what the source agrees on:
     1 of 2 clipped names restored
 
 The copy keeps contents, permissions and modification times, except that you can always read, write
-and enter its folders. It appears whole or not at all. The exit code is 0 even if names stay short,
-1 if something was left out (a link, a pipe or a time that the disk can't store), and 2 for a
-failure. The report comes first, so after a 2 it's only a plan.
+and enter its folders. COPY's own mode gives the group and others no right that FOLDER's denies
+them. Owners and groups aren't kept: the copy is yours, and its group is the one that any new folder
+of yours would get there, which may have other members than FOLDER's.
+
+The copy appears whole or not at all. The exit code is 0 even if names stay short, 1 if something
+was left out (a link, a pipe or a time that the disk can't store), and 2 for a failure. The report
+comes first, so after a 2 it's only a plan.
 
 ## Passing a copy on
     longnames disk shared --save-report
@@ -191,6 +195,7 @@ The proofs don't show that a run finishes, or that it never panics.
   small.
 - That `--save-report` adds the printed report to the copy and changes nothing else, and is refused
   just if the report's name is taken.
+- That COPY's mode is no more open than FOLDER's, for all 64 sets of rights of the group and others.
 - That just the lines of choices that clash are reported, that the rest are obeyed and cited in the
   report and the copy, and that their order changes no name.
 - That the questions are the report's open candidates, and that each makes a good line.
