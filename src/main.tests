@@ -613,6 +613,60 @@ test "the headings of ls -lR needn't begin with a dot" with scenarios {
   )
 }
 
+test "a note after a DIR isn't in that listing's folder" with scenarios {
+  list = """
+     Directory of A:\\DOCS
+
+    README   TXT             1  03-14-97  2:15p README.TXT
+             1 file(s)              1 bytes
+             0 dir(s)           1,024 bytes free
+
+    Also on this disk, beside this note:
+    Letter to Bob.txt
+    """.replace("\n", "\r\n")
+
+  expect_report(
+    [
+      ("in/DOCS/LETTER~1.TXT", "goodbye"),
+      ("in/DOCS/README.TXT", "a"),
+      ("in/LETTER~1.TXT", "hello"),
+      ("in/LIST.TXT", list),
+    ],
+    [
+      "kept DOCS/LETTER~1.TXT: every candidate is ruled out",
+      "    Letter to Bob.txt (LIST.TXT, line 8): that mention fits another entry better",
+      "restored LETTER~1.TXT -> Letter to Bob.txt",
+      "    LIST.TXT, line 8: name, folder",
+      "1 of 2 clipped names restored",
+    ],
+  )
+}
+
+test "nor is an unzip -l that's appended to one" with scenarios {
+  list = """
+     Verzeichnis von A:\\DOCS
+
+    BUDGET~1 XLS             4  14.03.97  14:15 Budget 1997.xls
+             1 Datei(en)              4 Bytes
+
+    Archive:  POST.ZIP
+      Length      Date    Time    Name
+    ---------  ---------- -----   ----
+            5  1997-03-14 14:15   Letter to Bob.txt
+    """.replace("\n", "\r\n")
+
+  expect_report(
+    [("in/DOCS/BUDGET~1.XLS", "sums"), ("in/LETTER~1.TXT", "hello"), ("in/LIST.TXT", list)],
+    [
+      "restored DOCS/BUDGET~1.XLS -> Budget 1997.xls",
+      "    LIST.TXT, line 3: name, size, folder",
+      "restored LETTER~1.TXT -> Letter to Bob.txt",
+      "    LIST.TXT, line 9: name, size, folder",
+      "2 of 2 clipped names restored",
+    ],
+  )
+}
+
 test "a row of ls -l with no group keeps its name's first word" with scenarios {
   expect_report(
     [("in/LETTER~1/A", ""), ("in/LIST.TXT", "drwxr-xr-x 2 ann 512 Mar 14  1997 Old Letters Home")],
