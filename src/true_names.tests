@@ -221,3 +221,29 @@ test "what a file holds higher up doesn't change how a later line is read" (inse
   above = insets.map(inset => inset.text).join("")
   expect_name("ANNUAL~1.DOC", "Notes\n{above}{line}", "Annual Report.doc")
 }
+
+// How DIR begins and ends a folder's listing, in each language and on several systems.
+table Dialect | heading: Str      | count: Str {
+  english     | "Directory of"    | "1 file(s)              3 bytes"
+  english_nt  | "Directory of"    | "1,024 File(s)      3,072 bytes"
+  german      | "Verzeichnis von" | "1 Datei(en)            3 Bytes"
+  german_nt   | "Verzeichnis von" | "1.024 Datei(en),   3.072 Bytes"
+  french      | "Répertoire de"   | "1 fichier(s)           3 octets"
+  french_nt   | "Répertoire de"   | "1\u{a0}024 fichier(s)  3\u{a0}072 octets"
+  spanish     | "Directorio de"   | "1 archivo(s)           3 bytes"
+  spanish_nt  | "Directorio de"   | "2 archivos             3 bytes"
+}
+
+test "a DIR places the names before its count, and none after" (dialects: List<Dialect>) {
+  (above, folder) = each(("", ""), ("./WORK:\n", "WORK/"), ("\u{0}", ""))
+  var text = Text(above), expected = Map<Text, Text>()
+  for dialect in dialects {
+    text.add(" {dialect.heading} A:\\DOCS\n\n2 archivos viejos.doc\n")
+    text.add("Letter to Ann.doc\n    {dialect.count}\n")
+    expected["DOCS/LETTER~1.DOC"] = "Letter to Ann.doc"
+  }
+
+  expected["{folder}LETTER~1.DOC"] = "Letter to Bob.doc"
+  files: [Str] = ["LETTER~1.DOC", "DOCS/LETTER~1.DOC", "WORK/LETTER~1.DOC"]
+  expect restore(files, "{text}Letter to Bob.doc") == expected
+}
