@@ -69,6 +69,9 @@ None.
   an old code page, and keeps its bytes if it stays short.
 - A line that ends with a colon is a heading of `ls` if it begins with `./` or `/`, or if `total`
   and a number come next.
+- A heading of `DIR` holds until its count of files, in English, German, French or Spanish, or until
+  the next heading. After the count, names are placed as before the listing: beside the text, or
+  under an earlier heading of `ls`.
 - A `--catalog` is read as if it lay at the top of FOLDER.
 - A cited byte is where the string that holds the name begins, counted from 0. The name may be
   escaped there, as in `Q&amp;A%20list.htm`. A folder in a listing's heading is cited at the

@@ -96,7 +96,8 @@ number, and the run exits with 2, with no report and no copy.
 
 ## Where names come from
 - M3U and PLS playlists.
-- Saved listings from `DIR`, `ls -lR` and `unzip -l`, with their sizes and folders.
+- Saved listings from `DIR`, `ls -lR` and `unzip -l`, with their sizes and folders. A heading of
+  `DIR` is read in English, German, French or Spanish, and holds until its closing count of files.
 - Any other text: setup lists, CSV, plain lists, web pages and sentences. If a name has other
   words beside it, its start is a guess, and so is the end of a folder's. So look at the line that's
   cited.
@@ -189,6 +190,7 @@ The proofs don't show that a run finishes, or that it never panics.
 - That a full and true catalog of paths and sizes never leads to a wrong name.
 - That a path which is said to lead to an entry's folder doesn't contradict the copy's names.
 - That a name comes back as it was from brackets, lists, web pages, `ls -lR` and either code page.
+- That a heading of `DIR` places the names before its count of files, and none after.
 - That each cited line or byte holds the name, in each encoding and in binary files.
 - That the originals are untouched, and that the copy has each file's bytes, permissions and time
   under the path that the report gives. These trees are on a simulated disk, and their files are

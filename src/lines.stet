@@ -1,6 +1,7 @@
 // Finds the text in a file of any type, a chunk at a time. A text file gives its lines, and a
 // binary file gives the strings that are embedded in it, whether in single bytes or in UTF-16.
 import ./code_pages { CodePage }
+import ./listings
 
 // Lines count from 1 and bytes from 0. Lines are used until the file's first zero byte.
 pub type Position = line(Int) | byte(Int)
@@ -24,9 +25,10 @@ pub type Splitter {
   line_number: Int = 1,
   is_after_return: Bool = false,
   is_binary: Bool = false,
-  narrow: List<u8> = [],  // the unfinished string of single bytes
-  wide: List<u16> = [],   // the unfinished string of UTF-16
-  wide_end: Int = 0,      // the offset just after `wide`
+  is_in_dir: Bool = false,  // between a heading of DIR and its count of files
+  narrow: List<u8> = [],    // the unfinished string of single bytes
+  wide: List<u16> = [],     // the unfinished string of UTF-16
+  wide_end: Int = 0,        // the offset just after `wide`
 }
 
 pub fn Splitter.new() -> Splitter { Splitter {} }
@@ -98,9 +100,14 @@ fn Splitter.count_line(edit self, unit: Int) {
 
 fn Splitter.end_narrow(edit self, edit lines: List<Line>) {
   if @narrow.is_empty() { return }
+
+  // The count that ends the output of DIR may have no telltale.
   if not @is_binary
-      or (@narrow.size >= min_string_size and @narrow.find_in(telltales) is not none) {
+      or (@narrow.size >= min_string_size
+        and (@is_in_dir or @narrow.find_in(telltales) is not none)) {
     text = @decode_narrow()
+    if listings.parse_dir_heading(text.trim()) is not none { @is_in_dir = true }
+    if @is_in_dir and listings.is_file_count(text.trim()) { @is_in_dir = false }
     lines.push(@line(text, start: @offset - @narrow.size, unit_size: 1))
   }
 

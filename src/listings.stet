@@ -123,16 +123,35 @@ pub fn parse_row(line: Str) -> Row? {
   unix_row(line) else windows_95_row(line) else windows_nt_row(line)
 }
 
-const headings: List<Text> = [
-  "Directory of ", "Verzeichnis von ", "Répertoire de ", "Directorio de ",
-]
+// How DIR begins a folder's listing, and what it calls the files that it counts at the end.
+table Language | heading: Str       | files: Str {
+  english      | "Directory of "    | "file(s)"
+  german       | "Verzeichnis von " | "datei(en)"
+  french       | "Répertoire de "   | "fichier(s)"
+  spanish      | "Directorio de "   | "archivo(s) archivos"
+}
 
-// Returns the folder whose listing this line begins.
-pub fn parse_heading(line: Str) -> Str? {
-  for heading in headings {
-    if line.strip_prefix(heading) is some(path) and path.has('\\') { return path }
+// Returns the folder whose listing by DIR this line begins.
+pub fn parse_dir_heading(line: Str) -> Str? {
+  for language in Language.all {
+    if line.strip_prefix(language.heading) is some(path) and path.has('\\') { return path }
   }
 
+  none
+}
+
+// Whether this is the line that ends such a listing, as in "3 file(s)  58,368 bytes".
+pub fn is_file_count(line: Str) -> Bool {
+  if line.bytes is not ['0'..='9', ..] { return false }
+  start = line.bytes.find_where(byte => byte.is_letter()) else return false
+  (word, rest) = first_word(line[start..])
+  files = word.trim_suffix(",").lower_ascii()
+  rest.bytes is [] | ['0'..='9', ..]
+    and Language.all.any(language => language.files.words().has(files))
+}
+
+// Returns the folder whose listing by ls this line begins.
+pub fn parse_ls_heading(line: Str) -> Str? {
   path = try line.strip_suffix(":")
   if path == "." or path.starts_with("./") or path.starts_with("/") { path } else { none }
 }

@@ -39,9 +39,19 @@ test "other lines aren't rows" {
   expect parse_row(line) is none
 }
 
-test parse_heading {
+test parse_dir_heading {
   `Directory of A:\My Documents` => `A:\My Documents`
-  "./My Documents:"              => "./My Documents"
   "Directory of members"         => none
-  "Contents:"                    => none
+}
+
+test parse_ls_heading {
+  "./My Documents:" => "./My Documents"
+  "Contents:"       => none
+}
+
+test is_file_count {
+  "3 file(s)         58,368 bytes" => true
+  "3 File(s)"                      => true
+  "1 file(s) copied"               => false
+  "0 dir(s)     1,024 bytes free"  => false
 }

@@ -6,12 +6,15 @@ import ./references { Heading, Reference }
 
 type Format = m3u | pls | unknown
 
+// The folder that a listing's heading names, and where that heading is.
+data Section { folder: Text = ".", position: Position = :line(1) }
+
 pub type Reader {
   format: Format,
   is_first_line: Bool = true,
-  folder: Text = ".",  // the one that the latest heading of a listing named
-  heading_position: Position = :line(1),
-  likely_heading: (Text, Position)? = none,  // the previous line, if it ended with a colon
+  section: Section = Section {},
+  before_dir: Section? = none,  // within the output of DIR, the section to go back to at its end
+  likely_heading: Section? = none,  // the previous line, if it ended with a colon
 }
 
 pub fn Reader.new(file_name: Str) -> Reader {
@@ -44,21 +47,23 @@ pub fn Reader.read(edit self, untrimmed: Str, position: Position) -> List<Refere
 
 fn Reader.read_catalog(edit self, line: Str, position: Position) -> List<Reference> {
   // Only the line under it shows that "My Documents:" is a heading of ls.
-  if @likely_heading.take() is some((folder, above)) and listings.is_total(line) {
-    @folder = folder
-    @heading_position = above
+  if @likely_heading.take() is some(section) and listings.is_total(line) { @begin_ls(section) }
+  if line.strip_suffix(":") is some(folder) and not folder.is_empty() {
+    @likely_heading = Section { folder, position }
   }
 
-  if line.strip_suffix(":") is some(path) and not path.is_empty() {
-    @likely_heading = (path, position)
+  if listings.parse_dir_heading(line) is some(folder) {
+    if @before_dir is none { @before_dir = @section }
+    @section = Section { folder, position }
+    return heading_references(folder)
   }
 
-  if listings.parse_heading(line) is some(folder) {
-    @folder = folder
-    @heading_position = position
-    return listed(Reference.of_path(folder, kind: :folder, escaping: :literal))
+  if listings.parse_ls_heading(line) is some(folder) {
+    @begin_ls(Section { folder, position })
+    return heading_references(folder)
   }
 
+  if listings.is_file_count(line) and @before_dir.take() is some(section) { @section = section }
   found = if listings.parse_row(line) is some(row) {
     listed(row_reference(row))
   } else {
@@ -68,13 +73,22 @@ fn Reader.read_catalog(edit self, line: Str, position: Position) -> List<Referen
   found.filter_map(reference => @under_heading(reference))
 }
 
+fn Reader.begin_ls(edit self, take section: Section) {
+  @section = section
+  @before_dir = none
+}
+
 fn Reader.under_heading(self, reference: Reference) -> Reference? {
-  if reference.is_rooted or @folder == "." { return reference }
-  placed =
-    try Reference.of_path("{@folder}/{reference.path()}", kind: reference.kind, escaping: :literal)
+  if reference.is_rooted or @section.folder == "." { return reference }
+  path = "{@section.folder}/{reference.path()}"
+  placed = try Reference.of_path(path, kind: reference.kind, escaping: :literal)
   folder_count = placed.folders.size - reference.folders.count(name => name != "..")
-  heading = Heading { position: @heading_position, folder_count }
+  heading = Heading { position: @section.position, folder_count }
   Reference { ..placed, size: reference.size, heading, lead: reference.lead }
+}
+
+fn heading_references(folder: Str) -> List<Reference> {
+  listed(Reference.of_path(folder, kind: :folder, escaping: :literal))
 }
 
 fn row_reference(row: Row) -> Reference? {
