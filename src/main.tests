@@ -590,6 +590,29 @@ test "a curly apostrophe and a capital umlaut are read in their own code pages" 
   )
 }
 
+test "the rows of a DIR are spelled as DOS wrote them, in any order" with scenarios {
+  var left: List<(Str, Int, Str)> = [
+    ("FACTUR~1", 5, "Facture N°12.doc"),
+    ("PLANDE~1", 6, "Plan des 50m².doc"),
+    ("BRIEFA~1", 7, "Brief an Peter´s Chef.doc"),
+    ("HAUPTS~1", 8, "Hauptstraße.doc"),
+  ]
+
+  var list = " Directory of A:\\\n\n.              <DIR>        03-14-97  2:15p .\n"
+  var files = Map<Text, List<u8>>(), reports = List<Text>()
+  for line in 4..8 {
+    (stem, size, name) = left.remove(each(0..left.size))
+    list.add("{stem} DOC             {size}  03-14-97  2:15p {name}\n")
+    files["in/{stem}.DOC"] = List.filled(size, u8('x'))
+    reports.push("restored {stem}.DOC -> {name}\n    LIST.TXT, line {line}: name, size, folder")
+  }
+
+  in_dos = Map.of_pairs([('°', u8(0xf8)), ('²', 0xfd), ('´', 0xef), ('ß', 0xe1)])
+  files["in/LIST.TXT"] = list.char_list().map(c => in_dos.get(c) else u8(Int(c)))
+  lines = reports.sorted() + ["4 of 4 clipped names restored"]
+  expect_report(files.map((path, bytes) => (path[..], bytes[..])), lines.map(line => line[..]))
+}
+
 test "the headings of ls -lR needn't begin with a dot" with scenarios {
   listing = """
     HOME:
