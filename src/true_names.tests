@@ -144,12 +144,15 @@ test "a listing's names aren't escaped" {
 
 type Words = List<Size> where 1 <= it.size <= 4
 
-fn expect_words(code_page: CodePage, known: Str, drawn: Words, before: Str) {
+fn encode(code_page: CodePage, text: Str) -> List<u8> {
+  chars = code_page.decode(List.filled_by(256, byte => u8(byte))).char_list()
+  text.char_list().map(c => u8(chars.find(c) else panic("{c} isn't in the code page")))
+}
+
+fn expect_words(code_page: CodePage, known: Str, drawn: Words, before: [u8]) {
   words = known.words().list()
   name = "Annual {drawn.map(at => words[at % words.size]).join(" ")}.doc"
-  chars = code_page.decode(List.filled_by(256, byte => u8(byte))).char_list()
-  bytes = name.char_list().map(c => u8(chars.find(c) else panic("{c} isn't in the code page")))
-  expect_name("ANNUAL~1.DOC", concat([before, bytes]), name)
+  expect_name("ANNUAL~1.DOC", concat([before, encode(code_page, name)]), name)
 }
 
 test "everyday words come back from a list in the code page of Windows" (drawn: Words) {
@@ -167,6 +170,37 @@ test "everyday words come back from a list in the code page of DOS" (drawn: Word
 test "so do those that read as well in either, from the output of DIR" (drawn: Words) {
   before = "Directory of A:\\\n03/14/1997  02:15 PM  3 "
   expect_words(:dos_850, "{dos_words} Straße LÆSMIG São Álbum île", drawn, before)
+}
+
+const dir_words = "{dos_words} Straße LÆSMIG São Camões PERÚ Hôtel-Köln Alþingi N°12 20°C m² km³ "
+  + "Peter´s O´Brien §12 ±5 ¾ ½h £5 Preis£ 3×4 µm ©1997 Acme® «Titel» ¿Qué Nº1 Rock·Pop meinÄrger"
+
+const resaved_words = "café Résumé Début été français où hôtel naïveté Straße Größe März Menü für "
+  + "Übersicht Ärzte Málaga señor canción Søren blåbær São N°12 m² Peter´s"
+
+// The ways in which DIR prints a file of three bytes, up to its long name.
+table DirRow | text: Str {
+  windows_95 | "ANNUAL~1 DOC      3  03-14-97  2:15p "
+  windows_nt | "14.03.1997  14:15       3 "
+  headed     | " Directory of A:\\\n14.03.1997  14:15       3 "
+  french     | " Répertoire de A:\\\n14/03/1997  14:15       3 "
+  verbose    | " Verzeichnis von A:\\\nANNUAL~1 DOC  3  512  14.03.97  14:15  14.03.97  A  "
+}
+
+test "a row of DIR is spelled as listed, whatever is above" (drawn: Words, above: List<u8>) {
+  (code_page, known) = each((CodePage.dos_850, dir_words), (CodePage.windows_1252, resaved_words))
+  other_rows = above.map(byte => concat(["14.03.1997  14:15  9 Other a", [byte | 0x80], "a.doc\n"]))
+  expect_words(code_page, known, drawn, concat([
+    other_rows.join([]),
+    encode(code_page, each(DirRow.all).text),
+  ]))
+}
+
+test "so is each of those words alone, in a row or in a heading" {
+  (code_page, known) = each((CodePage.dos_850, dir_words), (CodePage.windows_1252, resaved_words))
+  name = "Annual {each(known.words().list())} 97"
+  line = each("Directory of A:\\", "Répertoire de A:\\", "ANNUAL~1  <DIR>  03-14-97  2:15p ")
+  expect_name("ANNUAL~1/A.TXT", encode(code_page, "{line}{name}"), name)
 }
 
 test "a tree comes back from ls -lR, whatever its operands and columns" {
