@@ -109,6 +109,13 @@ Text can be UTF-8, UTF-16, Windows-1252 or DOS code page 850. The last two are t
 guess, and a few letters read as well in either. So check the accents of a name from a DOS list that
 isn't the output of `DIR`: `Straße` can come back as `Straáe`.
 
+Each line of a `DIR` that isn't in UTF-8 or UTF-16 is judged by itself. It's taken as code page 850,
+unless that would put a character out of place, as in `cafÚ` or `se±or`, and Windows-1252 wouldn't.
+So check the accents of a listing that was saved again in Windows: `café` and `señor` come back, but
+`école`, `à` and `naïf` can become `Úcole`, `Ó` and `na´f`. In code page 850, a rare name such as
+`fotoÚnica` or `a±b` is taken for Windows. `DIR /B` has no heading or rows to know it by, and is read
+as a plain list.
+
 A catalog's last line is read even if it has no line ending. So one that's cut off in the middle of
 a name can give the part that's left, such as `My Docum` for a folder.
 
@@ -190,6 +197,7 @@ The proofs don't show that a run finishes, or that it never panics.
 - That a full and true catalog of paths and sizes never leads to a wrong name.
 - That a path which is said to lead to an entry's folder doesn't contradict the copy's names.
 - That a name comes back as it was from brackets, lists, web pages, `ls -lR` and either code page.
+- That a row of `DIR` with everyday words and signs is spelled as listed, whatever is above it.
 - That a heading of `DIR` places the names before its count of files, and none after.
 - That each cited line or byte holds the name, in each encoding and in binary files.
 - That the originals are untouched, and that the copy has each file's bytes, permissions and time

@@ -59,6 +59,50 @@ pub fn guess(bytes: [u8]) -> CodePage? {
   if dos > windows { :dos_850 } else if windows > dos { :windows_1252 } else { none }
 }
 
+const consonants = ascii_set("bcdfghjklmnpqrstvwxzBCDFGHJKLMNPQRSTVWXZ")
+
+// Whether a name would hardly have this character between these bytes. Unlike `is_plausible`, it
+// gives signs the benefit of the doubt. The comments show Windows text that's read as DOS.
+fn is_out_of_place(c: Char, previous: u8, next: u8) -> Bool {
+  begins_word = next is 'a'..='z' and not previous.is_digit()
+  ends_word = previous is 'a'..='z' and not next.is_digit() and next is not 'A'..='Z'
+  match c {
+    '´' | '’' | '²' | '\u{a0}' => false
+    'ƒ' | 'š' | 'ž' => true
+    'ß' => consonants.has(previous)                          // Mßlaga
+    'õ' => next != 'e'                                       // Mõrz
+    'þ' => previous.is_letter() and next is 'a' | 'o' | 'u'  // franþais
+    'µ' => previous.is_letter()                              // blÕbµr
+    '°' | '£' => begins_word                                 // S°ren
+    '³' if previous == 'm' => begins_word
+    '\u{2500}'..='\u{259f}' => [previous, next].any(byte => byte.is_letter() or byte.is_digit())
+    _ if unicode.is_upper(c) => previous is 'a'..='z' or (previous.is_letter() and begins_word)
+    _ if unicode.is_letter(c) => previous.is_digit() and next.is_digit()
+    else => begins_word or ends_word  // se±or, Men³
+  }
+}
+
+fn CodePage.count_out_of_place(self, bytes: [u8]) -> Int {
+  var count = 0
+  for at, byte in bytes {
+    (previous, next) = (bytes.get(at - 1) else ' ', bytes.get(at + 1) else ' ')
+    if byte >= 0x80 and is_out_of_place(@char_for(byte), previous, next) { count += 1 }
+  }
+
+  count
+}
+
+// Returns the code page of a line that DIR wrote. That's the one of DOS, unless the line itself
+// shows that it was saved again in Windows.
+pub fn guess_for_dir(bytes: [u8]) -> CodePage {
+  // A note under a listing may have curly quotes, where no word would begin with ô.
+  if bytes.contains(concat([" ", [0x93]])) and bytes.has(0x94) { return :windows_1252 }
+  dos = CodePage.dos_850.count_out_of_place(bytes)
+  if CodePage.windows_1252.count_out_of_place(bytes) < dos { :windows_1252 } else { :dos_850 }
+}
+
+expect guess_for_dir(concat(["See ", [0x93], "My notes.txt", [0x94]])) == :windows_1252
+expect guess_for_dir(concat([[0xe9], "ltimo"])) == :dos_850
 expect guess(concat(["Caf", [0x82], " menu"])) == :dos_850
 expect guess(concat(["Caf", [0xe9], " menu"])) == :windows_1252
 expect guess(concat(["Bob", [0x92], "s tune"])) == :windows_1252

@@ -122,11 +122,23 @@ fn Splitter.end_wide(edit self, edit lines: List<Line>) {
   @wide.clear()
 }
 
+fn looks_like_dir(bytes: [u8]) -> Bool {
+  // A row has a time, and a heading has a drive or a server.
+  if not bytes.has(':') and not bytes.contains(`\\`) { return false }
+  line = CodePage.dos_850.decode(bytes.trim())
+  listings.parse_dir_heading(line) is not none or listings.is_dir_row(line)
+}
+
 fn Splitter.decode_narrow(edit self) -> Text {
-  // The DIR command writes in the code page of DOS.
+  // Whatever follows the output of DIR is likely to be from DOS too.
   if @narrow.contains("<DIR>") or @narrow.contains("Directory of ") { @code_page = :dos_850 }
   if @narrow.utf8() is some(text) { return text.trim_prefix("\u{feff}") }
-  code_page = code_pages.guess(@narrow) else @code_page
+  code_page = if @is_in_dir or looks_like_dir(@narrow) {
+    code_pages.guess_for_dir(@narrow)
+  } else {
+    code_pages.guess(@narrow) else @code_page
+  }
+
   if not @is_binary { @code_page = code_page }
   code_page.decode(@narrow)
 }

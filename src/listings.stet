@@ -123,6 +123,12 @@ pub fn parse_row(line: Str) -> Row? {
   unix_row(line) else windows_95_row(line) else windows_nt_row(line)
 }
 
+// A row of unzip -l is like one of DIR, but has only its size before the date.
+pub fn is_dir_row(line: Str) -> Bool {
+  windows_nt_row(line) is not none
+    or (windows_95_row(line) is not none and skip_timestamp(first_word(line).1) is none)
+}
+
 // How DIR begins a folder's listing, and what it calls the files that it counts at the end.
 table Language | heading: Str       | files: Str {
   english      | "Directory of "    | "file(s)"
