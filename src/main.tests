@@ -323,6 +323,82 @@ test "a wrong size rules a name out, though a playlist has it too" with scenario
   )
 }
 
+test "a size counts beside a date or a version, in brackets, and with a dot" with scenarios {
+  list = """
+    Letter to Ann.txt  3 bytes  14.03.1997
+    14.03.1997  Letter to Bob.txt  5 bytes
+    Annual Report.doc  3 bytes  WordPad 1.0
+    Budget 1996.xls [3 bytes]
+    Budget 1997.xls [4 bytes]
+    Symphony 1.mid;12.288
+    """
+
+  expect_report(
+    [
+      ("in/ANNUAL~1.DOC", "words"),
+      ("in/BUDGET~1.XLS", "sums"),
+      ("in/LETTER~1.TXT", "hello"),
+      ("in/SYMPHO~1.MID", "a"),
+      ("in/LIST.TXT", list),
+    ],
+    [
+      "kept ANNUAL~1.DOC: every candidate is ruled out",
+      "    Annual Report.doc (LIST.TXT, line 3): the size differs",
+      "restored BUDGET~1.XLS -> Budget 1997.xls",
+      "    LIST.TXT, line 5: name, size, folder",
+      "restored LETTER~1.TXT -> Letter to Bob.txt",
+      "    LIST.TXT, line 2: name, size, folder",
+      "kept SYMPHO~1.MID: every candidate is ruled out",
+      "    Symphony 1.mid (LIST.TXT, line 6): the size differs",
+      "2 of 4 clipped names restored",
+    ],
+  )
+}
+
+test "a size counts in a web page" with scenarios {
+  list = """
+    <tr><td>Letter to Ann.txt</td><td>3 bytes</td></tr>
+    <tr><td>Letter to Bob.txt</td><td>5 bytes</td></tr>
+    <a href="Budget%201997.xls">Budget 1997.xls</a> 3 bytes
+    """
+
+  expect_report(
+    [("in/BUDGET~1.XLS", "sums"), ("in/LETTER~1.TXT", "hello"), ("in/LIST.HTM", list)],
+    [
+      "kept BUDGET~1.XLS: every candidate is ruled out",
+      "    Budget 1997.xls (LIST.HTM, line 3): the size differs",
+      "restored LETTER~1.TXT -> Letter to Bob.txt",
+      "    LIST.HTM, line 2: name, size, folder",
+      "1 of 2 clipped names restored",
+    ],
+  )
+}
+
+test "a size counts beside a folder, but not beside a second file" with scenarios {
+  list = """
+    "A:\\DOCS","Letter to Bob.txt",7
+    "Budget 1997.xls","Annual Report.doc",3 bytes
+    """
+
+  expect_report(
+    [
+      ("in/BUDGET~1.XLS", "sums"),
+      ("in/DOCS/LETTER~1.TXT", "goodbye"),
+      ("in/LETTER~1.TXT", "hello"),
+      ("in/LIST.CSV", list),
+    ],
+    [
+      "restored BUDGET~1.XLS -> Budget 1997.xls",
+      "    LIST.CSV, line 2: name, folder",
+      "restored DOCS/LETTER~1.TXT -> Letter to Bob.txt",
+      "    LIST.CSV, line 1: name, size",
+      "kept LETTER~1.TXT: every candidate is ruled out",
+      "    Letter to Bob.txt (LIST.CSV, line 1): the size differs",
+      "2 of 3 clipped names restored",
+    ],
+  )
+}
+
 test "folders decide between two names" with scenarios {
   expect_report(
     [
