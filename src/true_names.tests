@@ -281,3 +281,98 @@ test "a DIR places the names before its count, and none after" (dialects: List<D
   files: [Str] = ["LETTER~1.DOC", "DOCS/LETTER~1.DOC", "WORK/LETTER~1.DOC"]
   expect restore(files, "{text}Letter to Bob.doc") == expected
 }
+
+// Ways to list one file with its size. A ^ is a place for a date or a version.
+table Sized  | line: Str {
+  columns    | "^NAME  ^SIZE bytes^"
+  size_first | "^SIZE bytes  ^NAME^"
+  round      | "^NAME (SIZE bytes)^"
+  square     | "^NAME [SIZE bytes]^"
+  labeled    | "^NAME  ^Size:SIZE Bytes^"
+  clipped    | "^LETTER~1.DOC  ^NAME  ^SIZE bytes^"
+  csv        | `^"A:\DOCS","NAME",^SIZE bytes^`
+  cells      | "<tr><td width=90>^NAME</td><td>^<b>SIZE</b> bytes^</td></tr>"
+  link       | `^<a href="LINK">NAME</a> ^SIZE bytes^`
+  short_link | `^<a href="LETTER~1.DOC">NAME</a> ^SIZE bytes^`
+}
+
+fn Sized.with_size(self, size: Str) -> Text {
+  @line
+    .replace("NAME", "Letter to Bob.doc")
+    .replace("LINK", "Letter%20to%20Bob.doc")
+    .replace("SIZE", size)
+}
+
+table Stamp    | text: Str {
+  dotted       | "14.03.1997"
+  short_year   | "14.3.97"
+  slashed      | "3/14/1997"
+  with_time    | "1997-03-14 14:15"
+  dotted_time  | "14.03.1997 14.15"
+  afternoon    | "Mar 14, 1997 2:15 p.m."
+  month        | "14.Mar.1997"
+  spaced_month | "14.Feb 97"
+  program      | "WordPad 1.0"
+  lettered     | "Word 6.0c"
+  build        | "v4.00.950"
+  series       | "Windows 3.x"
+  revision     | "Rev.2"
+}
+
+// Expects the right size to beat a rival, and a wrong one to rule the name out.
+fn expect_size_counts(right: Str, wrong: Str) {
+  expect_name("LETTER~1.DOC", "{right}\nLetter to Ann.doc", "Letter to Bob.doc")
+  expect restore(["LETTER~1.DOC"], wrong).is_empty()
+}
+
+fn expect_size_counts_beside(sized: Sized, stamps: [Stamp?], gap: Str) {
+  [right, wrong] = ["3", "12.288"].map(size => {
+    parts = sized.with_size(size).split('^').list()
+    var line = Text(parts[0])
+    for at, part in parts[1..] {
+      if stamps.get(at) is some(some(stamp)) { line.add("{gap}{stamp.text}{gap}") }
+      line.add(part)
+    }
+
+    line
+  }) else panic("there are two sizes")
+
+  expect_size_counts(right, wrong)
+}
+
+test "a size before the word bytes counts, wherever a date or a version is added" {
+  stamps = List.filled(each(0..4), Stamp.all.get(-1)) + [each(Stamp.all)]
+  expect_size_counts_beside(each(Sized.all), stamps, gap: "  ")
+}
+
+test "and however many are" (sized: Sized, stamps: List<Stamp?>) {
+  expect_size_counts_beside(sized, stamps, gap: each("  ", "\t", " | "))
+}
+
+test "so does one that's the only column after the name" {
+  line = each(
+    "Letter to Bob.doc;SIZE",
+    "Letter to Bob.doc  SIZE  14.03.1997",
+    `"A:\DOCS","Letter to Bob.doc",SIZE`,
+    "<td>Letter to Bob.doc</td><td align=right>SIZE</td>",
+  )
+
+  expect_size_counts(line.replace("SIZE", "3"), line.replace("SIZE", each("5", "12.288")))
+}
+
+test "a size that may be another file's, or isn't one, rules nothing out" {
+  line = each(
+    "Letter to Bob.doc, Budget Plan.xls  5 bytes  14.03.1997",
+    "Letter to Bob.doc, Backup disk.001  5 bytes",
+    "Letter to Bob.doc  Report 1.0  5 bytes",
+    `"Letter to Bob.doc","A:\README",5 bytes`,
+    `"A:\Letter to Bob.doc","B:\OLD\Letter to Bob.doc",5 bytes`,
+    "LETTER~2.DOC (5 bytes) and Letter to Bob.doc.",
+    `<a href="Budget%20Plan.xls">Letter to Bob.doc</a> 5 bytes`,
+    `<a href="Letter%20to%20Bob.doc">2</a>`,
+    "Letter to Bob.doc [1997]",
+  )
+
+  names = restore(["LETTER~1.DOC", "README", "REPORT~1.0"], line)
+  expect names.get("LETTER~1.DOC") == "Letter to Bob.doc"
+}
