@@ -16,6 +16,7 @@ None.
 10. The saved report is the very one that was printed.
 11. A copy that I asked to have its report never appears without it, even if the run is killed.
 12. COPY's mode is never more open to the group or to others than FOLDER's.
+13. Adding a date or a version to a line never makes a size before "bytes" stop counting.
 
 ## Other rules that a user would notice
 - `--save-report` needs COPY, and saves the report at its top as `Long names.txt`. That's dated now,
@@ -41,10 +42,11 @@ None.
   name another disk's look-alike. It also covers any copy whose size or contents agree. If it fits
   entries in two folders equally, both get the name.
 - A size rules a name out only if it's plainly a size: in a listing, before "bytes", or as the only
-  column after the name. Any other number on the line counts if it's right, and is otherwise
-  ignored.
+  column after the name, apart from dates and a web page's tags. Any other number on the line counts
+  if it's right, and is otherwise ignored.
 - A line with two files gives no size. A clipped name in front of a name doesn't count as one,
-  unless there are words between them.
+  unless there are words between them. If it's that name's own, it takes words with no digit among
+  them, or "bytes". A name that's written twice, as in a link and its text, is one file.
 - A wrong size doesn't rule a name out if another mention has the right one. Nor does it if it fits
   another entry better, and some mention agrees on this entry's folder.
 - A type rules a name out only over the letters that clipping loses, as with .doc and .docx.

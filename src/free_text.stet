@@ -6,8 +6,10 @@ import ./listings
 import ./references { Escaping, Lead, Reference, SizeClue }
 import ./short_names
 import ./spans { Span }
+import ./tree { Tree }
 
 const column_marks = ascii_set(" \t|;=\"")
+const size_openers = ascii_set("([\{<>:")
 
 // Splits text into words and columns. A comma parts columns unless it's inside a number.
 fn tokens(text: Str) -> List<Str> {
@@ -25,25 +27,52 @@ fn tokens(text: Str) -> List<Str> {
   found
 }
 
-// What the rest of a line says about the size of the one file that it names.
-fn size_clue(before: Str, after: Str) -> SizeClue {
-  following = tokens(after)
-  all = tokens(before) + following
-  for at in 1..all.size {
-    if all[at].lower_ascii().starts_with("byte")
-        and listings.parse_size(all[at - 1]) is some(size) {
-      return :stated(size)
+// Puts a space in place of each whole tag of a web page.
+fn without_tags(text: Str) -> Text {
+  pieces = text.split('<').list()
+  var plain = Text(pieces[0])
+  for piece in pieces[1..] {
+    if piece.bytes is ['/' | 'a'..='z' | 'A'..='Z', ..] and piece.cut('>') is (_, some(rest)) {
+      plain.add(" {rest}")
+    } else {
+      plain.add("<{piece}")
     }
   }
 
-  // Setup files put disk numbers and flags after a name.
-  is_setting = before.has('=') or after.has('=') or after.contains(",,")
-  columns = following.filter(token => not listings.is_date(token) and not listings.is_time(token))
+  plain
+}
+
+fn size_before_bytes(text: Str) -> Int? {
+  words = text.split_in(size_openers).list().flat_map(part => tokens(part))
+  for at in 1..words.size {
+    if words[at].lower_ascii().starts_with("byte")
+        and listings.parse_size(words[at - 1]) is some(size) {
+      return size
+    }
+  }
+
+  none
+}
+
+// What the rest of a line says about the size of the one file that it names.
+fn size_clue(before: Str, after: Str) -> SizeClue {
+  (shown_before, shown_after) = (without_tags(before), without_tags(after))
+  rest = "{before} {after}"
+  if rest.lower_ascii().contains("byte")
+      and (size_before_bytes("{shown_before} {shown_after}") else size_before_bytes(rest))
+        is some(size) {
+    return :stated(size)
+  }
+
+  // Setup files put disk numbers and flags after a name. A name inside a tag is a setting too.
+  is_setting = shown_before.has('=') or shown_after.has('=') or after.contains(",,")
+  columns =
+    tokens(shown_after).filter(token => not listings.is_date(token) and not listings.is_time(token))
   if not is_setting and columns is [only] and listings.parse_size(only) is some(size) {
     return :stated(size)
   }
 
-  if all.filter_map(listings.parse_size).max() is some(size) and size > 0 {
+  if tokens(rest).filter_map(listings.parse_size).max() is some(size) and size > 0 {
     :possible(size)
   } else {
     :unknown
@@ -106,18 +135,54 @@ fn with_plain_marks(line: Str) -> Text {
   plain
 }
 
+// One guess at a path on the line. The guesses at the same path have the same end.
+data Guess { span: Span, reference: Reference }
+
+// A date, a version or a path with no extension is a file only if the tree has one that it could
+// be.
+fn Guess.is_file(self, tree: Tree) -> Bool {
+  name = @reference.name
+  @reference.kind != :folder
+    and ((name.has('.') and not spans.ends_with_date_or_version(name))
+      or tree.entries_for(name).any(id => tree.entries[id].kind == :file))
+}
+
+fn Guess.is_bare(self) -> Bool { not @reference.is_rooted and @reference.folders.is_empty() }
+
+// Whether two guesses name the same file, as a link and its text do.
+fn Guess.repeats(self, other: Guess) -> Bool {
+  short_names.key(@reference.name) == short_names.key(other.reference.name)
+    and (@is_bare() or other.is_bare() or @reference.folders == other.reference.folders)
+}
+
+// Whether `clipped` is this name's short form, with at most a date or a version between the two.
+fn Guess.spells_out(self, clipped: Guess, line: Str) -> Bool {
+  between = line[clipped.span.end..@span.start]
+  short_names.shortens_to(@reference.name, clipped.reference.name)
+    and (spans.has_no_letters(between) or between.bytes.any(byte => byte.is_digit()))
+    and not between.lower_ascii().contains("byte")
+}
+
 // The spans that a size on the line would be about. With two files on a line, there's no telling
 // whose size a number is. But a clipped name in front of a name isn't another file, unless there
 // are words between them.
-fn sized_paths(line: Str, paths: [Span]) -> List<Span> {
-  if paths.is_empty() { return [] }
-  guesses = paths.filter(path => path.end == paths[paths.size - 1].end)
-  if guesses.size == paths.size { return guesses }
-  first = paths[paths.count(path => path.end == paths[0].end) - 1]
-  if not short_names.starts_with_clipped(line[first.start..]) { return [] }
-  rest = short_names.skip_clipped(line[first.start..])
+fn sized_paths(line: Str, guesses: [Guess], tree: Tree) -> List<Span> {
+  all = guesses.filter(guess => guess.is_file(tree))
+  files = all.chunks_by(guess => guess.span.end).list()
+  last = files.last() else return []
+  if files.all(file => file.any(guess => last.any(other => guess.repeats(other)))) {
+    return all.map(guess => guess.span)
+  }
+
+  first = files[0][files[0].size - 1]
+  if files.size == 2 and last.any(guess => guess.spells_out(first, line)) {
+    return last.map(guess => guess.span)
+  }
+
+  if not short_names.starts_with_clipped(line[first.span.start..]) { return [] }
+  rest = short_names.skip_clipped(line[first.span.start..])
   first_letter = rest.bytes.find_where(byte => byte.is_letter()) else rest.size
-  guesses.filter(path => path.start <= line.size - rest.size + first_letter)
+  last.map(guess => guess.span).filter(path => path.start <= line.size - rest.size + first_letter)
 }
 
 // The text without letters that earlier guesses at the same path's start have in front of it.
@@ -133,29 +198,37 @@ fn lead_of(line: Str, path: Span, earlier: [Span]) -> Str? {
 
 const path_marks = ascii_set("./\\")
 
-pub fn references_in(original: Str, is_binary: Bool) -> List<Reference> {
-  if original.find_in(path_marks) is none { return [] }
-  line = with_plain_marks(without_entities(original))
+fn guesses_in(line: Str, is_binary: Bool) -> List<Guess> {
   paths = spans.find(line)
-  sized = sized_paths(line, paths)
-  size: SizeClue = if not is_binary and not sized.is_empty() and paths.last() is some(last) {
-    size_clue(line[..last.start], line[last.end..])
-  } else {
-    :unknown
-  }
-
-  var found = List<Reference>()
+  var found = List<Guess>()
   for at, path in paths {
     escaping = escaping_after(line[..path.start])
     var reference = Reference.of_path(line[path.start..path.end], escaping: escaping) else continue
     if is_binary and may_have_stray_letters(reference.name) { continue }
-    if reference.name.has('.') and sized.has(path) { reference.size = size }
     if lead_of(line, path, earlier: paths[..at]) is some(text) {
       reference.lead = Lead { text, first_name: reference.folders.first() else reference.name }
     }
 
-    found.push(reference)
+    found.push(Guess { span: path, reference })
   }
 
   found
+}
+
+fn add_size(edit guesses: List<Guess>, line: Str, tree: Tree) {
+  paths = sized_paths(line, guesses, tree)
+  last = paths.last() else return
+  size = size_clue(line[..last.start], line[last.end..])
+  sized = Set.of(paths)
+  for edit guess in guesses {
+    if guess.reference.name.has('.') and sized.has(guess.span) { guess.reference.size = size }
+  }
+}
+
+pub fn references_in(original: Str, is_binary: Bool, tree: Tree) -> List<Reference> {
+  if original.find_in(path_marks) is none { return [] }
+  line = with_plain_marks(without_entities(original))
+  var guesses = guesses_in(line, is_binary)
+  if not is_binary { add_size(edit guesses, line, tree) }
+  guesses.map(guess => guess.reference)
 }

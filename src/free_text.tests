@@ -1,4 +1,4 @@
-fn size_in(line: Str) -> SizeClue { references_in(line, is_binary: false)[0].size }
+fn size_in(line: Str) -> SizeClue { references_in(line, is_binary: false, Tree())[0].size }
 
 test size_in {
   "Annual Report.doc   19,456   03-14-97  2:15p"    => :stated(19456)
@@ -16,7 +16,7 @@ test size_in {
 }
 
 fn sizes_in(line: Str) -> List<SizeClue> {
-  references_in(line, is_binary: false).map(reference => reference.size)
+  references_in(line, is_binary: false, Tree()).map(reference => reference.size)
 }
 
 test "a clipped name is another file unless it's just in front of the name" {
@@ -27,7 +27,7 @@ test "a clipped name is another file unless it's just in front of the name" {
 }
 
 fn names_in(line: Str, is_binary: Bool) -> Text {
-  references_in(line, is_binary).map(reference => reference.name).join(" | ")
+  references_in(line, is_binary, Tree()).map(reference => reference.name).join(" | ")
 }
 
 test names_in {

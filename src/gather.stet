@@ -30,7 +30,7 @@ fn Search.finish(edit self, tree: Tree, edit found: Candidates) {
 
 fn Search.read(edit self, lines: [Line], tree: Tree, edit found: Candidates) {
   for line in lines {
-    for reference in @reader.read(line.text, line.position) {
+    for reference in @reader.read(line.text, line.position, tree) {
       found.add(tree, reference, @folder, Citation { file: @file, position: line.position })
     }
   }

@@ -76,6 +76,13 @@ fn windows_95_row(line: Str) -> Row? {
 // Only DIR /X prints the short name. It's ignored, whether the long one shortens to it or not.
 fn windows_nt_row(line: Str) -> Row? {
   (size_column, names) = first_word(try skip_timestamp(line))
+
+  // In "03/14/1997  14:15  19,456 bytes  Annual Report.doc", the name is a column further on.
+  if names.bytes is ['b' | 'B', 'y', 't', 'e', 's', ..]
+      and names.bytes[5..] is ['\t' | ',' | ':' | ';', ..] | [' ', ' ' | '|', ..] {
+    return none
+  }
+
   (short_name, long_name) = first_word(names)
   has_both = Clipped.read(short_name) is not none and not long_name.is_empty()
   row(size_column, if has_both { long_name } else { names })

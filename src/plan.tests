@@ -67,7 +67,7 @@ fn restore(files: [File], seed: u8) -> Map<Text, Text> {
   var disk = Tree.new(), survey = Survey {}, reader = Reader("LIST.TXT")
   for truth in truths { disk.add(truth.clipped, truth.kind, truth.size) }
   for at, file in files {
-    for reference in reader.read(catalog_line(file), :line(at + 1)) {
+    for reference in reader.read(catalog_line(file), :line(at + 1), disk) {
       survey.candidates.add(disk, reference, top, Citation {
         file: "LIST.TXT",
         position: :line(at + 1),
@@ -165,7 +165,7 @@ fn report_for(catalog: Str) -> Text {
   }
 
   for at, line in catalog.lines() {
-    for reference in reader.read(line, :line(at + 1)) {
+    for reference in reader.read(line, :line(at + 1), disk) {
       survey.candidates.add(disk, reference, top, Citation {
         file: "LIST.TXT",
         position: :line(at + 1),

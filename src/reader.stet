@@ -3,6 +3,7 @@ import ./free_text
 import ./lines { Position }
 import ./listings { Row }
 import ./references { Heading, Reference }
+import ./tree { Tree }
 
 type Format = m3u | pls | unknown
 
@@ -24,7 +25,8 @@ pub fn Reader.new(file_name: Str) -> Reader {
   }
 }
 
-pub fn Reader.read(edit self, untrimmed: Str, position: Position) -> List<Reference> {
+// `tree` settles what a line leaves in doubt, such as whether "Report 1.0" is a file.
+pub fn Reader.read(edit self, untrimmed: Str, position: Position, tree: Tree) -> List<Reference> {
   line = untrimmed.trim()
   if line.is_empty() { return [] }
 
@@ -41,11 +43,11 @@ pub fn Reader.read(edit self, untrimmed: Str, position: Position) -> List<Refere
     } else {
       []
     }
-    :unknown => @read_catalog(line, position)
+    :unknown => @read_catalog(line, position, tree)
   }
 }
 
-fn Reader.read_catalog(edit self, line: Str, position: Position) -> List<Reference> {
+fn Reader.read_catalog(edit self, line: Str, position: Position, tree: Tree) -> List<Reference> {
   // Only the line under it shows that "My Documents:" is a heading of ls.
   if @likely_heading.take() is some(section) and listings.is_total(line) { @begin_ls(section) }
   if line.strip_suffix(":") is some(folder) and not folder.is_empty() {
@@ -67,7 +69,7 @@ fn Reader.read_catalog(edit self, line: Str, position: Position) -> List<Referen
   found = if listings.parse_row(line) is some(row) {
     listed(row_reference(row))
   } else {
-    free_text.references_in(line, is_binary: position is :byte(_))
+    free_text.references_in(line, is_binary: position is :byte(_), tree)
   }
 
   found.filter_map(reference => @under_heading(reference))

@@ -7,6 +7,7 @@ import ./short_names { Clipped }
 pub data Span { start: Size, end: Size }
 
 const never_in_paths = ascii_set("\"<>|*?\t")
+const digits = ascii_set("0123456789")
 const openers = ascii_set(" ,;(['@")
 
 // Words that show that a line is a sentence. Few names have them.
@@ -217,6 +218,25 @@ fn ends_with_extension(text: Str) -> Bool {
     and extension[0].is_letter()
     and extension.bytes.all(is_word_byte)
     and (extension == extension.lower_ascii() or extension == extension.upper_ascii())
+}
+
+const months =
+  "january february march april may june july august september october november december"
+
+// Whether what seems to be text's extension is the end of 14.03.1997, 14.Feb, 2:15 p.m, 6.0c, 3.x
+// or Rev.2. After a letter, three digits are an extension, as in disk.001.
+pub fn ends_with_date_or_version(text: Str) -> Bool {
+  (stem, some(written)) = text.cut_last('.') else return false
+  if is_digit_at(stem, stem.size - 1) and is_digit_at(written, 0) { return true }
+  extension = written.lower_ascii()
+  if is_digit_at(stem, stem.size - 1) {
+    extension == "x"
+      or (extension.size >= 3 and months.words().any(month => month.starts_with(extension)))
+  } else if extension == "m" {
+    (stem.cut_last(' ').1 else stem).trim_chars(digits) is "a" | "p"
+  } else {
+    extension.size != 3 and extension.parse_digits(10) is not none
+  }
 }
 
 const list_marks = ascii_set(",;")

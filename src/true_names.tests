@@ -349,6 +349,13 @@ test "and however many are" (sized: Sized, stamps: List<Stamp?>) {
   expect_size_counts_beside(sized, stamps, gap: each("  ", "\t", " | "))
 }
 
+test "or if just a space or a comma comes before one" {
+  gap = each(" ", ",", ", ", ";")
+  stamp = "{gap}{each(Stamp.all).text}"
+  line = each("Letter to Bob.doc SIZE bytes{stamp}", "Letter to Bob.doc{stamp}{gap}SIZE bytes")
+  expect_size_counts(line.replace("SIZE", "3"), line.replace("SIZE", "5"))
+}
+
 test "so does one that's the only column after the name" {
   line = each(
     "Letter to Bob.doc;SIZE",
