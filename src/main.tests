@@ -589,6 +589,100 @@ test "names come from setup lists, sentences and binary files" with scenarios {
   )
 }
 
+test "names that stand alone on their lines are rivals, however they're written" with scenarios {
+  list = """
+    Letter to Mr.Smith about rent.doc
+    Letter to Smith,John.doc
+    Letter from IBM.DOC
+    Letter to Acme Inc..doc
+    Letter to  Ann.doc
+    Letter to Bob.doc
+    """.replace("\n", "\r\n")
+
+  expect_report(
+    [("in/LETTER~1.DOC", "one"), ("in/LIST.TXT", list)],
+    [
+      "kept LETTER~1.DOC: equally good candidates",
+      "    Letter to Mr.Smith about rent.doc (LIST.TXT, line 1)",
+      "    Letter to Smith,John.doc (LIST.TXT, line 2)",
+      "    Letter from IBM.DOC (LIST.TXT, line 3)",
+      "    Letter to Acme Inc..doc (LIST.TXT, line 4)",
+      "    Letter to  Ann.doc (LIST.TXT, line 5)",
+      "    and 1 more",
+      "0 of 1 clipped name restored",
+    ],
+  )
+}
+
+test "a line that's one name or path is read whole, and no piece of it names another"
+    with scenarios {
+  list = """
+    St.Ives Holiday photo.jpg
+    Love is blue.mid
+    Love is all around.mid
+    A:\\My File Cabinet
+    A:\\My Files
+    """
+
+  expect_report(
+    [
+      ("in/HOLIDA~1.JPG", "a"),
+      ("in/STIVES~1.JPG", "bb"),
+      ("in/LOVEIS~1.MID", "c"),
+      ("in/MYFILE~1/A.TXT", "a"),
+      ("in/LIST.TXT", list),
+    ],
+    [
+      "kept HOLIDA~1.JPG: no long name found",
+      "kept LOVEIS~1.MID: equally good candidates",
+      "    Love is blue.mid (LIST.TXT, line 2)",
+      "    Love is all around.mid (LIST.TXT, line 3)",
+      "kept MYFILE~1: equally good candidates",
+      "    My File Cabinet (LIST.TXT, line 4)",
+      "    My Files (LIST.TXT, line 5)",
+      "restored STIVES~1.JPG -> St.Ives Holiday photo.jpg",
+      "    LIST.TXT, line 1: name, folder",
+      "1 of 4 clipped names restored",
+    ],
+  )
+}
+
+test "several files, a setting, a clipped name or a sentence aren't one name" with scenarios {
+  list = """
+    Letter to Ann.doc, Letter to Bob.txt
+    Budget1=Budget 1997.xls
+    ANNUAL~1.DOC - Annual Report.doc
+    Please open Symphony 1.mid
+    Important notes
+    """
+
+  expect_report(
+    [
+      ("in/ANNUAL~1.DOC", "words"),
+      ("in/BUDGET~1.XLS", "sums"),
+      ("in/IMPORT~1/A.TXT", "a"),
+      ("in/LETTER~1.DOC", "one"),
+      ("in/LETTER~1.TXT", "two"),
+      ("in/SYMPHO~1.MID", "a"),
+      ("in/LIST.TXT", list),
+    ],
+    [
+      "restored ANNUAL~1.DOC -> Annual Report.doc",
+      "    LIST.TXT, line 3: name, folder",
+      "restored BUDGET~1.XLS -> Budget 1997.xls",
+      "    LIST.TXT, line 2: name, folder",
+      "kept IMPORT~1: no long name found",
+      "restored LETTER~1.DOC -> Letter to Ann.doc",
+      "    LIST.TXT, line 1: name, folder",
+      "restored LETTER~1.TXT -> Letter to Bob.txt",
+      "    LIST.TXT, line 1: name, folder",
+      "restored SYMPHO~1.MID -> Symphony 1.mid",
+      "    LIST.TXT, line 4: name, folder",
+      "5 of 6 clipped names restored",
+    ],
+  )
+}
+
 test "half of a pair of brackets isn't part of a name" with scenarios {
   expect_report(
     [
