@@ -5,18 +5,24 @@ import system { FakeDisk }
 import ./code_pages { CodePage }
 import ./gather
 import ./plan { Plan }
+import ./report
 import ./source { Source }
 
 with Fs, Disk, FileInfo, FileControl = FakeDisk.new()
 
-// Returns the names that are given, by their entries' paths. Each file has three bytes.
-fn restore(files: [Str], catalog: [u8]) -> Map<Text, Text> {
+// Each file has three bytes.
+fn disk_with(files: [Str], catalog_name: Str, catalog: [u8]) -> Source {
   Fs.files.clear()
   io.remove_tree("in")
   io.make_folders("in")
   for file in files { Fs.files["in/{file}"] = copy "abc".bytes }
-  Fs.files["in/LIST.TXT"] = copy catalog
-  source = Source.open("in")
+  Fs.files["in/{catalog_name}"] = copy catalog
+  Source.open("in")
+}
+
+// Returns the names that are given, by their entries' paths.
+fn restore(files: [Str], catalog: [u8]) -> Map<Text, Text> {
+  source = disk_with(files, "LIST.TXT", catalog)
   var names = Map<Text, Text>()
   for id, outcome in Plan(source.tree, gather.gather(source, [])).outcomes {
     if outcome is :restored(name, _) { names[source.tree.entries[id].path] = name }
@@ -382,4 +388,89 @@ test "a size that may be another file's, or isn't one, rules nothing out" {
 
   names = restore(["LETTER~1.DOC", "README", "REPORT~1.0"], line)
   expect names.get("LETTER~1.DOC") == "Letter to Bob.doc"
+}
+
+// What the middle of a name may hold, though elsewhere it would end one or begin another.
+table Middle | text: Str {
+  word       | " photo"
+  verb       | " is"
+  pointer    | " from"
+  order      | " read"
+  noun       | " File"
+  capitals   | " IBM"
+  title      | " Mr.Smith"
+  company    | " Acme Inc."
+  site       | " Amazon.com"
+  initials   | " R.E.M"
+  version    | " v1.2"
+  number     | " 1997"
+  brackets   | " (old)"
+  quotes     | " “new”"
+  dash       | " -"
+  rival      | " Holiday"
+}
+
+type Middles = List<Middle> where it.size <= 4
+
+// The report, apart from the list's own name.
+fn report_for(files: [Str], list_name: Str, list: Str) -> Text {
+  source = disk_with(files, list_name, list)
+  survey = gather.gather(source, [])
+  report.write(source.tree, survey.candidates, Plan(source.tree, survey), []).replace(list_name, "")
+}
+
+test "a name alone on its line competes as it would in a playlist" (first: Middles, last: Middles) {
+  gap = each("", "  Holiday", ",Holiday")
+  name = "Letter{first.map(part => part.text).join("")}{gap}{last.map(part => part.text).join("")}"
+  line =
+    each("{name}.doc", "{name} Holiday.c++", "A:\\My Documents\\{name} x.doc", "Old,New/{name}.doc")
+  list = "{line}\n{each("", "Letter to Bob.doc")}"
+  files: [Str] = [
+    "LETTER~1.DOC", "LETTER~1.C", "LETTER~1.C__", "LETTER~1.SMI", "LETTER~1/A", "HOLIDA~1.DOC",
+    "MYDOCU~1/LETTER~1.DOC", "OLD_NE~1/LETTER~1.DOC",
+  ]
+
+  expect report_for(files, "LIST.TXT", list) == report_for(files, "LIST.M3U", list)
+}
+
+test "so does a folder's, if it has a path" (drawn: List<Middle>) {
+  words = drawn.filter(part => not part.text.has('.')).first_items(4)
+  name = "Letter{words.map(part => part.text).join("")} box"
+  line = each("A:\\{name}", "\\{name}", "./{name}", "{name}/", "WORK\\{name}")
+  folder = if line.starts_with("WORK") { "WORK/LETTER~1" } else { "LETTER~1" }
+  expect restore(["{folder}/A", "HOLIDA~1/A"], line) == Map.of_pairs([(Text(folder), name)])
+}
+
+fn annual_names(line: Str) -> Text {
+  restore(["ANNUAL~1.DOC", "ANNUAL~1/A", "BUDGET~1.DOC"], line).values().sorted().join(" | ")
+}
+
+// The whole of each of these lines would shorten to an entry, but it isn't one name.
+test annual_names {
+  "Annual Report.doc Budget Plan.doc"       => "Annual Report.doc | Budget Plan.doc"
+  "Annual figures.xls and Budget Plan.doc." => "Budget Plan.doc"
+  "Annual figures.Ini, Budget Plan.doc"     => "Budget Plan.doc"
+  "Annual disk.001, Budget Plan.doc"        => "Budget Plan.doc"
+  "Annual tool.c, Budget Plan.doc"          => "Budget Plan.doc"
+  "Annual from IBM.DOC, Letter from HP.DOC" => ""
+  "Annual figures  Annual Report.doc"       => "Annual Report.doc"
+  "Annual,Annual Report.doc"                => "Annual Report.doc"
+  "Annual figures   Budget Plan.doc"        => "Budget Plan.doc"
+  "Annual figures\tBudget Plan.doc"         => "Budget Plan.doc"
+  "Annual figures │ Budget Plan.doc"        => "Budget Plan.doc"
+  "Annual,1997,Budget Plan.doc"             => "Budget Plan.doc"
+  "Annual=Budget Plan.doc"                  => "Budget Plan.doc"
+  "Annual: Budget Plan.doc"                 => "Budget Plan.doc"
+  "Annual Report  ANNUAL~1.DOC"             => ""
+  "ANNUAL~1.DOC Budget Plan.doc"            => "Budget Plan.doc"
+  "Annual Report.doc (old)"                 => "Annual Report.doc"
+  "Annual Report.doc;3"                     => "Annual Report.doc"
+  `A:\Annual Reports  12 files`             => "Annual Reports"
+  `A:\Annual Reports,12`                    => ""
+  `A:\Annual Reports\WORK  Budget Plan.doc` => "Annual Reports | Budget Plan.doc"
+  `A:\WORK  Annual Reports\Budget Plan.doc` => "Annual Reports | Budget Plan.doc"
+  `See Annual Reports\Budget Plan.doc`      => "Annual Reports | Budget Plan.doc"
+  "Annual Reports"                          => ""
+  "text/annualreport"                       => ""
+  `\annualreport`                           => ""
 }
