@@ -17,6 +17,8 @@ None.
 11. A copy that I asked to have its report never appears without it, even if the run is killed.
 12. COPY's mode is never more open to the group or to others than FOLDER's.
 13. Adding a date or a version to a line never makes a size before "bytes" stop counting.
+14. A name that stands alone on a line of my list competes as it would in a playlist, within the
+    limit that README.md gives.
 
 ## Other rules that a user would notice
 - `--save-report` needs COPY, and saves the report at its top as `Long names.txt`. That's dated now,
@@ -35,6 +37,7 @@ None.
 - `--questions` exits with 1 if something was left out, though only the report says what.
 - Words beside a name are taken as part of it if the whole shortens to an entry, as in
   `Annual figures, Annual Report.doc`, `Annual Report - ANNUAL~1.DOC` and `C:\My Documents created`.
+- A line is also read whole if it's the name of an entry that was never clipped.
 - After a slash, what follows a clipped name is read as a name only if it has an extension or
   shortens to that word. So `C:\GAMES\SPACEG~1 installed` doesn't rename `INSTAL~1`.
 - Rule 8 counts a hard space as a space. Other marks are left alone, as in `ANNUAL~1-old.doc`.

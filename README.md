@@ -105,6 +105,24 @@ number, and the run exits with 2, with no report and no copy.
   in UTF-16 is cut at any character beyond Latin-1, such as ’ or –, so part of a name may be
   offered.
 
+A line of text that holds just one name or path is read whole, as in a playlist, if that shortens to
+an entry's name. No piece of it then names another entry. Where a line could also be a sentence or
+two columns, **it's one name, unless a part of it shortens to that same entry.** So
+`Annual figures  Annual Report.doc` gives `Annual Report.doc`. But `Summer  Holiday photo.jpg` is one
+name if there's a `SUMMER~1.JPG`, even if you meant two columns.
+
+These lines are never taken for one name, so a name that really looks like one of them may be
+missed or cut. A playlist or a `name` line gives it.
+- One with a tab, three spaces in a row, `=`, or a clipped name in front.
+- One with two gaps in a name, as in `Tom,Dick,Harry.doc`. A gap is two spaces, or a comma or a
+  semicolon with no space after it.
+- One with what looks like an extension before its end, as in `Notes on setup.exe errors.doc`.
+  `Mr.Smith`, `Amazon.com` and `v1.2` don't look like one, but `st.ives` does.
+- A name with no extension, unless its path starts with a drive, a backslash, a dot or one of
+  FOLDER's folders, or ends with a slash.
+- A string in a binary file, which is any file from its first zero byte on, unless it's marked as
+  UTF-16.
+
 Text can be UTF-8, UTF-16, Windows-1252 or DOS code page 850. The last two are told apart by a
 guess, and a few letters read as well in either. So check the accents of a name from a DOS list that
 isn't the output of `DIR`: `Straße` can come back as `Straáe`.
@@ -203,6 +221,7 @@ The proofs don't show that a run finishes, or that it never panics.
 - That a name comes back as it was from brackets, lists, web pages, `ls -lR` and either code page.
 - That a row of `DIR` with everyday words and signs is spelled as listed, whatever is above it.
 - That a heading of `DIR` places the names before its count of files, and none after.
+- That a name alone on its line gives the report that it would in a playlist, within the limits above.
 - That a size before "bytes" counts in ten layouts, beside dates and versions of thirteen forms.
 - That each cited line or byte holds the name, in each encoding and in binary files.
 - That the originals are untouched, and that the copy has each file's bytes, permissions and time

@@ -3,6 +3,7 @@ import html
 import unicode
 import ./file_types
 import ./listings
+import ./lone_names
 import ./references { Escaping, Lead, Reference, SizeClue }
 import ./short_names
 import ./spans { Span }
@@ -227,8 +228,18 @@ fn add_size(edit guesses: List<Guess>, line: Str, tree: Tree) {
 
 pub fn references_in(original: Str, is_binary: Bool, tree: Tree) -> List<Reference> {
   if original.find_in(path_marks) is none { return [] }
-  line = with_plain_marks(without_entities(original))
+  decoded = without_entities(original)
+  line = with_plain_marks(decoded)
   var guesses = guesses_in(line, is_binary)
-  if not is_binary { add_size(edit guesses, line, tree) }
-  guesses.map(guess => guess.reference)
+  if is_binary { return guesses.map(guess => guess.reference) }
+  add_size(edit guesses, line, tree)
+  pieces = guesses.map(guess => guess.reference)
+
+  // A name may hold curly quotes, but not the marks that part columns.
+  if not line.has('|')
+      and lone_names.read(decoded.replace("\u{a0}", " "), pieces, tree) is some(whole) {
+    return [whole]
+  }
+
+  pieces
 }

@@ -23,7 +23,7 @@ const pointing_words: Set<Text> =
 // A stretch of the line with nothing in it that ends a path.
 data Field { start: Size, end: Size, is_quoted: Bool }
 
-fn is_digit_at(text: Str, at: Int) -> Bool { text.get(at) is some(byte) and byte.is_digit() }
+pub fn is_digit_at(text: Str, at: Int) -> Bool { text.get(at) is some(byte) and byte.is_digit() }
 
 pub fn has_no_letters(text: Str) -> Bool {
   text.is_ascii() and not text.bytes.any(byte => byte.is_letter())
@@ -60,7 +60,7 @@ fn fields(line: Str) -> List<Field> {
   found
 }
 
-fn is_word_byte(byte: u8) -> Bool { byte.is_letter() or byte.is_digit() or byte == '_' }
+pub fn is_word_byte(byte: u8) -> Bool { byte.is_letter() or byte.is_digit() or byte == '_' }
 
 // Returns where the name ends, if the dot at `dot` begins its extension.
 fn extension_end(text: Str, dot: Size) -> Size? {
@@ -78,7 +78,7 @@ fn extension_end(text: Str, dot: Size) -> Size? {
   if is_doubtful and next is not none | some(',') { none } else { end }
 }
 
-fn starts_with_root(text: Str) -> Bool {
+pub fn starts_with_root(text: Str) -> Bool {
   (references.starts_with_drive(text) and text.get(2) is some('\\' | '/'))
     or ["./", "file://", "http://", "https://", "ftp://"].any(root => text.starts_with(root))
 }
@@ -212,7 +212,7 @@ fn scan_field(text: Str) -> List<Span> {
 }
 
 // Whether text ends in something that's surely an extension, unlike St.Ives, v1.2 or R.E.M.
-fn ends_with_extension(text: Str) -> Bool {
+pub fn ends_with_extension(text: Str) -> Bool {
   (_, some(extension)) = text.cut_last('.') else return false
   3 <= extension.size <= 4
     and extension[0].is_letter()

@@ -441,6 +441,12 @@ test "so does a folder's, if it has a path" (drawn: List<Middle>) {
   expect restore(["{folder}/A", "HOLIDA~1/A"], line) == Map.of_pairs([(Text(folder), name)])
 }
 
+test "a lone name keeps initials before a gap, a gap in each folder, and curly quotes" {
+  expect_name("LETTER~1.DOC", "Letter R.E.M  Holiday.doc", "Letter R.E.M  Holiday.doc")
+  expect_name("LETTER~1.DOC", "Old,New/Letter  Holiday.doc", "Letter  Holiday.doc")
+  expect_name("LETTER~1/A", `A:\Letter - “new” box`, "Letter - “new” box")
+}
+
 fn annual_names(line: Str) -> Text {
   restore(["ANNUAL~1.DOC", "ANNUAL~1/A", "BUDGET~1.DOC"], line).values().sorted().join(" | ")
 }

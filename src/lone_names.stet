@@ -1,0 +1,113 @@
+// Reads a line of a list whole, if it holds just one name or path. Such a name may have any dots,
+// commas and words in it, where a line of no known format would be cut into pieces.
+import ./file_types
+import ./listings
+import ./references { Reference }
+import ./short_names
+import ./spans
+import ./tree { Tree }
+
+const never_alone = ascii_set("\"<>|*?\t:=")
+
+// Splits text at two spaces, and at a comma or a semicolon with no space after it and no number
+// around it.
+fn columns(text: Str) -> List<Str> {
+  var found = List<Str>(), start = 0
+  for at, byte in text.bytes {
+    is_in_number = spans.is_digit_at(text, at - 1) and spans.is_digit_at(text, at + 1)
+    is_gap = match byte {
+      ' ' => text.get(at + 1) == ' '
+      ',' | ';' => text.get(at + 1) != ' ' and not is_in_number
+      else => false
+    }
+
+    if is_gap {
+      found.push(text[start..at].trim())
+      start = at + 1
+    }
+  }
+
+  found.push(text[start..].trim())
+  found
+}
+
+// Whether the dot at `dot` begins the extension of a file, which more text follows. That's so of
+// Notes.txt and disk.001, but not of Mr.Smith, Amazon.com, R.E.M or v1.2.
+fn ends_file(text: Str, dot: Size) -> Bool {
+  size = text.bytes[dot + 1..].find_where(byte => not spans.is_word_byte(byte)) else return false
+  (name, after) = (text[..dot + 1 + size], text[dot + 1 + size..])
+  extension = name[dot + 1..]
+  if size == 0 or after[0] is '.' | '/' | '\\' or extension is "com" | "net" | "org" {
+    return false
+  }
+
+  is_initial = size == 1 and text.get(dot - 2) == '.'
+  if is_initial or spans.ends_with_date_or_version(name) { return false }
+  file_types.of_extension(extension) is not none
+    or spans.ends_with_extension(name)
+    or (size <= 4 and extension == extension.lower_ascii())
+    or (size <= 3 and after.bytes is [',' | ';', ..] | [' ', ' ', ..])
+}
+
+// Clipping checks only three characters of an extension, so "doc  3 bytes" would pass for one.
+fn has_extension(name: Str) -> Bool {
+  name.cut_last('.') is (_, some(extension))
+    and (extension.char_count() <= 3 or extension.bytes.all(spans.is_word_byte))
+}
+
+// Whether a line shows a setting, a date, a clipped name in front, columns or several files.
+fn holds_more(line: Str, whole: Reference) -> Bool {
+  below_root = if spans.starts_with_root(line) { line.cut(':').1 else line } else { line }
+  inner = if has_extension(whole.name) { line.cut_last('.').0 } else { line }
+  for at, byte in inner.bytes {
+    if byte == '.' and ends_file(inner, at) { return true }
+  }
+
+  below_root.find_in(never_alone) is not none
+    or (line.cut(' ').0.has('/') and listings.is_date(line.cut(' ').0))
+    or short_names.starts_with_clipped(line)
+    or line.contains("   ")
+    or line.split_in(references.slashes).any(step => columns(step).size > 2)
+}
+
+fn is_in_tree(name: Str, tree: Tree) -> Bool { not tree.labels_for(name).is_empty() }
+
+// A slash isn't enough to make a path, as text/plain, /Contents and \documentclass show.
+fn is_path(line: Str, whole: Reference, tree: Tree) -> Bool {
+  spans.starts_with_root(line)
+    or whole.kind == :folder
+    or line.bytes is ['.', '\\', ..] | ['.', '.', '\\' | '/', ..]
+    or (line.starts_with("\\") and whole.name[0] is not 'a'..='z')
+    or (whole.folders.first() is some(first) and is_in_tree(first, tree))
+}
+
+// Whether one of a name's columns, or one of the `cut` pieces, would name the same entry as all of
+// it. Then the rest is a title or a remark, as in "Annual figures  Annual Report.doc".
+fn has_own_name_inside(name: Str, cut: [Text], tree: Tree) -> Bool {
+  labels = tree.labels_for(name)
+  (columns(name) + cut.map(part => part[..])).any(part => {
+    part != name and tree.labels_for(part).any(label => labels.has(label))
+  })
+}
+
+// Returns the line as one path, if that should take the place of the `pieces` that were cut from
+// it.
+pub fn read(line: Str, pieces: [Reference], tree: Tree) -> Reference? {
+  whole = try Reference.of_path(line)
+  if not has_extension(whole.name) and not is_path(line, whole, tree) { return none }
+  if holds_more(line, whole) { return none }
+  steps = whole.folders + [whole.name]
+  found = pieces.flat_map(piece => piece.folders + [piece.name])
+
+  // The tree has to bear out a name that the pieces missed, or where a path with no root starts.
+  first = if whole.is_rooted { whole.name } else { steps[0] }
+  is_borne_out = (not whole.is_rooted and is_in_tree(first, tree))
+    or steps.any(step => not found.has(step) and is_in_tree(step, tree))
+  if not is_borne_out or not (found.has(whole.name) or is_in_tree(whole.name, tree)) { return none }
+
+  // A piece that stops short of the end with no extension was cut at a gap, or at a curly quote.
+  cut = found.filter(
+    part => not steps.has(part) and (part.has('.') or not whole.name.starts_with(part))
+  )
+  if [first, whole.name].any(name => has_own_name_inside(name, cut, tree)) { none } else { whole }
+}
