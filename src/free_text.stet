@@ -168,10 +168,13 @@ fn Guess.spells_out(self, clipped: Guess, line: Str) -> Bool {
 // whose size a number is. But a clipped name in front of a name isn't another file, unless there
 // are words between them.
 fn sized_paths(line: Str, guesses: [Guess], tree: Tree) -> List<Span> {
+  if guesses is [only] { return [only.span] }
   all = guesses.filter(guess => guess.is_file(tree))
   files = all.chunks_by(guess => guess.span.end).list()
   last = files.last() else return []
-  if files.all(file => file.any(guess => last.any(other => guess.repeats(other)))) {
+  if files[..files.size - 1].all(
+    file => file.any(guess => last.any(other => guess.repeats(other)))
+  ) {
     return all.map(guess => guess.span)
   }
 
@@ -217,6 +220,7 @@ fn guesses_in(line: Str, is_binary: Bool) -> List<Guess> {
 }
 
 fn add_size(edit guesses: List<Guess>, line: Str, tree: Tree) {
+  if not line.bytes.any(byte => byte.is_digit()) { return }
   paths = sized_paths(line, guesses, tree)
   last = paths.last() else return
   size = size_clue(line[..last.start], line[last.end..])
@@ -226,14 +230,23 @@ fn add_size(edit guesses: List<Guess>, line: Str, tree: Tree) {
   }
 }
 
+fn references_of(take guesses: List<Guess>) -> List<Reference> {
+  var found = List<Reference>()
+  for guess in take guesses { found.push(take guess.reference) }
+  found
+}
+
 pub fn references_in(original: Str, is_binary: Bool, tree: Tree) -> List<Reference> {
   if original.find_in(path_marks) is none { return [] }
   decoded = without_entities(original)
   line = with_plain_marks(decoded)
   var guesses = guesses_in(line, is_binary)
-  if is_binary { return guesses.map(guess => guess.reference) }
+  if is_binary or (guesses is [only] and only.span == Span { start: 0, end: line.size }) {
+    return references_of(guesses)
+  }
+
   add_size(edit guesses, line, tree)
-  pieces = guesses.map(guess => guess.reference)
+  pieces = references_of(guesses)
 
   // A name may hold curly quotes, but not the marks that part columns.
   if not line.has('|')

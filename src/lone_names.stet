@@ -43,31 +43,38 @@ fn ends_file(text: Str, dot: Size) -> Bool {
 
   is_initial = size == 1 and text.get(dot - 2) == '.'
   if is_initial or spans.ends_with_date_or_version(name) { return false }
-  file_types.of_extension(extension) is not none
-    or spans.ends_with_extension(name)
-    or (size <= 4 and extension == extension.lower_ascii())
+  (size <= 4 and extension == extension.lower_ascii())
     or (size <= 3 and after.bytes is [',' | ';', ..] | [' ', ' ', ..])
+    or spans.ends_with_extension(name)
+    or file_types.of_extension(extension) is not none
 }
 
 // Clipping checks only three characters of an extension, so "doc  3 bytes" would pass for one.
-fn has_extension(name: Str) -> Bool {
-  name.cut_last('.') is (_, some(extension))
-    and (extension.char_count() <= 3 or extension.bytes.all(spans.is_word_byte))
+fn has_extension(line: Str) -> Bool {
+  line.cut_last('.') is (_, some(extension))
+    and not extension.is_empty()
+    and (extension.bytes.all(spans.is_word_byte)
+      or (extension.char_count() <= 3 and extension.find_in(references.slashes) is none))
 }
 
 // Whether a line shows a setting, a date, a clipped name in front, columns or several files.
-fn holds_more(line: Str, whole: Reference) -> Bool {
+fn holds_more(line: Str) -> Bool {
   below_root = if spans.starts_with_root(line) { line.cut(':').1 else line } else { line }
-  inner = if has_extension(whole.name) { line.cut_last('.').0 } else { line }
+  first_word = line.cut(' ').0
+  if below_root.find_in(never_alone) is not none
+      or line.contains("   ")
+      or line.split_in(references.slashes).any(step => columns(step).size > 2)
+      or (first_word.has('/') and listings.is_date(first_word))
+      or short_names.starts_with_clipped(line) {
+    return true
+  }
+
+  inner = if has_extension(line) { line.cut_last('.').0 } else { line }
   for at, byte in inner.bytes {
     if byte == '.' and ends_file(inner, at) { return true }
   }
 
-  below_root.find_in(never_alone) is not none
-    or (line.cut(' ').0.has('/') and listings.is_date(line.cut(' ').0))
-    or short_names.starts_with_clipped(line)
-    or line.contains("   ")
-    or line.split_in(references.slashes).any(step => columns(step).size > 2)
+  false
 }
 
 fn is_in_tree(name: Str, tree: Tree) -> Bool { not tree.labels_for(name).is_empty() }
@@ -93,9 +100,11 @@ fn has_own_name_inside(name: Str, cut: [Text], tree: Tree) -> Bool {
 // Returns the line as one path, if that should take the place of the `pieces` that were cut from
 // it.
 pub fn read(line: Str, pieces: [Reference], tree: Tree) -> Reference? {
+  if line.size > references.max_path_bytes { return none }
+  needs_path = not has_extension(line)
+  if (needs_path and line.find_in(references.slashes) is none) or holds_more(line) { return none }
   whole = try Reference.of_path(line)
-  if not has_extension(whole.name) and not is_path(line, whole, tree) { return none }
-  if holds_more(line, whole) { return none }
+  if needs_path and not is_path(line, whole, tree) { return none }
   steps = whole.folders + [whole.name]
   found = pieces.flat_map(piece => piece.folders + [piece.name])
 

@@ -4,7 +4,7 @@ import ./lines { Position }
 import ./short_names
 import ./tree { Kind }
 
-const max_path_bytes = 4096  // No system of the time had longer paths, and nor does Linux.
+pub const max_path_bytes = 4096  // No system of the time had longer paths, and nor does Linux.
 
 pub const slashes = ascii_set("/\\")
 

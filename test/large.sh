@@ -52,7 +52,7 @@ head -c 10000000 /dev/urandom > awkward/NOISE
 touch awkward/ANNUAL~1.DOC
 count=0
 for piece in 'a ' '1 ' 'a/' 'a.b ' '( ' ') ' 'a ) ' 'x.doc,1,' '"' 'C:\a ' 'A~1 ' 'A~1.B ' 'x A~1 ' \
-  '&amp;' 'A~1,' '( a.b ) '; do
+  '&amp;' 'A~1,' '( a.b ) ' '1.0,' 'x.doc <a ' 'x.doc 1 bytes '; do
   count=$((count + 1))
   yes "$piece" | tr -d '\n' | head -c 2000000 > "awkward/LINE$count"
 done
