@@ -136,7 +136,7 @@ as a plain list.
 
 A size counts only on a line with one file. What ends like a date or a version, such as `14.03.1997`
 or `WordPad 1.0`, isn't a file, and nor is a path with no extension, unless FOLDER has a file that it
-could be. A version that ends in a word, such as `1.0.beta`, can't be told from a file.
+could be. A version that ends in an unusual word, such as `1.0.gold`, can't be told from a file.
 
 A catalog's last line is read even if it has no line ending. So one that's cut off in the middle of
 a name can give the part that's left, such as `My Docum` for a folder.
@@ -222,7 +222,7 @@ The proofs don't show that a run finishes, or that it never panics.
 - That a row of `DIR` with everyday words and signs is spelled as listed, whatever is above it.
 - That a heading of `DIR` places the names before its count of files, and none after.
 - That a name alone on its line gives the report that it would in a playlist, within the limits above.
-- That a size before "bytes" counts in ten layouts, beside dates and versions of thirteen forms.
+- That a size before "bytes" counts in ten layouts, beside dates and versions of sixteen forms.
 - That each cited line or byte holds the name, in each encoding and in binary files.
 - That the originals are untouched, and that the copy has each file's bytes, permissions and time
   under the path that the report gives. These trees are on a simulated disk, and their files are

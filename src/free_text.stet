@@ -152,7 +152,7 @@ fn Guess.is_bare(self) -> Bool { not @reference.is_rooted and @reference.folders
 
 // Whether two guesses name the same file, as a link and its text do.
 fn Guess.repeats(self, other: Guess) -> Bool {
-  short_names.key(@reference.name) == short_names.key(other.reference.name)
+  @reference.name.equals_no_case_ascii(other.reference.name)
     and (@is_bare() or other.is_bare() or @reference.folders == other.reference.folders)
 }
 

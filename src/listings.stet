@@ -72,17 +72,23 @@ fn windows_95_row(line: Str) -> Row? {
   none
 }
 
+// Whether what follows a date, a time and a number is the rest of a plain list's line, as
+// "bytes  Annual Report.doc" and "Budget.xls  512 bytes" are.
+fn has_bytes_column(text: Str) -> Bool {
+  is_first = text.bytes is ['b' | 'B', 'y', 't', 'e', 's', ..]
+    and text.bytes[5..] is ['\t' | ',' | ':' | ';', ..] | [' ', ' ' | '|', ..]
+  is_first
+    or (text.cut_last(' ') is (before, some(last))
+      and before.has('.')
+      and before.bytes is [.., '0'..='9']
+      and last.trim_suffix(")").trim_suffix("]").equals_no_case_ascii("bytes"))
+}
+
 // 03/14/1997  02:15 PM   19,456 ANNUAL~1.DOC Annual Report.doc
 // Only DIR /X prints the short name. It's ignored, whether the long one shortens to it or not.
 fn windows_nt_row(line: Str) -> Row? {
   (size_column, names) = first_word(try skip_timestamp(line))
-
-  // In "03/14/1997  14:15  19,456 bytes  Annual Report.doc", the name is a column further on.
-  if names.bytes is ['b' | 'B', 'y', 't', 'e', 's', ..]
-      and names.bytes[5..] is ['\t' | ',' | ':' | ';', ..] | [' ', ' ' | '|', ..] {
-    return none
-  }
-
+  if has_bytes_column(names) { return none }
   (short_name, long_name) = first_word(names)
   has_both = Clipped.read(short_name) is not none and not long_name.is_empty()
   row(size_column, if has_both { long_name } else { names })

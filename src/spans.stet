@@ -220,22 +220,29 @@ pub fn ends_with_extension(text: Str) -> Bool {
     and (extension == extension.lower_ascii() or extension == extension.upper_ascii())
 }
 
-const months =
-  "january february march april may june july august september october november december"
+// What may follow a number and a dot in a date or a version. Any may be cut to three letters.
+const date_and_version_words = "january february march april may june july august september "
+  + "october november december januar februar mai juni juli oktober dezember alpha beta final"
 
-// Whether what seems to be text's extension is the end of 14.03.1997, 14.Feb, 2:15 p.m, 6.0c, 3.x
-// or Rev.2. After a letter, three digits are an extension, as in disk.001.
+// Whether what seems to be text's extension is the end of 14.03.1997, 14.Feb, 2:15 p.m, 6.0c, 3.x,
+// 1.0.RC1 or Rev.2. After most words, three digits are an extension, as in disk.001.
 pub fn ends_with_date_or_version(text: Str) -> Bool {
   (stem, some(written)) = text.cut_last('.') else return false
-  if is_digit_at(stem, stem.size - 1) and is_digit_at(written, 0) { return true }
+  is_after_digit = is_digit_at(stem, stem.size - 1)
+  if is_after_digit and is_digit_at(written, 0) { return true }
   extension = written.lower_ascii()
-  if is_digit_at(stem, stem.size - 1) {
-    extension == "x"
-      or (extension.size >= 3 and months.words().any(month => month.starts_with(extension)))
-  } else if extension == "m" {
-    (stem.cut_last(' ').1 else stem).trim_chars(digits) is "a" | "p"
+  if is_after_digit {
+    word = extension.trim_chars(digits)
+    return word is "x" | "rc"
+      or (word.size >= 3 and date_and_version_words.words().any(known => known.starts_with(word)))
+  }
+
+  if extension != "m" and extension.parse_digits(10) is none { return false }
+  last_word = (stem.cut_last(' ').1 else stem).trim_chars(digits).lower_ascii()
+  if extension == "m" {
+    last_word is "a" | "p"
   } else {
-    extension.size != 3 and extension.parse_digits(10) is not none
+    extension.size != 3 or last_word is "v" | "ver" | "rev"
   }
 }
 

@@ -323,6 +323,9 @@ table Stamp    | text: Str {
   build        | "v4.00.950"
   series       | "Windows 3.x"
   revision     | "Rev.2"
+  german       | "14.Okt 97"
+  long_version | "V.100"
+  trial        | "1.0.RC1"
 }
 
 // Expects the right size to beat a rival, and a wrong one to rule the name out.
@@ -360,6 +363,12 @@ test "or if just a space or a comma comes before one" {
   stamp = "{gap}{each(Stamp.all).text}"
   line = each("Letter to Bob.doc SIZE bytes{stamp}", "Letter to Bob.doc{stamp}{gap}SIZE bytes")
   expect_size_counts(line.replace("SIZE", "3"), line.replace("SIZE", "5"))
+}
+
+test "or if a date and a time come before a name that begins with a number" {
+  line = "14.03.1997 14:15  1996 Budget.xls  {each("SIZE bytes", "(SIZE bytes)")}"
+  expect_name("1996BU~1.XLS", line.replace("SIZE", "3"), "1996 Budget.xls")
+  expect restore(["1996BU~1.XLS"], line.replace("SIZE", "5")).is_empty()
 }
 
 test "so does one that's the only column after the name" {
