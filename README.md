@@ -109,7 +109,8 @@ A line of text that holds just one name or path is read whole, as in a playlist,
 an entry's name. No piece of it then names another entry. Where a line could also be a sentence or
 two columns, **it's one name, unless a part of it shortens to that same entry.** So
 `Annual figures  Annual Report.doc` gives `Annual Report.doc`. But `Summer  Holiday photo.jpg` is one
-name if there's a `SUMMER~1.JPG`, even if you meant two columns.
+name if there's a `SUMMER~1.JPG`, even if you meant two columns, and so is
+`C:\Program Files is the default`.
 
 These lines are never taken for one name, so a name that really looks like one of them may be
 missed or cut. A playlist or a `name` line gives it.

@@ -59,7 +59,14 @@ fn has_extension(line: Str) -> Bool {
 
 // Whether a line shows a setting, a date, a clipped name in front, columns or several files.
 fn holds_more(line: Str) -> Bool {
-  below_root = if spans.starts_with_root(line) { line.cut(':').1 else line } else { line }
+  below_root = if references.starts_with_drive(line) {
+    line[2..]
+  } else if spans.starts_with_root(line) {
+    references.strip_root(line).0
+  } else {
+    line
+  }
+
   first_word = line.cut(' ').0
   if below_root.find_in(never_alone) is not none
       or line.contains("   ")

@@ -42,7 +42,7 @@ pub fn starts_with_drive(path: Str) -> Bool {
 }
 
 // Returns a path without its drive or its URL's scheme, and whether it's rooted.
-fn strip_root(path: Str) -> (Str, Bool) {
+pub fn strip_root(path: Str) -> (Str, Bool) {
   if path.cut_text("://") is (_, some(rest)) {
     local = rest.trim_prefix("localhost").trim_prefix("/")
     has_drive = starts_with_drive(local) or local.get(1) == '|'

@@ -456,6 +456,11 @@ test "a lone name keeps initials before a gap, a gap in each folder, and curly q
   expect_name("LETTER~1/A", `A:\Letter - “new” box`, "Letter - “new” box")
 }
 
+test "a lone path may have any root" {
+  root = each("A:", `A:\`, "/mnt/", "file:///C:/", "http://host/")
+  expect_name("LETTER~1.DOC", "{root}Letter to Smith,John.doc", "Letter to Smith,John.doc")
+}
+
 fn annual_names(line: Str) -> Text {
   restore(["ANNUAL~1.DOC", "ANNUAL~1/A", "BUDGET~1.DOC"], line).values().sorted().join(" | ")
 }
