@@ -108,8 +108,8 @@ number, and the run exits with 2, with no report and no copy.
 A line of text that holds just one name or path is read whole, as in a playlist, if that shortens to
 an entry's name. No piece of it then names another entry. Where a line could also be a sentence or
 two columns, **it's one name, unless a part of it shortens to that same entry.** So
-`Annual figures  Annual Report.doc` gives `Annual Report.doc`. But `Summer  Holiday photo.jpg` is one
-name if there's a `SUMMER~1.JPG`, even if you meant two columns, and so is
+`Annual figures  Annual Report.doc` gives `Annual Report.doc`. But `Summer  Holiday photo.jpg` is
+one name if there's a `SUMMER~1.JPG`, even if you meant two columns, and so is
 `C:\Program Files is the default`.
 
 These lines are never taken for one name, so a name that really looks like one of them may be
@@ -119,8 +119,8 @@ missed or cut. A playlist or a `name` line gives it.
   semicolon with no space after it.
 - One with what looks like an extension before its end, as in `Notes on setup.exe errors.doc`.
   `Mr.Smith`, `Amazon.com` and `v1.2` don't look like one, but `st.ives` does.
-- A name with no extension, unless its path starts with a drive, a backslash, a dot or one of
-  FOLDER's folders, or ends with a slash.
+- A name with no extension, unless its path starts with `A:\`, `./`, `..` or a folder of the tree,
+  or ends with a slash. A backslash at the start will do if the name doesn't begin in lower case.
 - A string in a binary file, which is any file from its first zero byte on, unless it's marked as
   UTF-16.
 
@@ -132,12 +132,12 @@ Each line of a `DIR` that isn't in UTF-8 or UTF-16 is judged by itself. It's tak
 unless that would put a character out of place, as in `cafÚ` or `se±or`, and Windows-1252 wouldn't.
 So check the accents of a listing that was saved again in Windows: `café` and `señor` come back, but
 `école`, `à` and `naïf` can become `Úcole`, `Ó` and `na´f`. In code page 850, a rare name such as
-`fotoÚnica` or `a±b` is taken for Windows. `DIR /B` has no heading or rows to know it by, and is read
-as a plain list.
+`fotoÚnica` or `a±b` is taken for Windows. `DIR /B` has no heading or rows to know it by, and is
+read as a plain list.
 
 A size counts only on a line with one file. What ends like a date or a version, such as `14.03.1997`
-or `WordPad 1.0`, isn't a file, and nor is a path with no extension, unless FOLDER has a file that it
-could be. A version that ends in an unusual word, such as `1.0.gold`, can't be told from a file.
+or `WordPad 1.0`, isn't a file, and nor is a path with no extension, unless FOLDER has a file that
+it could be. A version that ends in an unusual word, such as `1.0.gold`, can't be told from a file.
 
 A catalog's last line is read even if it has no line ending. So one that's cut off in the middle of
 a name can give the part that's left, such as `My Docum` for a folder.
@@ -222,7 +222,8 @@ The proofs don't show that a run finishes, or that it never panics.
 - That a name comes back as it was from brackets, lists, web pages, `ls -lR` and either code page.
 - That a row of `DIR` with everyday words and signs is spelled as listed, whatever is above it.
 - That a heading of `DIR` places the names before its count of files, and none after.
-- That a name alone on its line gives the report that it would in a playlist, within the limits above.
+- That a name alone on its line gives the report that it would in a playlist, within the limits
+  above.
 - That a size before "bytes" counts in ten layouts, beside dates and versions of sixteen forms.
 - That each cited line or byte holds the name, in each encoding and in binary files.
 - That the originals are untouched, and that the copy has each file's bytes, permissions and time
