@@ -48,8 +48,9 @@ None.
   column after the name, apart from dates and a web page's tags. Any other number on the line counts
   if it's right, and is otherwise ignored.
 - A line with two files gives no size. A clipped name in front of a name doesn't count as one,
-  unless there are words between them. If it's that name's own, it takes words with no digit among
-  them, or "bytes". A name that's written twice, as in a link and its text, is one file.
+  unless there are words between them. Between a name and its own clipped form, words with a digit
+  pass as a date or a version, unless one is "bytes".
+- A name that's written twice on a line, as in a link and its text, is one file.
 - A wrong size doesn't rule a name out if another mention has the right one. Nor does it if it fits
   another entry better, and some mention agrees on this entry's folder.
 - A type rules a name out only over the letters that clipping loses, as with .doc and .docx.
