@@ -1,27 +1,24 @@
 # longnames
 
-Gives long file names back to trees that were copied from old floppies. It searches the files for
-the names that `ANNUAL~1.DOC` and the like once had, says where it found each, and builds a renamed
-copy. It runs on Linux. `stet build` writes the program to tmp/main, which is `longnames` below.
+When files are copied from old floppies, their names often arrive clipped to eight letters, so that
+`Annual Report.doc` is `ANNUAL~1.DOC`. The long names tend to survive elsewhere on the disks, in
+playlists, catalogs and setup lists. This program finds them, says where it found each, and builds a
+renamed copy of the folder. It never changes the originals. It runs on Linux.
 
-    longnames FOLDER                     # prints the report, and writes nothing
-    longnames FOLDER COPY > report.txt   # also builds the copy, in a new folder
-    longnames FOLDER COPY --save-report  # also saves the report in the copy
-    longnames FOLDER --catalog FILE      # also searches a file from elsewhere (can be repeated)
-    longnames FOLDER --choices FILE      # also obeys your own decisions
-    longnames FOLDER --questions         # prints lines to paste into that file, and no report
+## A first run
+`stet build` writes the program to tmp/main. These commands then make up a small disk, and give back
+what names they can:
 
-To try it:
-
-    mkdir disk
+    mkdir tmp/demo tmp/demo/disk
+    cd tmp/demo
     printf 12345 > disk/LETTER~1.TXT
     touch disk/SYMPHO~1.MID
     echo 'Letter to Ann.txt  3 bytes' > disk/FILES.TXT
     echo 'Letter to Bob.txt  5 bytes' >> disk/FILES.TXT
     printf 'Symphony 1.mid\nSymphony 2.mid\n' > disk/PARTY.M3U
-    longnames disk renamed
+    ../main disk renamed
 
-That prints each name's source, and what the source agrees on:
+The report gives each name's source, and what that source agrees on:
 
     restored LETTER~1.TXT -> Letter to Bob.txt
         FILES.TXT, line 2: name, size, folder
@@ -30,39 +27,95 @@ That prints each name's source, and what the source agrees on:
         Symphony 2.mid (PARTY.M3U, line 2)
     1 of 2 clipped names restored
 
+The letter has five bytes, so it's Bob's, and the new folder `renamed` has it under that name.
+Nothing tells the two symphonies apart, so the song keeps its short name. A restored name is only
+the best fit, so look at the lines that the report cites, and read [Limits](#limits).
+
+## Running it
+The program calls itself `longnames`, and you can copy tmp/main to your PATH under that name.
+
+    longnames FOLDER                     # prints the report, and writes nothing
+    longnames FOLDER COPY > report.txt   # also builds the copy, in a new folder
+    longnames FOLDER COPY --save-report  # also saves the report in the copy
+    longnames FOLDER --catalog FILE      # also searches a file from elsewhere (can be repeated)
+    longnames FOLDER --choices FILE      # also obeys your own choices
+    longnames FOLDER --questions         # prints lines to paste into that file, and no report
+
 The copy keeps contents, permissions and modification times, except that you can always read, write
 and enter its folders. COPY's own mode gives the group and others no right that FOLDER's denies
-them. Owners and groups aren't kept: the copy is yours, and its group is the one that any new folder
-of yours would get there, which may have other members than FOLDER's.
+them.
 
 The copy appears whole or not at all. The exit code is 0 even if names stay short, 1 if something
-was left out (a link, a pipe or a time that the disk can't store), and 2 for a failure. The report
-comes first, so after a 2 it's only a plan.
+was left out (a link, a pipe or a time that the disk can't store), and 2 for a failure. Those codes
+hold for `--questions` too. The report comes first, so after a 2 it's only a plan.
 
-## Passing a copy on
-    longnames disk shared --save-report
+## How names are shortened
+The rule is that of Windows 95. A long name is a candidate for an entry only if these steps turn it
+into the entry's name.
 
-This prints the report, and saves the same bytes as `shared/Long names.txt`. So whoever gets the
-copy can tell what each name was, and where it came from. Catalogs and choices are cited by the
-paths that you typed. The copy never appears without the report. If that can't be saved, the run
-exits with 2 and makes no copy, as when another entry at the top has or gets its name, in any mix of
-capitals.
+1. A name that already fits eight letters and three isn't clipped.
+2. Leading dots are dropped. The extension is then what follows the last dot.
+3. Spaces and the other dots are dropped, `+ , ; = [ ]` become `_`, and letters become capitals.
+4. The extension keeps three characters. The rest keeps six before `~1` to `~9`, five before `~10`
+   to `~99`, and so on.
 
-**Do further rounds on the original folder, and not on the copy.** To a later run, the saved report
-is a text file like any other, and the names that it lists as turned down are candidates again.
+## How names are matched
+Each candidate gets points for what agrees with the entry.
+
+| Evidence | Points |
+|-|-|
+| The file has the size given, or the folder holds an entry that's listed in it | 4 |
+| The path leads to the entry's folder (a bare name leads to the text's own) | 4 |
+| Failing that, the path ends in that folder's name | 2 |
+| The file's first bytes are of the extension's type | 1 |
+
+A wrong size or type can rule a name out. In each folder, the best matches are made first, and a
+name that has gone to one entry is out of the running for the others. If two names tie for an entry,
+or two entries for a name, the short names stay. A name with no rival needs no points, and one
+mention can name entries in several folders. The digit after the tilde is never used, even if a
+catalog prints it beside the name.
+
+## Where names come from
+The program searches every file in FOLDER, and each catalog that you give it.
+
+- It reads M3U and PLS playlists.
+- It reads saved listings from `DIR`, `ls -lR` and `unzip -l`, with their sizes and folders. A
+  heading of `DIR` is read in English, German, French or Spanish, and holds until its closing count
+  of files. `DIR /B` has no heading or rows to know it by, and is read as a plain list.
+- It looks for names in any other text, such as setup lists, CSV, plain lists, web pages and
+  sentences.
+- It looks in the strings inside binary files, such as shortcuts and documents. A file counts as
+  binary from its first zero byte on, unless it's marked as UTF-16.
+
+A line of text that holds just one name or path is read whole, as in a playlist, if that shortens to
+an entry's name. No piece of it then names another entry. Where a line could also be a sentence or
+two columns, **it's one name, unless a part of it shortens to that same entry.** So
+`Annual figures  Annual Report.doc` gives `Annual Report.doc`.
+
+A clipped name in front of a name is skipped, so `ANNUAL~1 Annual Report.doc` gives
+`Annual Report.doc`.
+
+A size counts only on a line with one file. What ends like a date or a version, such as `14.03.1997`
+or `WordPad 1.0`, isn't a file, and nor is a path with no extension, unless FOLDER has a file that
+it could be.
+
+Text can be UTF-8, UTF-16, Windows-1252 or DOS code page 850. The last two are told apart by a
+guess. Each line of a `DIR` that isn't in UTF-8 or UTF-16 is judged by itself. It's taken as code
+page 850, unless that would put a character out of place, as in `cafÚ` or `se±or`, and Windows-1252
+wouldn't.
 
 ## Settling names yourself
 To go on from the first example, ask what's still open:
 
-    longnames disk --questions > my.txt
+    ../main disk --questions > my.txt
 
-my.txt now has a line for each candidate that isn't ruled out:
+The file my.txt now has a line for each candidate that isn't ruled out:
 
     #name SYMPHO~1.MID -> Symphony 1.mid
     #name SYMPHO~1.MID -> Symphony 2.mid
 
 Play the song, and remove the `#` from the line that's right, say the second. Then
-`longnames disk --choices my.txt` prints:
+`../main disk --choices my.txt` prints:
 
     restored LETTER~1.TXT -> Letter to Bob.txt
         FILES.TXT, line 2: name, size, folder
@@ -71,7 +124,7 @@ Play the song, and remove the `#` from the line that's right, say the second. Th
     2 of 2 clipped names restored
 
 One choice can settle other entries, so for the next round, run
-`longnames disk --choices my.txt --questions`. When you're done, give a COPY in place of
+`../main disk --choices my.txt --questions`. When you're done, give a COPY in place of
 `--questions`.
 
 | Line | What it does |
@@ -94,83 +147,79 @@ if its name doesn't shorten to the entry's or could never be a candidate, if it 
 taken in the folder, or if it contradicts an earlier line. Every bad line is reported with its
 number, and the run exits with 2, with no report and no copy.
 
-## Where names come from
-- M3U and PLS playlists.
-- Saved listings from `DIR`, `ls -lR` and `unzip -l`, with their sizes and folders. A heading of
-  `DIR` is read in English, German, French or Spanish, and holds until its closing count of files.
-- Any other text: setup lists, CSV, plain lists, web pages and sentences. If a name has other
-  words beside it, its start is a guess, and so is the end of a folder's. So look at the line that's
-  cited.
-- Strings inside binary files, such as shortcuts and documents. Archives aren't unpacked. A string
-  in UTF-16 is cut at any character beyond Latin-1, such as ’ or –, so part of a name may be
-  offered.
+## Passing a copy on
+You can have the report saved in the copy:
 
-A line of text that holds just one name or path is read whole, as in a playlist, if that shortens to
-an entry's name. No piece of it then names another entry. Where a line could also be a sentence or
-two columns, **it's one name, unless a part of it shortens to that same entry.** So
-`Annual figures  Annual Report.doc` gives `Annual Report.doc`. But `Summer  Holiday photo.jpg` is
-one name if there's a `SUMMER~1.JPG`, even if you meant two columns, and so is
-`C:\Program Files is the default`.
+    ../main disk shared --save-report
 
-These lines are never taken for one name, so a name that really looks like one of them may be
-missed or cut. A playlist or a `name` line gives it.
-- One with a tab, three spaces in a row, `=`, or a clipped name in front.
-- One with two gaps in a name, as in `Tom,Dick,Harry.doc`. A gap is two spaces, or a comma or a
-  semicolon with no space after it.
-- One with what looks like an extension before its end, as in `Notes on setup.exe errors.doc`.
-  `Mr.Smith`, `Amazon.com` and `v1.2` don't look like one, but `st.ives` does.
-- A name with no extension, unless its path starts with `A:\`, `./`, `..` or a folder of the tree,
-  or ends with a slash. A backslash at the start will do if the name doesn't begin in lower case.
-- A string in a binary file, which is any file from its first zero byte on, unless it's marked as
-  UTF-16.
+This prints the report, and saves the same bytes as `shared/Long names.txt`. So whoever gets the
+copy can tell what each name was, and where it came from. Catalogs and choices are cited by the
+paths that you typed. The copy never appears without the report. If that can't be saved, the run
+exits with 2 and makes no copy, as when another entry at the top has or gets its name, in any mix of
+capitals.
 
-Text can be UTF-8, UTF-16, Windows-1252 or DOS code page 850. The last two are told apart by a
-guess, and a few letters read as well in either. So check the accents of a name from a DOS list that
-isn't the output of `DIR`: `Straße` can come back as `Straáe`.
+**Do further rounds on the original folder, and not on the copy.** To a later run, the saved report
+is a text file like any other, and the names that it lists as turned down are candidates again.
 
-Each line of a `DIR` that isn't in UTF-8 or UTF-16 is judged by itself. It's taken as code page 850,
-unless that would put a character out of place, as in `cafÚ` or `se±or`, and Windows-1252 wouldn't.
-So check the accents of a listing that was saved again in Windows: `café` and `señor` come back, but
-`école`, `à` and `naïf` can become `Úcole`, `Ó` and `na´f`. In code page 850, a rare name such as
-`fotoÚnica` or `a±b` is taken for Windows. `DIR /B` has no heading or rows to know it by, and is
-read as a plain list.
+## Limits
+The most harmful come first.
 
-A size counts only on a line with one file. What ends like a date or a version, such as `14.03.1997`
-or `WordPad 1.0`, isn't a file, and nor is a path with no extension, unless FOLDER has a file that
-it could be. A version that ends in an unusual word, such as `1.0.gold`, can't be told from a file.
+**The copy can lack a file, or be open to other people.**
+- A file that's added during a run is missing from the copy, and the exit code is still 0. Nor is it
+  noticed if a file is rewritten with its old size and time.
+- Owners and groups aren't kept. The copy is yours, and its group is the one that any new folder of
+  yours would get there, which may have other members than FOLDER's.
 
-A catalog's last line is read even if it has no line ending. So one that's cut off in the middle of
-a name can give the part that's left, such as `My Docum` for a folder.
+**An entry can get a wrong name.** A choice of yours overrules any of these.
+- The program doesn't know disks apart, so one disk's list can name another's file of the same size.
+  It can also name a file that nothing else agrees on, if no other entry fits better.
+- A sentence or two columns can become a name. `Installation notes are in README.TXT` names an
+  `INSTAL~1.TXT`, `Summer  Holiday photo.jpg` names a `SUMMER~1.JPG`, and
+  `C:\Program Files is the default` names a folder.
+- If a name has other words beside it, its start is a guess, and so is the end of a folder's. The
+  words are taken as part of it if the whole shortens to an entry, as in
+  `Annual figures, Annual Report.doc` and `Annual Report - ANNUAL~1.DOC`.
+- `TREE`, `ls -R` without `./`, and `DIR` in other languages put every name beside the text, since
+  their headings aren't known. A look-alike there can then get the name.
+- A year or a track number that's the only column after a name is taken as its size, in a web page
+  too, and `19 456 bytes` is read as 456. The right file is then ruled out, and another may fit.
+- A size is ignored after a zero byte, unless it's in a listing's row. It's also ignored beside a
+  version that ends in an unusual word, such as `1.0.gold`, which can't be told from a second file.
+- Names can be missed or garbled in RTF lists, web servers' listings, shortcuts and search paths.
+  For example, `PATH="C:\Space Game;%PATH%"` gives the folder `Space Game;%PATH%`.
+- Part of a name can be restored. A string of UTF-16 in a binary file is cut at any character beyond
+  Latin-1, such as ’ or –, and a catalog that's cut off in its last line can give `My Docum`.
 
-A clipped name in front of a name is skipped, so `ANNUAL~1 Annual Report.doc` gives
-`Annual Report.doc`. A name whose first word is a clipped name, followed by a space, a comma or a
-semicolon, is never a candidate. So a file that really was called `LETTER~1 copy.doc` can't get its
-name back. `Copy of LETTER~1.DOC` and `REPORT~1.DOC.bak` can.
+**A name can be missed.** It's then nobody's rival, so another can win what should have been a tie.
+- These lines are never taken for one name, so a name that really looks like one of them may be
+  missed or cut. A playlist or a `name` line gives it.
+  - The line has a tab, three spaces in a row, `=`, or a clipped name in front.
+  - A name has two gaps, as in `Tom,Dick,Harry.doc`. A gap is two spaces, or a comma or a semicolon
+    with no space after it.
+  - The line has what looks like an extension before its end, as in `Notes on setup.exe errors.doc`.
+    `Mr.Smith`, `Amazon.com` and `v1.2` don't look like one, but `st.ives` does.
+  - The name has no extension, unless its path starts with `A:\`, `./`, `..` or a folder of the
+    tree, or ends with a slash. A backslash at the start will do if the name doesn't begin in lower
+    case.
+  - The line is a string in a binary file.
+- Archives aren't unpacked. In a binary file, a name with a long extension that the program doesn't
+  know, such as `.java`, is passed over. So is a folder's row in a French `DIR`, which says `<REP>`.
+- The hashed names of Windows NT, such as `AN3F2C~1.DOC`, stay short.
+- A name whose first word is a clipped name, followed by a space, a comma or a semicolon, is never a
+  candidate. So a file that really was called `LETTER~1 copy.doc` can't get its name back.
+  `Copy of LETTER~1.DOC`, `ANNUAL~1-old.doc` and `REPORT~1.DOC.bak` can.
 
-## The shortening rule
-It's that of Windows 95. The hashed names of Windows NT, such as `AN3F2C~1.DOC`, stay short.
+**Accents can come back wrong,** since a few letters read as well in either code page.
+- In a list that isn't the output of `DIR`, `Straße` can come back as `Straáe`, and `…` as `à`.
+- In a `DIR` that was saved again in Windows, `café` and `señor` come back, but `école`, `à` and
+  `naïf` can become `Úcole`, `Ó` and `na´f`. In code page 850, a rare name such as `fotoÚnica` or
+  `a±b` is taken for Windows.
+- A name on disk that's in Latin-1 can be misread, as `ÍSTERR~1.DOC` for `ÖSTERR~1.DOC`. Not even a
+  choice can then give it its long name.
 
-1. A name that already fits eight letters and three isn't clipped.
-2. Leading dots are dropped. The extension is then what follows the last dot.
-3. Spaces and the other dots are dropped, `+ , ; = [ ]` become `_`, and letters become capitals.
-4. The extension keeps three characters. The rest keeps six before `~1` to `~9`, five before `~10`
-   to `~99`, and so on.
-
-## How a match is chosen
-| Evidence | Points |
-|-|-|
-| The file has the size given, or the folder holds an entry that's listed in it | 4 |
-| The path leads to the entry's folder (a bare name leads to the text's own) | 4 |
-| Failing that, the path ends in that folder's name | 2 |
-| The file's first bytes are of the extension's type | 1 |
-
-A wrong size or type can rule a name out. In each folder, the best matches are made first. If two
-names tie for an entry, or two entries for a name, the short names stay. A name with no rival needs
-no points, and one mention can name entries in several folders. The digit after the tilde is never
-used, even if a catalog prints it beside the name.
-
-Time grows with the square of the number of entries that share a clipped name. A box of 300 disks
-with 8,400 files, in three such groups, took 3 s, and 1,000 disks with 28,000 took 26 s.
+**A large box is slow.** Time grows with the square of the number of entries that share a clipped
+name. A box of 300 disks with 8,400 files, in three such groups, took 3 s, and 1,000 disks with
+28,000 took 26 s.
 
 ## What's proved, and what's tested
 The proofs are about the plan, which says what each entry will be called, and about when the copy is
@@ -185,8 +234,8 @@ saved. They don't show that a restored name is the true one.
 - Every clipped entry is either restored or kept. Its planned path is its folder's, followed by its
   long name or the name that it had.
 - The step that matches a folder's candidates by their points never breaks a tie. It never picks a
-  candidate that's ruled out, or one that still has a rival as good. A rival is out once its entry or
-  its name has gone to a better match. Every match that's left is made. That the plan holds just
+  candidate that's ruled out, or one that still has a rival as good. A rival is out once its entry
+  or its name has gone to a better match. Every match that's left is made. That the plan holds just
   these matches is only tested.
 - A plan obeys the choices that it's given. A named entry gets that very name, a kept one stays
   short, and none gets a name that you refused it.
@@ -198,13 +247,12 @@ saved. They don't show that a restored name is the true one.
   prints. No entry of that copy then has the path `Long names.txt`, in any mix of capitals. That the
   option is accepted when the name is free is only tested.
 
-**What those proofs rely on, which is only tested**
-- Reading: listing the disk, finding the names in the files, giving them points, and understanding
-  a line of choices. A name that's missed is nobody's rival, so another can win what should have
-  been a tie. REVIEWS.md has examples.
-- The rules for names: what counts as clipped, how a name is shortened, and how capitals compare.
-- Writing: that the report shows the plan and cites the right places, and that the copy and the
-  saved report reach the disk as planned.
+**Those proofs rely on three jobs that are only tested.**
+- The program lists the disk, finds the names in the files, gives them points, and reads each line
+  of choices. [Limits](#limits) says where that's known to go wrong.
+- It works out what counts as clipped, how a name is shortened, and how capitals compare.
+- It writes a report that shows the plan and cites the right places, and puts the copy and the saved
+  report on the disk as planned.
 
 The proofs don't show that a run finishes, or that it never panics.
 
@@ -214,32 +262,32 @@ The proofs don't show that a run finishes, or that it never panics.
 - A question is printed only if it reads back as naming its entry.
 
 **Only tested, on generated inputs**
-- The shortening rule, against a plain version of the four steps above.
-- That the number after the tilde doesn't matter, on the disk or in a catalog, with several
-  catalogs and numbers of up to six digits.
-- That a full and true catalog of paths and sizes never leads to a wrong name.
-- That a path which is said to lead to an entry's folder doesn't contradict the copy's names.
-- That a name comes back as it was from brackets, lists, web pages, `ls -lR` and either code page.
-- That a row of `DIR` with everyday words and signs is spelled as listed, whatever is above it.
-- That a heading of `DIR` places the names before its count of files, and none after.
-- That a name alone on its line gives the report that it would in a playlist, within the limits
-  above.
-- That a size before "bytes" counts in ten layouts, beside dates and versions of sixteen forms.
-- That each cited line or byte holds the name, in each encoding and in binary files.
-- That the originals are untouched, and that the copy has each file's bytes, permissions and time
-  under the path that the report gives. These trees are on a simulated disk, and their files are
-  small.
-- That `--save-report` adds the printed report to the copy and changes nothing else, and is refused
-  just if the report's name is taken.
-- That COPY's mode is no more open than FOLDER's, for all 64 sets of rights of the group and others.
-- That just the lines of choices that clash are reported, that the rest are obeyed and cited in the
-  report and the copy, and that their order changes no name.
-- That the questions are the report's open candidates, and that each makes a good line.
+- The shortening rule agrees with a plain version of the four steps above.
+- The number after the tilde doesn't matter, on the disk or in a catalog, with several catalogs and
+  numbers of up to six digits.
+- A full and true catalog of paths and sizes never leads to a wrong name.
+- A path that's said to lead to an entry's folder doesn't contradict the copy's names.
+- A name comes back as it was from brackets, lists, web pages, `ls -lR` and either code page.
+- A row of `DIR` with everyday words and signs is spelled as listed, whatever is above it.
+- A heading of `DIR` places the names before its count of files, and none after.
+- A name alone on its line gives the report that it would in a playlist, within the limits above.
+- A size before "bytes" counts in ten layouts, beside dates and versions of sixteen forms.
+- Each cited line or byte holds the name, in each encoding and in binary files.
+- The originals are untouched, and the copy has each file's bytes, permissions and time under the
+  path that the report gives. These trees are on a simulated disk, and their files are small.
+- `--save-report` adds the printed report to the copy and changes nothing else, and is refused just
+  if the report's name is taken.
+- COPY's mode is no more open than FOLDER's, for all 64 sets of rights of the group and others.
+- Just the lines of choices that clash are reported. The rest are obeyed and cited in the report and
+  the copy, and their order changes no name.
+- The questions are the report's open candidates, and each makes a good line.
 
 **Only tested, on examples**
-- The readers of each format, and the points.
-- The other mistakes in choices, and how choices settle other entries and steer paths.
-- Large files and a real disk.
-- That the copy is whole or absent after a kill, a power cut or a disk error, with its report if one
-  was asked for.
-- The saved report's permissions and date.
+- Each format is read, and the points are given, as described above.
+- The other mistakes in choices are reported, and choices settle other entries and steer paths.
+- The program works on large files and on a real disk.
+- The copy is whole or absent after a kill, a power cut or a disk error, with its report if one was
+  asked for.
+- The saved report has the permissions and the date that NOTES.md gives.
+
+`stet prove` checks the proofs, and `stet test --scripts` runs the tests.
