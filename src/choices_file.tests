@@ -2,19 +2,14 @@
 import file_details
 import system
 import server/scenarios { CommandResult, main_host, read_file, run_command }
-import ./main
+import ./helpers { all_files, printing, with_files }
 
 fn with_choices(files: [(Str, [u8])], choices: [u8], scene: fn()) {
-  scenarios.run(main.main, autostart: false, files: files + [("my.txt", choices)], scene)
+  with_files(files + [("my.txt", choices)], scene)
 }
 
-fn all_files() -> List<Text> { main_host().edit_disk(disk => disk.files.keys().sorted()) }
-
-fn printing(lines: [Str]) -> CommandResult {
-  CommandResult { stdout: lines.map(line => "{line}\n").join("") }
-}
-
-fn expect_report(files: [(Str, [u8])], choices: [u8], lines: [Str]) {
+// Expects this report for the folder named disk, given these choices.
+fn expect_obeyed(files: [(Str, [u8])], choices: [u8], lines: [Str]) {
   with_choices(files, choices, () => {
     expect run_command("disk --choices my.txt") == printing(lines)
   })
@@ -37,7 +32,7 @@ const letters: [(Str, [u8])] = [
 ]
 
 test "naming one of two letters settles the other" with scenarios {
-  expect_report(letters, "# It begins with Dear Ann.\nname LETTER~2.DOC -> Letter to Ann.doc\n", [
+  expect_obeyed(letters, "# It begins with Dear Ann.\nname LETTER~2.DOC -> Letter to Ann.doc\n", [
     "restored LETTER~1.DOC -> Letter to Bob.doc",
     "    LIST.TXT, line 2: name, folder",
     "restored LETTER~2.DOC -> Letter to Ann.doc",
@@ -47,7 +42,7 @@ test "naming one of two letters settles the other" with scenarios {
 }
 
 test "a chosen name wins over a size and a type, and other objections to it stand" with scenarios {
-  expect_report(
+  expect_obeyed(
     [
       ("disk/ANTHEM~1.MID", "GIF89a"),
       ("disk/ANTHEM~2.MID", "123"),
@@ -70,7 +65,7 @@ test "a chosen name wins over a size and a type, and other objections to it stan
 test "a mark, white space and a repeat are ignored, whatever ends the lines" with scenarios {
   line = "name TAXRET~1.XLS -> Tax return.xls"
   lines = ["\u{feff} # Taxes", " \t", "\t{line} \u{a0}", line]
-  expect_report([("disk/TAXRET~1.XLS", "")], lines.join(each("\n", "\r\n", "\r")), [
+  expect_obeyed([("disk/TAXRET~1.XLS", "")], lines.join(each("\n", "\r\n", "\r")), [
     "restored TAXRET~1.XLS -> Tax return.xls",
     "    my.txt, line 3: chosen",
     "1 of 1 clipped name restored",
@@ -162,7 +157,7 @@ test "the choices are one file that can be read, outside the folder" with scenar
 }
 
 test "a refused name makes way for the next, and doesn't move to another folder" with scenarios {
-  expect_report(
+  expect_obeyed(
     [
       ("disk/D1/ANNUAL~1.DOC", "one"),
       ("disk/D1/BUDGET~1.XLS", "sums"),
@@ -192,7 +187,7 @@ test "a refusal replaces any other objection, and its first line is cited" with 
     not LETTER~1.DOC -> Letter to nobody.doc
     """
 
-  expect_report(
+  expect_obeyed(
     [
       ("disk/LETTER~1.DOC", "one"),
       ("disk/LETTER~2.DOC", "two"),
@@ -281,7 +276,7 @@ test "every bad line is reported, of whichever form" with scenarios {
 }
 
 test "a folder's chosen name steers the paths through it and its neighbor" with scenarios {
-  expect_report(
+  expect_obeyed(
     [
       ("disk/CONCER~1/ENCORE~1.MID", "a"),
       ("disk/CONCER~2/ENCORE~1.MID", "bb"),
@@ -303,7 +298,7 @@ test "a folder's chosen name steers the paths through it and its neighbor" with 
 }
 
 test "no path leads to a folder by a name that it was refused" with scenarios {
-  expect_report(
+  expect_obeyed(
     [("disk/LIST.TXT", "My Documents\\Letter to Ann.doc\n"), ("disk/MYDOCU~1/LETTER~1.DOC", "one")],
     "not MYDOCU~1 -> My Documents\n",
     [
@@ -317,7 +312,7 @@ test "no path leads to a folder by a name that it was refused" with scenarios {
 }
 
 test "only a clipped name leads to a folder that's kept" with scenarios {
-  expect_report(
+  expect_obeyed(
     [
       ("disk/LIST.TXT", "My Documents\\Letter to Ann.doc\nMYDOCU~1\\Letter to Bob.doc"),
       ("disk/MYDOCU~1/LETTER~1.DOC", "one"),

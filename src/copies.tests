@@ -5,7 +5,7 @@ import io
 import printf
 import system { FileTime }
 import server/scenarios { CommandResult, main_host, run_command }
-import ./main
+import ./helpers { restored_in, with_files }
 
 table Name     | text: Str {
   report       | "ANNUAL~1.DOC"
@@ -138,19 +138,6 @@ fn look_at_copy(name: Str) -> (Map<Text, Kept>, Map<Text, Seen>) {
   (copied, others)
 }
 
-// The long names that a report promises, by the path that it shows.
-fn promised(report: Str) -> Map<Text, Text> {
-  var names = Map<Text, Text>()
-  for line in report.lines() {
-    if line.strip_prefix("restored ") is some(rest)
-        and rest.cut_text(" -> ") is (path, some(name)) {
-      names[path] = name
-    }
-  }
-
-  names
-}
-
 fn new_path(path: Str, shown: Map<Text, Text>, names: Map<Text, Text>) -> Text {
   (before, after) = path.cut_last('/')
   name: Str = if names.get(shown[path]) is some(long) { long } else { after else before }
@@ -176,7 +163,7 @@ fn expect_only_report_added(plain: CommandResult, plain_copy: Map<Text, Kept>) {
 }
 
 fn expect_faithful_copy(items: [Item]) {
-  scenarios.run(main.main, autostart: false, () => {
+  with_files([], () => {
     shown = main_host().run_function(() => build(items))
     before = look()
     preview = run_command("in")
@@ -187,7 +174,7 @@ fn expect_faithful_copy(items: [Item]) {
     (copied, others) = look_at_copy("out")
     expect others == before
     expect copied.size == shown.size
-    names = promised(preview.stdout)
+    names = restored_in(preview.stdout)
     for path, _ in shown {
       renamed = new_path(path, shown, names)
       var expected = copy before["in/{path}"].kept
@@ -224,7 +211,7 @@ fn mode_of(folder: Path) -> Int {
 
 test "COPY gives the group and others no right that FOLDER denies them" with scenarios {
   (umask, option) = each((0, ""), (0o022, " --save-report"))
-  scenarios.run(main.main, autostart: false, files: [("in/A.TXT", "a")], () => {
+  with_files([("in/A.TXT", "a")], () => {
     main_host().edit_disk(disk => { disk.default_umask = umask })
     for rights in 0..=0o77 {
       main_host().run_function(() => file_details.chmod("in", 0o500 | rights))

@@ -1,8 +1,8 @@
 // Every choice is obeyed, or the run fails and writes nothing. These tests run the real main on
 // made-up trees and choices, and judge it by the ticket's words.
 import random
-import server/scenarios { main_host, read_file, run_command }
-import ./main
+import server/scenarios { read_file, run_command }
+import ./helpers { all_files, restored_in, with_files }
 
 table Entry | path: Str               | folder: Str | is_folder: Bool {
   first     | "CONCER~1"              | ""          | true
@@ -82,24 +82,12 @@ fn with_disk(rows: [Row], scene: fn()) {
   ])
 
   borrowed = files.map(((path, text)) => (path[..], text.bytes))
-  scenarios.run(main.main, autostart: false, files: borrowed, scene)
+  with_files(borrowed, scene)
 }
 
 fn run_with(lines: [Line], arguments: Str, last_line: Str = "") -> scenarios.CommandResult {
   scenarios.write_file("my.txt", lines.map(line => line.text() + "\n").join("") + last_line)
   run_command("in --choices my.txt {arguments}")
-}
-
-fn restored_in(report: Str) -> Map<Text, Text> {
-  var names = Map<Text, Text>()
-  for line in report.lines() {
-    if line.strip_prefix("restored ") is some(rest)
-        and rest.cut_text(" -> ") is (path, some(name)) {
-      names[path] = name
-    }
-  }
-
-  names
 }
 
 test "just the bad lines are reported, and then nothing is written" (lines: List<Line>)
@@ -111,8 +99,7 @@ test "just the bad lines are reported, and then nothing is written" (lines: List
       == bad.map(number => "my.txt, line {number}")
     expect result.exit_code == if bad.is_empty() { 0 } else { 2 }
     expect result.stdout.is_empty() == not bad.is_empty()
-    expect main_host().edit_disk(disk => disk.files.any((path, _) => path.contains("out")))
-      == bad.is_empty()
+    expect all_files().any(path => path.contains("out")) == bad.is_empty()
   })
 }
 

@@ -4,17 +4,7 @@ import server/scenarios {
   CommandResult, check_all_or_nothing, check_concurrent, main_host, read_file, run_command,
   start_command,
 }
-
-fn with_files(files: [(Str, [u8])], scene: fn()) {
-  scenarios.run(main, autostart: false, files: files, scene)
-}
-
-// Expects this report for the folder named in.
-fn expect_report(files: [(Str, [u8])], lines: [Str]) {
-  with_files(files, () => {
-    expect run_command("in") == CommandResult { stdout: lines.join("\n") + "\n" }
-  })
-}
+import ./helpers { all_files, expect_report, with_files }
 
 test "a playlist names a song and its folder" with scenarios {
   expect_report(
@@ -926,8 +916,6 @@ fn with_album(scene: fn()) {
     scene,
   )
 }
-
-fn all_files() -> List<Text> { main_host().edit_disk(disk => disk.files.keys().sorted()) }
 
 test "the copy has every file under its new path, and the originals stay" with scenarios {
   with_album(() => {

@@ -1,7 +1,7 @@
 // Every name comes with the place where it was found. These tests write catalogs in each format
 // and encoding, note what they put where, and look up each place that the real main cites.
 import server/scenarios { run_command }
-import ./main
+import ./helpers { with_files }
 
 table Folder | long: Str      | short: Str {
   documents  | "My Documents" | "MYDOCU~1"
@@ -181,7 +181,7 @@ test "each place that's cited holds the name" (catalogs: List<(Home, Catalog)>) 
   }
 
   borrowed = files.map((path, bytes) => (path[..], bytes[..]))
-  scenarios.run(main.main, autostart: false, files: borrowed, () => {
+  with_files(borrowed, () => {
     result = run_command("in -c outside.txt")
     expect result.exit_code == 0
     expect_true_citations(result.stdout, written, files)

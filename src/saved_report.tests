@@ -4,17 +4,7 @@ import server/scenarios {
   CommandResult, check_all_or_nothing, check_concurrent, main_host, read_file, run_command,
   start_command,
 }
-import ./main
-
-fn with_files(files: [(Str, [u8])], scene: fn()) {
-  scenarios.run(main.main, autostart: false, files: files, scene)
-}
-
-fn all_files() -> List<Text> { main_host().edit_disk(disk => disk.files.keys().sorted()) }
-
-fn printing(lines: [Str]) -> CommandResult {
-  CommandResult { stdout: lines.map(line => "{line}\n").join("") }
-}
+import ./helpers { all_files, printing, with_files }
 
 // Expects the command to end this way, and to save what it prints in the copy named out.
 fn expect_saved(command: Str, expected: CommandResult) {
