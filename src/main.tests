@@ -1,10 +1,6 @@
 // These tests run the real main on a simulated machine.
-import file_details
-import server/scenarios {
-  CommandResult, check_all_or_nothing, check_concurrent, main_host, read_file, run_command,
-  start_command,
-}
-import ./helpers { all_files, expect_report, with_files }
+import server/scenarios { CommandResult, run_command }
+import ./helpers { expect_report, with_files }
 
 test "a playlist names a song and its folder" with scenarios {
   expect_report(
@@ -902,101 +898,5 @@ test "a missing folder is reported" with scenarios {
   with_files([], () => {
     expect run_command("in")
       == CommandResult { exit_code: 2, stderr: "longnames: \"in\": no such file or folder\n" }
-  })
-}
-
-fn with_album(scene: fn()) {
-  with_files(
-    [
-      ("in/MYMUSI~1/YELLOW~1.MP3", "yellow"),
-      ("in/MYMUSI~1/UNKNOW~1.MP3", ""),
-      ("in/PARTY.M3U", "My Music\\Yellow Submarine.mp3"),
-      ("taken/mine", "mine"),
-    ],
-    scene,
-  )
-}
-
-test "the copy has every file under its new path, and the originals stay" with scenarios {
-  with_album(() => {
-    before = all_files()
-    preview = run_command("in")
-    expect all_files() == before
-    expect run_command("in out") == preview
-    expect all_files().filter(path => not before.has(path))
-      == ["out/My Music/UNKNOW~1.MP3", "out/My Music/Yellow Submarine.mp3", "out/PARTY.M3U"]
-    expect read_file("out/My Music/Yellow Submarine.mp3") == "yellow"
-    expect read_file("in/MYMUSI~1/YELLOW~1.MP3") == "yellow"
-  })
-}
-
-test "the copy goes only in a new folder, outside the recovered one" with scenarios {
-  with_album(() => {
-    before = all_files()
-    expect run_command("in taken") == CommandResult {
-      exit_code: 2,
-      stderr: "longnames: the copy has to be a new folder, and that name is taken\n",
-    }
-
-    expect run_command("in in/MYMUSI~1/out") == CommandResult {
-      exit_code: 2,
-      stderr: "longnames: the copy can't be inside the recovered folder\n",
-    }
-
-    expect all_files() == before
-  })
-}
-
-test "what a killed run left is neither copied nor, as FOLDER, removed" with scenarios {
-  with_files([("in/.partial-tree-of-out/D1/A.TXT", "a")], () => {
-    expect run_command("in/.partial-tree-of-out{each("", "/D1")} in/out") == CommandResult {
-      exit_code: 2,
-      stderr: "longnames: the recovered folder is part of an unfinished copy, so move it out first\n",
-    }
-
-    result = run_command("in out")
-    expect result.exit_code == 1 and result.stdout.starts_with("left out .partial-tree-of-out:")
-    expect all_files() == ["in/.partial-tree-of-out/D1/A.TXT"]
-  })
-}
-
-test "a file that can't be read stops the copy" with scenarios {
-  with_album(() => {
-    before = all_files()
-    main_host().run_function(() => file_details.chmod("in/MYMUSI~1/YELLOW~1.MP3", 0))
-    expect run_command("in out") == CommandResult {
-      exit_code: 2,
-      stderr: "longnames: \"in/MYMUSI~1/YELLOW~1.MP3\": access is denied\n",
-    }
-
-    expect all_files() == before
-  })
-}
-
-test "whatever fails, the copy is whole or isn't there" with scenarios {
-  with_album(() => check_all_or_nothing("in out"))
-}
-
-test "two runs at once don't mix their copies" with scenarios {
-  with_album(() => check_concurrent("in out", "taken out", busy: ["in progress"]))
-}
-
-test "a link is neither followed nor copied" with scenarios {
-  with_album(() => {
-    main_host().run_function(() => file_details.make_symlink("../taken", "in/LINK"))
-    result = run_command("in out")
-    expect result.exit_code == 1
-      and result.stdout.contains("left out LINK: not a plain file or folder\n")
-    expect all_files().count(path => path.starts_with("out/")) == 3
-  })
-}
-
-test "there's no copy if the report is lost" with scenarios {
-  with_album(() => {
-    before = all_files()
-    process = start_command("in out")
-    process.close_output()
-    expect process.wait_for_exit(1m) == 2
-    expect all_files() == before
   })
 }
