@@ -1,5 +1,5 @@
 // Every choice is obeyed, or the run fails and writes nothing. These tests run the real main on
-// made-up trees and choices, and judge it by the ticket's words.
+// made-up trees and choices, and judge it by README.md's "Settling names yourself".
 import random
 import server/scenarios { read_file, run_command }
 import ./helpers { all_files, restored_in, with_files }

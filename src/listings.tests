@@ -26,7 +26,7 @@ test "a folder's row has no size" {
 
 expect parse_row("5  1997-03-14 02:15   AM Radio.mp3")?.name == "AM Radio.mp3"
 
-test "other lines aren't rows" {
+test "a line that lacks a row's columns isn't a row" {
   line = each(
     "",
     "ANNUAL~1 DOC        19,456  03-14-97  2:15p",

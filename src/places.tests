@@ -25,7 +25,7 @@ test "a path leads from the text's folder, or from a disk's top" {
   expect nearness_of("../../../d2/x", "D2") == :exact
 }
 
-test "other folders are near by their names, or by being on the same disk" {
+test "a folder that a path misses is near by its name, or by being on the same disk" {
   expect nearness_of("A:/My Documents/x", "D2/MYDOCU~1") == :inexact(1, 0)
   expect nearness_of("C:/Old/My Documents/x", "D1/MYDOCU~1") == :inexact(1, 1)
   expect nearness_of("x", "D1/MYDOCU~1") == :inexact(0, 1)

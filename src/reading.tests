@@ -22,7 +22,7 @@ test "a row's short name isn't glued to a long name that doesn't shorten to it" 
   )
 }
 
-test "such a row still names an entry that its long name shortens to" with scenarios {
+test "a row with a hashed short name names an entry that its long name shortens to" with scenarios {
   expect_report(
     [("in/HOLIDA~1.JPG", "a"), ("in/HOLIDA~5.JPG", "bb"), ("in/LIST.TXT", holidays)],
     [
@@ -100,7 +100,7 @@ test "a log's remark after a clipped path doesn't name the folder" with scenario
   )
 }
 
-test "other names with a tilde are restored" with scenarios {
+test "a name that holds a clipped name, but not as its first word, is restored" with scenarios {
   expect_report(
     [
       ("in/COPYOF~1.DOC", "one"),
@@ -461,7 +461,7 @@ test "a note after a DIR isn't in that listing's folder" with scenarios {
   )
 }
 
-test "nor is an unzip -l that's appended to one" with scenarios {
+test "an unzip -l that's appended to a DIR isn't in that listing's folder" with scenarios {
   list = """
      Verzeichnis von A:\\DOCS
 

@@ -25,6 +25,6 @@ test tidied {
   "TOOLONG~1 Report.doc"                     => "TOOLONG~1 Report.doc"
 }
 
-test "a slash at the end makes it a folder" {
+test "a path that ends in a slash is a folder's" {
   expect Reference.of_path(`My Documents\`)?.kind == :folder
 }

@@ -76,7 +76,7 @@ test "the saved report cites catalogs and choices" with scenarios {
   })
 }
 
-test "it's saved though nothing is restored, and a link of its name is left out" with scenarios {
+test "a report with no names is saved too, and a link of its name is left out" with scenarios {
   with_files([("disk/A.TXT", "a")], () => {
     main_host().run_function(() => file_details.make_symlink("A.TXT", "disk/Long names.txt"))
     expect_saved("disk out --save-report", CommandResult {
@@ -105,7 +105,7 @@ test "a file or a folder with the report's name, in any capitals, stops the run"
   expect_name_taken([("disk/{name}{each("", "/A.TXT")}", "mine")], "disk out", name)
 }
 
-test "so does an entry that gets that name, from a mention or by choice" with scenarios {
+test "an entry that gets the report's name, found or chosen, stops the run" with scenarios {
   name = each("Long names.txt", "Long Names.TXT")
   files: [(Str, [u8])] = [
     ("disk/LONGNA~1.TXT", "mine"),
@@ -116,7 +116,7 @@ test "so does an entry that gets that name, from a mention or by choice" with sc
   expect_name_taken(files, "disk out {each("-c box.txt", "--choices my.txt")}", "LONGNA~1.TXT")
 }
 
-test "the name is free if it's used lower down, or its entry stays short" with scenarios {
+test "the report's name is free if it's used lower down, or its entry stays short" with scenarios {
   files: [(Str, [u8])] = [
     ("disk/D1/Long names.txt", "an earlier report"),
     ("disk/LONGNA~1.TXT", "mine"),
@@ -136,7 +136,7 @@ test "the name is free if it's used lower down, or its entry stays short" with s
   })
 }
 
-test "the option needs COPY" with scenarios {
+test "--save-report needs COPY" with scenarios {
   with_files(letter, () => {
     before = all_files()
     expect run_command("disk {each("", "--questions ")}--save-report") == CommandResult {
@@ -148,7 +148,7 @@ test "the option needs COPY" with scenarios {
   })
 }
 
-test "the help shows the option" with scenarios {
+test "the help shows --save-report" with scenarios {
   with_files([], () => {
     expect run_command("--help").stdout.contains("--save-report")
   })

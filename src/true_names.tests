@@ -173,7 +173,7 @@ test "everyday words come back from a list in the code page of DOS" (drawn: Word
   expect_words(:dos_850, dos_words, drawn, before: "")
 }
 
-test "so do those that read as well in either, from the output of DIR" (drawn: Words) {
+test "words that read as well in either code page come back from a DIR" (drawn: Words) {
   before = "Directory of A:\\\n03/14/1997  02:15 PM  3 "
   expect_words(:dos_850, "{dos_words} Straße LÆSMIG São Álbum île", drawn, before)
 }
@@ -202,7 +202,7 @@ test "a row of DIR is spelled as listed, whatever is above" (drawn: Words, above
   ]))
 }
 
-test "so is each of those words alone, in a row or in a heading" {
+test "each everyday word alone is spelled as listed, in a row or a heading of DIR" {
   (code_page, known) = each((CodePage.dos_850, dir_words), (CodePage.windows_1252, resaved_words))
   name = "Annual {each(known.words().list())} 97"
   line = each("Directory of A:\\", "Répertoire de A:\\", "ANNUAL~1  <DIR>  03-14-97  2:15p ")
@@ -350,28 +350,32 @@ fn expect_size_counts_beside(sized: Sized, stamps: [Stamp?], gap: Str) {
 }
 
 test "a size before the word bytes counts, wherever a date or a version is added" {
-  stamps = List.filled(each(0..4), Stamp.all.get(-1)) + [each(Stamp.all)]
+  no_stamp: Stamp? = none
+  stamps = List.filled(each(0..4), no_stamp) + [each(Stamp.all)]
   expect_size_counts_beside(each(Sized.all), stamps, gap: "  ")
 }
 
-test "and however many are" (sized: Sized, stamps: List<Stamp?>) {
+test "a size before the word bytes counts, however many dates and versions are added" (
+  sized: Sized,
+  stamps: List<Stamp?>,
+) {
   expect_size_counts_beside(sized, stamps, gap: each("  ", "\t", " | "))
 }
 
-test "or if just a space or a comma comes before one" {
+test "a size counts if just a space or a comma comes before a date or a version" {
   gap = each(" ", ",", ", ", ";")
   stamp = "{gap}{each(Stamp.all).text}"
   line = each("Letter to Bob.doc SIZE bytes{stamp}", "Letter to Bob.doc{stamp}{gap}SIZE bytes")
   expect_size_counts(line.replace("SIZE", "3"), line.replace("SIZE", "5"))
 }
 
-test "or if a date and a time come before a name that begins with a number" {
+test "a size counts if a date and a time come before a name that begins with a number" {
   line = "14.03.1997 14:15  1996 Budget.xls  {each("SIZE bytes", "(SIZE bytes)")}"
   expect_name("1996BU~1.XLS", line.replace("SIZE", "3"), "1996 Budget.xls")
   expect restore(["1996BU~1.XLS"], line.replace("SIZE", "5")).is_empty()
 }
 
-test "so does one that's the only column after the name" {
+test "a size counts if it's the only column after the name" {
   line = each(
     "Letter to Bob.doc;SIZE",
     "Letter to Bob.doc  SIZE  14.03.1997",
@@ -442,7 +446,7 @@ test "a name alone on its line competes as it would in a playlist" (first: Middl
   expect report_for(files, "LIST.TXT", list) == report_for(files, "LIST.M3U", list)
 }
 
-test "so does a folder's, if it has a path" (drawn: List<Middle>) {
+test "a folder's path alone on its line is read whole" (drawn: List<Middle>) {
   words = drawn.filter(part => not part.text.has('.')).first_items(4)
   name = "Letter{words.map(part => part.text).join("")} box"
   line = each("A:\\{name}", "\\{name}", "./{name}", "{name}/", "WORK\\{name}")
