@@ -61,20 +61,25 @@ fn catalog_line(file: File) -> Text {
 
 fn last_name(path: Str) -> Str { path.cut_last('/').1 else path }
 
-// Returns the name that each entry is given, if any, by its true path.
-fn restore(files: [File], seed: u8) -> Map<Text, Text> {
-  truths = clip(files, seed)
-  var disk = Tree.new(), survey = Survey {}, reader = Reader("LIST.TXT")
-  for truth in truths { disk.add(truth.clipped, truth.kind, truth.size) }
-  for at, file in files {
-    for reference in reader.read(catalog_line(file), :line(at + 1), disk) {
-      survey.candidates.add(disk, reference, top, Citation {
-        file: "LIST.TXT",
-        position: :line(at + 1),
-      })
+// What's found on a disk whose only text is a LIST.TXT at its top.
+fn survey_of(disk: Tree, catalog: Str) -> Survey {
+  var survey = Survey {}, reader = Reader("LIST.TXT")
+  for at, line in catalog.lines() {
+    citation = Citation { file: "LIST.TXT", position: :line(at + 1) }
+    for reference in reader.read(line, citation.position, disk) {
+      survey.candidates.add(disk, reference, top, citation)
     }
   }
 
+  survey
+}
+
+// Returns the name that each entry is given, if any, by its true path.
+fn restore(files: [File], seed: u8) -> Map<Text, Text> {
+  truths = clip(files, seed)
+  var disk = Tree.new()
+  for truth in truths { disk.add(truth.clipped, truth.kind, truth.size) }
+  survey = survey_of(disk, files.map(catalog_line).join("\n"))
   paths = Plan(disk, survey).new_paths(disk)
   expect Set.of(paths.map(path => path.lower_ascii())).size == paths.size
   var names = Map<Text, Text>()
@@ -153,7 +158,7 @@ table Source | before: Str                              | after: Str {
 
 // The report for a disk that has an entry for each ShortWord, and for each Title to name.
 fn report_for(catalog: Str) -> Text {
-  var disk = Tree.new(), survey = Survey {}, reader = Reader("LIST.TXT")
+  var disk = Tree.new()
   for folder in ["MYDOCU~1", "WORK"] { disk.add(folder, :folder, 0) }
   for folder in ["", "MYDOCU~1/", "WORK/"] {
     for word in ShortWord.all {
@@ -164,15 +169,7 @@ fn report_for(catalog: Str) -> Text {
     disk.add("{folder}-ANNUA~1.DOC", :file, 5)
   }
 
-  for at, line in catalog.lines() {
-    for reference in reader.read(line, :line(at + 1), disk) {
-      survey.candidates.add(disk, reference, top, Citation {
-        file: "LIST.TXT",
-        position: :line(at + 1),
-      })
-    }
-  }
-
+  survey = survey_of(disk, catalog)
   report.write(disk, survey.candidates, Plan(disk, survey), [])
 }
 
