@@ -18,13 +18,14 @@ table Name | long: Str           | stem: Str | extension: Str {
   fast     | "Encore fast.mid"   | "ENCORE"  | ".MID"
   slow     | "Encore slow.mid"   | "ENCORE"  | ".MID"
   loud     | "Encore loud.mid"   | "ENCORE"  | ".MID"
+  intro    | "Intro + theme.mid" | "INTRO_"  | ".MID"
   readme   | "README.TXT"        | ""        | ""  // It needs no clipping.
   list     | "List of songs.txt" | "LISTOF"  | ".TXT"
 }
 
 type Folder = Name where it is :first | :second | :third | :brief
-type Song = Name where it is :fast | :slow | :loud | :readme
-type FewBytes = Int where 1 <= it <= 2
+type Song = Name where it is :fast | :slow | :loud | :intro | :readme
+type FewBytes = Int where 1 <= it <= 3
 
 type Catalog = top | first_disk | second_disk | beside_the_song
 

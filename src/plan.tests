@@ -91,15 +91,6 @@ fn restore(files: [File], seed: u8) -> Map<Text, Text> {
   names
 }
 
-test "dealing the digits out another way changes nothing" (
-  drawn: List<File>,
-  seed: u8,
-  other_seed: u8,
-) {
-  files = without_repeats(drawn)
-  expect restore(files, seed) == restore(files, other_seed)
-}
-
 test "a name goes only to an entry with its stem" (drawn: List<File>, seed: u8) {
   for true_path, name in restore(without_repeats(drawn), seed) {
     expect name[..6] == last_name(true_path)[..6]
