@@ -266,7 +266,7 @@ test "the copy goes only in a new folder, outside the recovered one" with scenar
       stderr: "longnames: the copy has to be a new folder, and that name is taken\n",
     }
 
-    expect run_command("in in/MYMUSI~1/out") == CommandResult {
+    expect run_command("in in/{each("", "MYMUSI~1/")}out") == CommandResult {
       exit_code: 2,
       stderr: "longnames: the copy can't be inside the recovered folder\n",
     }

@@ -345,3 +345,58 @@ test "a wrong type rules a name out" with scenarios {
     ],
   )
 }
+
+test "a type counts against a name only over the letters that were lost" with scenarios {
+  list = """
+    Annual Report.doc
+    Anthem.midi
+    Budget plan.xls
+    Budget plan.xlsx
+    """.replace("\n", "\r\n")
+
+  expect_report(
+    [
+      ("in/ANNUAL~1.DOC", "\{\\rtf1 words}"),
+      ("in/ANTHEM~1.MID", "GIF89a"),
+      ("in/BUDGET~1.XLS", "PK\u{3}\u{4}"),
+      ("in/LIST.TXT", list),
+    ],
+    [
+      "restored ANNUAL~1.DOC -> Annual Report.doc",
+      "    LIST.TXT, line 1: name, folder",
+      "kept ANTHEM~1.MID: every candidate is ruled out",
+      "    Anthem.midi (LIST.TXT, line 2): the file is of another type",
+      "restored BUDGET~1.XLS -> Budget plan.xlsx",
+      "    LIST.TXT, line 4: name, folder",
+      "    its own first bytes: type",
+      "2 of 3 clipped names restored",
+    ],
+  )
+}
+
+test "what folders hold tells them apart, whatever the length of their numbers" with scenarios {
+  playlist = """
+    Concert 1/ONE.MID
+    Concert 2/TWO.MID
+    Symphony 1.mid
+    """.replace("\n", "\r\n")
+
+  expect_report(
+    [
+      ("in/CONCER~1/TWO.MID", "a"),
+      ("in/CONCE~10/ONE.MID", "b"),
+      ("in/SYMPHO~1.MID", "c"),
+      ("in/SYMPHONY 1.MID", "d"),
+      ("in/PARTY.M3U", playlist),
+    ],
+    [
+      "restored CONCER~1 -> Concert 2",
+      "    PARTY.M3U, line 2: name, contents, folder",
+      "restored CONCE~10 -> Concert 1",
+      "    PARTY.M3U, line 1: name, contents, folder",
+      "kept SYMPHO~1.MID: every candidate is ruled out",
+      "    Symphony 1.mid (PARTY.M3U, line 3): the folder already has this name",
+      "2 of 3 clipped names restored",
+    ],
+  )
+}

@@ -510,3 +510,184 @@ test "a text that quotes a playlist isn't one from there on" with scenarios {
     ],
   )
 }
+
+test "a site's name or one gap is part of a lone name, but an extension or two gaps aren't"
+    with scenarios {
+  list = """
+    Letter to Amazon.com about refund.doc
+    Backup disk.001, Budget Plan.doc
+    Annual figures  Annual Report.doc
+    Summer  Holiday photo.jpg
+    Tom,Dick,Harry.doc
+    """.replace("\n", "\r\n")
+
+  expect_report(
+    [
+      ("in/ANNUAL~1.DOC", "a"),
+      ("in/BACKUP~1.001", "bb"),
+      ("in/BACKUP~1.DOC", "bb"),
+      ("in/BUDGET~1.DOC", "c"),
+      ("in/HOLIDA~1.JPG", "d"),
+      ("in/LETTER~1.DOC", "e"),
+      ("in/SUMMER~1.JPG", "f"),
+      ("in/TOM_DI~1.DOC", "g"),
+      ("in/LIST.TXT", list),
+    ],
+    [
+      "restored ANNUAL~1.DOC -> Annual Report.doc",
+      "    LIST.TXT, line 3: name, folder",
+      "restored BACKUP~1.001 -> Backup disk.001",
+      "    LIST.TXT, line 2: name, folder",
+      "kept BACKUP~1.DOC: no long name found",
+      "restored BUDGET~1.DOC -> Budget Plan.doc",
+      "    LIST.TXT, line 2: name, folder",
+      "kept HOLIDA~1.JPG: no long name found",
+      "restored LETTER~1.DOC -> Letter to Amazon.com about refund.doc",
+      "    LIST.TXT, line 1: name, folder",
+      "restored SUMMER~1.JPG -> Summer  Holiday photo.jpg",
+      "    LIST.TXT, line 4: name, folder",
+      "kept TOM_DI~1.DOC: no long name found",
+      "5 of 8 clipped names restored",
+    ],
+  )
+}
+
+test "a size counts after a clipped name or in a setup file, but not beside Report 1.0"
+    with scenarios {
+  list = """
+    ANNUAL~1.DOC  Annual Report.doc  3
+    Letter to Bob.doc  Report 1.0  5 bytes
+    Sound driver A.drv=1,,2
+    Sound driver B.drv=1,,3
+    """.replace("\n", "\r\n")
+
+  expect_report(
+    [
+      ("in/ANNUAL~1.DOC", "words"),
+      ("in/ANNUAL~2.DOC", "abc"),
+      ("in/LETTER~1.DOC", "one"),
+      ("in/REPORT~1.0", "x"),
+      ("in/SOUNDD~1.DRV", "123"),
+      ("in/LIST.TXT", list),
+    ],
+    [
+      "kept ANNUAL~1.DOC: every candidate is ruled out",
+      "    Annual Report.doc (LIST.TXT, line 1): the size differs",
+      "restored ANNUAL~2.DOC -> Annual Report.doc",
+      "    LIST.TXT, line 1: name, size, folder",
+      "restored LETTER~1.DOC -> Letter to Bob.doc",
+      "    LIST.TXT, line 2: name, folder",
+      "restored REPORT~1.0 -> Report 1.0",
+      "    LIST.TXT, line 2: name, folder",
+      "restored SOUNDD~1.DRV -> Sound driver B.drv",
+      "    LIST.TXT, line 4: name, size, folder",
+      "4 of 5 clipped names restored",
+    ],
+  )
+}
+
+test "after a DIR's count, an earlier heading of ls holds again" with scenarios {
+  list = """
+    WORK:
+    total 4
+    -rw-r--r-- 1 ann users 3 Mar 14  1997 Letter to Ann.doc
+     Directorio de A:\\DOCS
+    BUDGET~1 XLS             4  14/03/97  14:15 Budget 1997.xls
+             1 archivo(s)              4 bytes
+    Symphony 1.mid
+    """.replace("\n", "\r\n")
+
+  expect_report(
+    [
+      ("in/DOCS/BUDGET~1.XLS", "sums"),
+      ("in/DOCS/SYMPHO~1.MID", "a"),
+      ("in/SYMPHO~1.MID", "bb"),
+      ("in/WORK/LETTER~1.DOC", "ann"),
+      ("in/WORK/SYMPHO~1.MID", "ccc"),
+      ("in/LIST.TXT", list),
+    ],
+    [
+      "restored DOCS/BUDGET~1.XLS -> Budget 1997.xls",
+      "    LIST.TXT, line 5: name, size, folder",
+      "kept DOCS/SYMPHO~1.MID: every candidate is ruled out",
+      "    Symphony 1.mid (LIST.TXT, line 7): that mention fits another entry better",
+      "kept SYMPHO~1.MID: every candidate is ruled out",
+      "    Symphony 1.mid (LIST.TXT, line 7): that mention fits another entry better",
+      "restored WORK/LETTER~1.DOC -> Letter to Ann.doc",
+      "    LIST.TXT, line 3: name, size, folder",
+      "restored WORK/SYMPHO~1.MID -> Symphony 1.mid",
+      "    LIST.TXT, line 7: name, folder",
+      "3 of 5 clipped names restored",
+    ],
+  )
+}
+
+test "a PLS playlist gives its files, and ends where its settings do" with scenarios {
+  playlist = """
+    [playlist]
+    File1=E=MC2 remix.mp3
+    Title1=Summer hits.mp3
+    NumberOfEntries=1
+    Budget Plan.xls
+    """.replace("\n", "\r\n")
+
+  page = """
+    <li>Menu du caf&eacute;.doc
+    <a href="Photos%20d'%E9t%E9.htm">
+    """.replace("\n", "\r\n")
+
+  expect_report(
+    [
+      ("in/BUDGET~1.XLS", "sums"),
+      ("in/E_MC2R~1.MP3", "a"),
+      ("in/SUMMER~1.MP3", "b"),
+      ("in/MENUDU~1.DOC", "c"),
+      ("in/PHOTOS~1.HTM", "d"),
+      ("in/PARTY.PLS", playlist),
+      ("in/INDEX.HTM", page),
+    ],
+    [
+      "restored BUDGET~1.XLS -> Budget Plan.xls",
+      "    PARTY.PLS, line 5: name, folder",
+      "restored E_MC2R~1.MP3 -> E=MC2 remix.mp3",
+      "    PARTY.PLS, line 2: name, folder",
+      "restored MENUDU~1.DOC -> Menu du café.doc",
+      "    INDEX.HTM, line 1: name, folder",
+      "restored PHOTOS~1.HTM -> Photos d'été.htm",
+      "    INDEX.HTM, line 2: name, folder",
+      "kept SUMMER~1.MP3: no long name found",
+      "4 of 5 clipped names restored",
+    ],
+  )
+}
+
+test "a binary file gives its strings of either width, but none with a stray letter"
+    with scenarios {
+  wide = "Budget Plan.xls".bytes.map(byte => concat([[byte, 0]])).join([])
+  link = concat([
+    [0x4c, 0, 0, 0, 1],
+    `C:\Work\Annual Report.doc`,
+    [0, 7, 0],
+    wide,
+    [0, 0],
+    "Letter to Ann.docQ",
+    [0],
+  ])
+
+  expect_report(
+    [
+      ("in/ANNUAL~1.DOC", "a"),
+      ("in/BUDGET~1.XLS", "b"),
+      ("in/LETTER~1.DOC", "c"),
+      ("in/LINK.LNK", link),
+    ],
+    [
+      "restored ANNUAL~1.DOC -> Annual Report.doc",
+      "    LINK.LNK, byte 5: name",
+      "restored BUDGET~1.XLS -> Budget Plan.xls",
+      "    LINK.LNK, byte 33: name, folder",
+      "kept LETTER~1.DOC: no long name found",
+      "2 of 3 clipped names restored",
+    ],
+  )
+}
