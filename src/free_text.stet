@@ -2,8 +2,8 @@
 import html
 import unicode
 import ./file_types
-import ./listings
 import ./lone_names
+import ./numbers
 import ./references { Escaping, Lead, Reference, SizeClue }
 import ./short_names
 import ./spans { Span }
@@ -16,7 +16,7 @@ const size_openers = ascii_set("([\{<>:")
 fn tokens(text: Str) -> List<Str> {
   var found = List<Str>()
   for word in text.split_in(column_marks) {
-    if listings.parse_size(word.trim_prefix("(")) is not none {
+    if numbers.parse_size(word.trim_prefix("(")) is not none {
       found.push(word.trim_prefix("("))
     } else {
       for part in word.split(',') {
@@ -47,7 +47,7 @@ fn size_before_bytes(text: Str) -> Int? {
   words = text.split_in(size_openers).list().flat_map(part => tokens(part))
   for at in 1..words.size {
     if words[at].lower_ascii().starts_with("byte")
-        and listings.parse_size(words[at - 1]) is some(size) {
+        and numbers.parse_size(words[at - 1]) is some(size) {
       return size
     }
   }
@@ -68,12 +68,12 @@ fn size_clue(before: Str, after: Str) -> SizeClue {
   // Setup files put disk numbers and flags after a name. A name inside a tag is a setting too.
   is_setting = shown_before.has('=') or shown_after.has('=') or after.contains(",,")
   columns =
-    tokens(shown_after).filter(token => not listings.is_date(token) and not listings.is_time(token))
-  if not is_setting and columns is [only] and listings.parse_size(only) is some(size) {
+    tokens(shown_after).filter(token => not numbers.is_date(token) and not numbers.is_time(token))
+  if not is_setting and columns is [only] and numbers.parse_size(only) is some(size) {
     return :stated(size)
   }
 
-  if tokens(rest).filter_map(listings.parse_size).max() is some(size) and size > 0 {
+  if tokens(rest).filter_map(numbers.parse_size).max() is some(size) and size > 0 {
     :possible(size)
   } else {
     :unknown
@@ -144,7 +144,7 @@ data Guess { span: Span, reference: Reference }
 fn Guess.is_file(self, tree: Tree) -> Bool {
   name = @reference.name
   @reference.kind != :folder
-    and ((name.has('.') and not spans.ends_with_date_or_version(name))
+    and ((name.has('.') and not numbers.ends_with_date_or_version(name))
       or tree.entries_for(name).any(id => tree.entries[id].kind == :file))
 }
 

@@ -1,32 +1,9 @@
 // The folder listings that people saved as catalogs: those of DIR, ls -l and unzip -l.
+import ./numbers { is_date, is_time, parse_size }
 import ./short_names { Clipped }
 import ./tree { Kind }
 
 pub data Row { name: Text, kind: Kind, size: Int? = none }
-
-// Reads 19456, or the same with commas, dots or hard spaces between the thousands.
-pub fn parse_size(word: Str) -> Int? {
-  plain = word.replace("\u{a0}", ",").replace(".", ",")
-  groups = plain.split(',').list()
-  if groups.size > 1
-      and not (1 <= groups[0].size <= 3 and groups[1..].all(group => group.size == 3)) {
-    return none
-  }
-
-  Int.of(try groups.join("").parse_digits(10))
-}
-
-const date_marks = ascii_set("-/.")
-
-pub fn is_date(word: Str) -> Bool {
-  parts = word.split_in(date_marks).list()
-  parts.size == 3 and parts.all(part => part.parse_digits(10) is not none)
-}
-
-pub fn is_time(word: Str) -> Bool {
-  (hours, some(rest)) = word.cut(':') else return false
-  hours.parse_digits(10) is not none and rest.get(0) is some(digit) and digit.is_digit()
-}
 
 // Returns the first word of `text`, and what follows the spaces after it.
 fn first_word(text: Str) -> (Str, Str) {

@@ -1,7 +1,7 @@
 // Reads a line of a list whole, if it holds just one name or path. Such a name may have any dots,
 // commas and words in it, where a line of no known format would be cut into pieces.
 import ./file_types
-import ./listings
+import ./numbers
 import ./references { Reference }
 import ./short_names
 import ./spans
@@ -14,7 +14,7 @@ const never_alone = ascii_set("\"<>|*?\t:=")
 fn columns(text: Str) -> List<Str> {
   var found = List<Str>(), start = 0
   for at, byte in text.bytes {
-    is_in_number = spans.is_digit_at(text, at - 1) and spans.is_digit_at(text, at + 1)
+    is_in_number = numbers.is_between_digits(text, at)
     is_gap = match byte {
       ' ' => text.get(at + 1) == ' '
       ',' | ';' => text.get(at + 1) != ' ' and not is_in_number
@@ -42,7 +42,7 @@ fn ends_file(text: Str, dot: Size) -> Bool {
   }
 
   is_initial = size == 1 and text.get(dot - 2) == '.'
-  if is_initial or spans.ends_with_date_or_version(name) { return false }
+  if is_initial or numbers.ends_with_date_or_version(name) { return false }
   (size <= 4 and extension == extension.lower_ascii())
     or (size <= 3 and after.bytes is [',' | ';', ..] | [' ', ' ', ..])
     or spans.ends_with_extension(name)
@@ -71,7 +71,7 @@ fn holds_more(line: Str) -> Bool {
   if below_root.find_in(never_alone) is not none
       or line.contains("   ")
       or line.split_in(references.slashes).any(step => columns(step).size > 2)
-      or (first_word.has('/') and listings.is_date(first_word))
+      or (first_word.has('/') and numbers.is_date(first_word))
       or short_names.starts_with_clipped(line) {
     return true
   }

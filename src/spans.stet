@@ -1,13 +1,13 @@
 // Finds the paths in a line of no known format. A path's end shows by its extension. Its start is
 // harder, since names have spaces, so each likely start gives a span, and the shortening rule
 // later throws out those that fit no entry.
+import ./numbers
 import ./references
 import ./short_names { Clipped }
 
 pub data Span { start: Size, end: Size }
 
 const never_in_paths = ascii_set("\"<>|*?\t")
-const digits = ascii_set("0123456789")
 const openers = ascii_set(" ,;(['@")
 
 // Words that show that a line is a sentence. Few names have them.
@@ -23,16 +23,13 @@ const pointing_words: Set<Text> =
 // A stretch of the line with nothing in it that ends a path.
 data Field { start: Size, end: Size, is_quoted: Bool }
 
-pub fn is_digit_at(text: Str, at: Int) -> Bool { text.get(at) is some(byte) and byte.is_digit() }
-
 pub fn has_no_letters(text: Str) -> Bool {
   text.is_ascii() and not text.bytes.any(byte => byte.is_letter())
 }
 
 fn ends_field(line: Str, at: Size, is_quoted: Bool) -> Bool {
   match line[at] {
-    ':' => line.get(at + 1) is not some('\\' | '/')
-      and not (is_digit_at(line, at - 1) and is_digit_at(line, at + 1))
+    ':' => line.get(at + 1) is not some('\\' | '/') and not numbers.is_between_digits(line, at)
     '=' => not is_quoted
     ' ' => not is_quoted and line.get(at + 1) == ' '
     else => never_in_paths.has(line[at])
@@ -135,7 +132,7 @@ fn Scan.pass_word(edit self, word: Str, word_start: Size) {
     return
   }
 
-  if is_digit_at(word, 0) and (word.has(':') or (word.has('/') and has_no_letters(word))) {
+  if numbers.is_digit_at(word, 0) and (word.has(':') or (word.has('/') and has_no_letters(word))) {
     self = Scan.from(next)  // It's a time or a date.
   } else if @starts.is_empty() or (has_no_letters(word) and @starts.last()?.at == word_start) {
     @may_start(Start { at: next })  // It's the end of another name, a bullet or a number.
@@ -196,7 +193,7 @@ fn scan_field(text: Str) -> List<Span> {
         word_start = at + 1
       }
       ',' | ';' if text.get(at + 1) != ' ' => {
-        is_thousands = is_digit_at(text, at - 1) and is_digit_at(text, at + 1)
+        is_thousands = numbers.is_between_digits(text, at)
         if is_thousands { scan.may_start(Start { at: at + 1 }) } else { scan = Scan.from(at + 1) }
       }
       '(' | '[' => scan.open_bracket(at)
@@ -218,32 +215,6 @@ pub fn ends_with_extension(text: Str) -> Bool {
     and extension[0].is_letter()
     and extension.bytes.all(is_word_byte)
     and (extension == extension.lower_ascii() or extension == extension.upper_ascii())
-}
-
-// What may follow a number and a dot in a date or a version. Any may be cut to three letters.
-const date_and_version_words = "january february march april may june july august september "
-  + "october november december januar februar mai juni juli oktober dezember alpha beta final"
-
-// Whether what seems to be text's extension is the end of 14.03.1997, 14.Feb, 2:15 p.m, 6.0c, 3.x,
-// 1.0.RC1 or Rev.2. After most words, three digits are an extension, as in disk.001.
-pub fn ends_with_date_or_version(text: Str) -> Bool {
-  (stem, some(written)) = text.cut_last('.') else return false
-  is_after_digit = is_digit_at(stem, stem.size - 1)
-  if is_after_digit and is_digit_at(written, 0) { return true }
-  extension = written.lower_ascii()
-  if is_after_digit {
-    word = extension.trim_chars(digits)
-    return word is "x" | "rc"
-      or (word.size >= 3 and date_and_version_words.words().any(known => known.starts_with(word)))
-  }
-
-  if extension != "m" and extension.parse_digits(10) is none { return false }
-  last_word = (stem.cut_last(' ').1 else stem).trim_chars(digits).lower_ascii()
-  if extension == "m" {
-    last_word is "a" | "p"
-  } else {
-    extension.size != 3 or last_word is "v" | "ver" | "rev"
-  }
 }
 
 const list_marks = ascii_set(",;")
