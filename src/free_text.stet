@@ -1,7 +1,7 @@
 // The references in a line of no known format, with a size if the line seems to give one.
 import html
 import unicode
-import ./file_types
+import ./extensions
 import ./lone_names
 import ./numbers
 import ./references { Escaping, Lead, Reference, SizeClue }
@@ -80,13 +80,6 @@ fn size_clue(before: Str, after: Str) -> SizeClue {
   }
 }
 
-// Whatever byte follows a string in a binary file can look like one more letter of its extension.
-fn may_have_stray_letters(name: Str) -> Bool {
-  name.cut_last('.') is (_, some(extension))
-    and extension.size > 3
-    and file_types.of_extension(extension) is none
-}
-
 // Decodes &eacute; and &#233;. Unlike a browser it wants the semicolon, since the text may not be a
 // web page at all.
 fn without_entities(line: Str) -> Text {
@@ -144,7 +137,7 @@ data Guess { span: Span, reference: Reference }
 fn Guess.is_file(self, tree: Tree) -> Bool {
   name = @reference.name
   @reference.kind != :folder
-    and ((name.has('.') and not numbers.ends_with_date_or_version(name))
+    and (extensions.has_likely(name)
       or tree.entries_for(name).any(id => tree.entries[id].kind == :file))
 }
 
@@ -208,7 +201,7 @@ fn guesses_in(line: Str, is_binary: Bool) -> List<Guess> {
   for at, path in paths {
     escaping = escaping_after(line[..path.start])
     var reference = Reference.of_path(line[path.start..path.end], escaping: escaping) else continue
-    if is_binary and may_have_stray_letters(reference.name) { continue }
+    if is_binary and extensions.may_have_stray_letters(reference.name) { continue }
     if lead_of(line, path, earlier: paths[..at]) is some(text) {
       reference.lead = Lead { text, first_name: reference.folders.first() else reference.name }
     }

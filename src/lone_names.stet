@@ -1,6 +1,6 @@
 // Reads a line of a list whole, if it holds just one name or path. Such a name may have any dots,
 // commas and words in it, where a line of no known format would be cut into pieces.
-import ./file_types
+import ./extensions
 import ./numbers
 import ./references { Reference }
 import ./short_names
@@ -31,32 +31,6 @@ fn columns(text: Str) -> List<Str> {
   found
 }
 
-// Whether the dot at `dot` begins the extension of a file, which more text follows. That's so of
-// Notes.txt and disk.001, but not of Mr.Smith, Amazon.com, R.E.M or v1.2.
-fn ends_file(text: Str, dot: Size) -> Bool {
-  size = text.bytes[dot + 1..].find_where(byte => not spans.is_word_byte(byte)) else return false
-  (name, after) = (text[..dot + 1 + size], text[dot + 1 + size..])
-  extension = name[dot + 1..]
-  if size == 0 or after[0] is '.' | '/' | '\\' or extension is "com" | "net" | "org" {
-    return false
-  }
-
-  is_initial = size == 1 and text.get(dot - 2) == '.'
-  if is_initial or numbers.ends_with_date_or_version(name) { return false }
-  (size <= 4 and extension == extension.lower_ascii())
-    or (size <= 3 and after.bytes is [',' | ';', ..] | [' ', ' ', ..])
-    or spans.ends_with_extension(name)
-    or file_types.of_extension(extension) is not none
-}
-
-// Clipping checks only three characters of an extension, so "doc  3 bytes" would pass for one.
-fn has_extension(line: Str) -> Bool {
-  line.cut_last('.') is (_, some(extension))
-    and not extension.is_empty()
-    and (extension.bytes.all(spans.is_word_byte)
-      or (extension.char_count() <= 3 and extension.find_in(references.slashes) is none))
-}
-
 // Whether a line shows a setting, a date, a clipped name in front, columns or several files.
 fn holds_more(line: Str) -> Bool {
   below_root = if references.starts_with_drive(line) {
@@ -68,20 +42,12 @@ fn holds_more(line: Str) -> Bool {
   }
 
   first_word = line.cut(' ').0
-  if below_root.find_in(never_alone) is not none
-      or line.contains("   ")
-      or line.split_in(references.slashes).any(step => columns(step).size > 2)
-      or (first_word.has('/') and numbers.is_date(first_word))
-      or short_names.starts_with_clipped(line) {
-    return true
-  }
-
-  inner = if has_extension(line) { line.cut_last('.').0 } else { line }
-  for at, byte in inner.bytes {
-    if byte == '.' and ends_file(inner, at) { return true }
-  }
-
-  false
+  below_root.find_in(never_alone) is not none
+    or line.contains("   ")
+    or line.split_in(references.slashes).any(step => columns(step).size > 2)
+    or (first_word.has('/') and numbers.is_date(first_word))
+    or short_names.starts_with_clipped(line)
+    or extensions.has_one_inside(line)
 }
 
 fn is_in_tree(name: Str, tree: Tree) -> Bool { not tree.labels_for(name).is_empty() }
@@ -108,7 +74,7 @@ fn has_own_name_inside(name: Str, cut: [Text], tree: Tree) -> Bool {
 // it.
 pub fn read(line: Str, pieces: [Reference], tree: Tree) -> Reference? {
   if line.size > references.max_path_bytes { return none }
-  needs_path = not has_extension(line)
+  needs_path = not extensions.has_possible(line)
   if (needs_path and line.find_in(references.slashes) is none) or holds_more(line) { return none }
   whole = try Reference.of_path(line)
   if needs_path and not is_path(line, whole, tree) { return none }

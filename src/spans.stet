@@ -1,6 +1,7 @@
 // Finds the paths in a line of no known format. A path's end shows by its extension. Its start is
 // harder, since names have spaces, so each likely start gives a span, and the shortening rule
 // later throws out those that fit no entry.
+import ./extensions
 import ./numbers
 import ./references
 import ./short_names { Clipped }
@@ -55,24 +56,6 @@ fn fields(line: Str) -> List<Field> {
   }
 
   found
-}
-
-pub fn is_word_byte(byte: u8) -> Bool { byte.is_letter() or byte.is_digit() or byte == '_' }
-
-// Returns where the name ends, if the dot at `dot` begins its extension.
-fn extension_end(text: Str, dot: Size) -> Size? {
-  if (text.get(dot - 1) else ' ') is ' ' | '.' | '/' | '\\' { return none }
-  end = dot
-    + 1
-    + (text.bytes[dot + 1..].find_where(byte => not is_word_byte(byte)) else text.size - dot - 1)
-  extension = text[dot + 1..end]
-  next = text.get(end)
-  if extension.is_empty() or next is some('/' | '\\') { return none }
-  if next == '.' and text.get(end + 1) is some(byte) and is_word_byte(byte) { return none }
-
-  // "Version 1.2 notes.txt" and "R.E.M live.mp3" go on.
-  is_doubtful = extension.parse_digits(10) is not none or extension.bytes is ['A'..='Z']
-  if is_doubtful and next is not none | some(',') { none } else { end }
 }
 
 pub fn starts_with_root(text: Str) -> Bool {
@@ -184,7 +167,7 @@ fn scan_field(text: Str) -> List<Span> {
     }
 
     match byte {
-      '.' => if extension_end(text, at) is some(end) {
+      '.' => if extensions.possible_end(text, at) is some(end) {
         for start in scan.likely_starts(text, end) { spans.push(Span { start, end }) }
         scan = Scan { starts: [] }
       }
@@ -208,22 +191,13 @@ fn scan_field(text: Str) -> List<Span> {
   spans
 }
 
-// Whether text ends in something that's surely an extension, unlike St.Ives, v1.2 or R.E.M.
-pub fn ends_with_extension(text: Str) -> Bool {
-  (_, some(extension)) = text.cut_last('.') else return false
-  3 <= extension.size <= 4
-    and extension[0].is_letter()
-    and extension.bytes.all(is_word_byte)
-    and (extension == extension.lower_ascii() or extension == extension.upper_ascii())
-}
-
 const list_marks = ascii_set(",;")
 
 // Quotes show just where a path starts, so nothing has to be guessed, unless they hold a list.
 fn is_one_path(quoted: Str) -> Bool {
-  if quoted.split_in(list_marks).list().count(ends_with_extension) > 1 { return false }
+  if quoted.split_in(list_marks).list().count(extensions.has_sure) > 1 { return false }
   if quoted.find_last('.') is some(dot) {
-    extension_end(quoted, dot) == quoted.size
+    extensions.possible_end(quoted, dot) == quoted.size
   } else {
     quoted.has('\\')
   }
