@@ -1,6 +1,6 @@
 // The references in a line of no known format, with a size if the line seems to give one.
 import html
-import unicode
+import ./columns
 import ./extensions
 import ./lone_names
 import ./numbers
@@ -9,24 +9,7 @@ import ./short_names
 import ./spans { Span }
 import ./tree { Tree }
 
-const column_marks = ascii_set(" \t|;=\"")
 const size_openers = ascii_set("([\{<>:")
-
-// Splits text into words and columns. A comma parts columns unless it's inside a number.
-fn tokens(text: Str) -> List<Str> {
-  var found = List<Str>()
-  for word in text.split_in(column_marks) {
-    if numbers.parse_size(word.trim_prefix("(")) is not none {
-      found.push(word.trim_prefix("("))
-    } else {
-      for part in word.split(',') {
-        if not part.is_empty() { found.push(part) }
-      }
-    }
-  }
-
-  found
-}
 
 // Puts a space in place of each whole tag of a web page.
 fn without_tags(text: Str) -> Text {
@@ -44,7 +27,7 @@ fn without_tags(text: Str) -> Text {
 }
 
 fn size_before_bytes(text: Str) -> Int? {
-  words = text.split_in(size_openers).list().flat_map(part => tokens(part))
+  words = text.split_in(size_openers).list().flat_map(part => columns.words(part))
   for at in 1..words.size {
     if words[at].lower_ascii().starts_with("byte")
         and numbers.parse_size(words[at - 1]) is some(size) {
@@ -67,13 +50,13 @@ fn size_clue(before: Str, after: Str) -> SizeClue {
 
   // Setup files put disk numbers and flags after a name. A name inside a tag is a setting too.
   is_setting = shown_before.has('=') or shown_after.has('=') or after.contains(",,")
-  columns =
-    tokens(shown_after).filter(token => not numbers.is_date(token) and not numbers.is_time(token))
-  if not is_setting and columns is [only] and numbers.parse_size(only) is some(size) {
+  others = columns.words(shown_after)
+    .filter(token => not numbers.is_date(token) and not numbers.is_time(token))
+  if not is_setting and others is [only] and numbers.parse_size(only) is some(size) {
     return :stated(size)
   }
 
-  if tokens(rest).filter_map(numbers.parse_size).max() is some(size) and size > 0 {
+  if columns.words(rest).filter_map(numbers.parse_size).max() is some(size) and size > 0 {
     :possible(size)
   } else {
     :unknown
@@ -105,28 +88,6 @@ fn escaping_after(before: Str) -> Escaping {
   attribute = before.bytes[..end + 1]
   is_link = ["href", "src"].any(name => attribute.last_items(name.size).equals_no_case_ascii(name))
   if is_link and before.bytes[end + 1..].has('=') { :url } else { :unknown }
-}
-
-fn parts_thousands(before: Str, after: Str) -> Bool {
-  before.bytes is [.., '0'..='9']
-    and (after.bytes.find_where(byte => not byte.is_digit()) else after.size) == 3
-}
-
-// Curly quotes are quotes, the lines that TREE draws part columns, and a hard space is a space
-// unless it's inside a number.
-fn with_plain_marks(line: Str) -> Text {
-  if line.is_ascii() { return line }
-  var plain = ""
-  for (at, c) in unicode.char_indices(line) {
-    plain.push_char(match c {
-      '“' | '”' => '"'
-      '\u{a0}' if not parts_thousands(plain, line[at + c.utf8_size()..]) => ' '
-      '\u{2500}'..='\u{259f}' | '•' => '|'
-      else => c
-    })
-  }
-
-  plain
 }
 
 // One guess at a path on the line. The guesses at the same path have the same end.
@@ -232,7 +193,7 @@ fn references_of(take guesses: List<Guess>) -> List<Reference> {
 pub fn references_in(original: Str, is_binary: Bool, tree: Tree) -> List<Reference> {
   if original.find_in(path_marks) is none { return [] }
   decoded = without_entities(original)
-  line = with_plain_marks(decoded)
+  line = columns.with_plain_marks(decoded)
   var guesses = guesses_in(line, is_binary)
   if is_binary or (guesses is [only] and only.span == Span { start: 0, end: line.size }) {
     return references_of(guesses)

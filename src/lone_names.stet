@@ -1,35 +1,12 @@
 // Reads a line of a list whole, if it holds just one name or path. Such a name may have any dots,
 // commas and words in it, where a line of no known format would be cut into pieces.
+import ./columns
 import ./extensions
 import ./numbers
 import ./references { Reference }
 import ./short_names
 import ./spans
 import ./tree { Tree }
-
-const never_alone = ascii_set("\"<>|*?\t:=")
-
-// Splits text at two spaces, and at a comma or a semicolon with no space after it and no number
-// around it.
-fn columns(text: Str) -> List<Str> {
-  var found = List<Str>(), start = 0
-  for at, byte in text.bytes {
-    is_in_number = numbers.is_between_digits(text, at)
-    is_gap = match byte {
-      ' ' => text.get(at + 1) == ' '
-      ',' | ';' => text.get(at + 1) != ' ' and not is_in_number
-      else => false
-    }
-
-    if is_gap {
-      found.push(text[start..at].trim())
-      start = at + 1
-    }
-  }
-
-  found.push(text[start..].trim())
-  found
-}
 
 // Whether a line shows a setting, a date, a clipped name in front, columns or several files.
 fn holds_more(line: Str) -> Bool {
@@ -42,9 +19,8 @@ fn holds_more(line: Str) -> Bool {
   }
 
   first_word = line.cut(' ').0
-  below_root.find_in(never_alone) is not none
-    or line.contains("   ")
-    or line.split_in(references.slashes).any(step => columns(step).size > 2)
+  columns.has_field_mark(below_root)
+    or columns.has_too_many_gaps(line)
     or (first_word.has('/') and numbers.is_date(first_word))
     or short_names.starts_with_clipped(line)
     or extensions.has_one_inside(line)
@@ -65,7 +41,7 @@ fn is_path(line: Str, whole: Reference, tree: Tree) -> Bool {
 // it. Then the rest is a title or a remark, as in "Annual figures  Annual Report.doc".
 fn has_own_name_inside(name: Str, cut: [Text], tree: Tree) -> Bool {
   labels = tree.labels_for(name)
-  (columns(name) + cut.map(part => part[..])).any(part => {
+  (columns.split_at_gaps(name) + cut.map(part => part[..])).any(part => {
     part != name and tree.labels_for(part).any(label => labels.has(label))
   })
 }

@@ -1,6 +1,7 @@
 // Finds the paths in a line of no known format. A path's end shows by its extension. Its start is
 // harder, since names have spaces, so each likely start gives a span, and the shortening rule
 // later throws out those that fit no entry.
+import ./columns
 import ./extensions
 import ./numbers
 import ./references
@@ -8,7 +9,6 @@ import ./short_names { Clipped }
 
 pub data Span { start: Size, end: Size }
 
-const never_in_paths = ascii_set("\"<>|*?\t")
 const openers = ascii_set(" ,;(['@")
 
 // Words that show that a line is a sentence. Few names have them.
@@ -21,41 +21,8 @@ const sentence_words: Set<Text> = Set.of(
 const pointing_words: Set<Text> =
   Set.of("in into from at under or and the".words().map(word => Text(word)))
 
-// A stretch of the line with nothing in it that ends a path.
-data Field { start: Size, end: Size, is_quoted: Bool }
-
 pub fn has_no_letters(text: Str) -> Bool {
   text.is_ascii() and not text.bytes.any(byte => byte.is_letter())
-}
-
-fn ends_field(line: Str, at: Size, is_quoted: Bool) -> Bool {
-  match line[at] {
-    ':' => line.get(at + 1) is not some('\\' | '/') and not numbers.is_between_digits(line, at)
-    '=' => not is_quoted
-    ' ' => not is_quoted and line.get(at + 1) == ' '
-    else => never_in_paths.has(line[at])
-  }
-}
-
-fn fields(line: Str) -> List<Field> {
-  last_quote = line.find_last('"') else 0
-  var found = List<Field>(), start = 0, is_quoted = false
-  for at in 0..=line.size {
-    if at < line.size and not ends_field(line, at, is_quoted) { continue }
-    text = line[start..at].trim_start()
-    if not text.is_empty() {
-      found.push(Field {
-        start: at - text.size,
-        end: at - text.size + text.trim_end().size,
-        is_quoted,
-      })
-    }
-
-    if line.get(at) == '"' { is_quoted = not is_quoted and at < last_quote }
-    start = at + 1
-  }
-
-  found
 }
 
 pub fn starts_with_root(text: Str) -> Bool {
@@ -175,10 +142,8 @@ fn scan_field(text: Str) -> List<Span> {
         scan.pass_word(text[word_start..at], word_start)
         word_start = at + 1
       }
-      ',' | ';' if text.get(at + 1) != ' ' => {
-        is_thousands = numbers.is_between_digits(text, at)
-        if is_thousands { scan.may_start(Start { at: at + 1 }) } else { scan = Scan.from(at + 1) }
-      }
+      ',' | ';' if columns.is_gap(text, at) => scan = Scan.from(at + 1)
+      ',' | ';' if numbers.is_between_digits(text, at) => scan.may_start(Start { at: at + 1 })
       '(' | '[' => scan.open_bracket(at)
       '\'' | '@' if at == 0 or openers.has(text[at - 1]) => scan.may_start(Start { at: at + 1 })
       ')' | ']' => scan.close_bracket()
@@ -234,7 +199,7 @@ fn Span.within_brackets(self, line: Str, partners: Map<Size, Size>) -> Span? {
 pub fn find(line: Str) -> List<Span> {
   partners = bracket_partners(line)
   var spans = List<Span>()
-  for field in fields(line) {
+  for field in columns.fields(line) {
     text = line[field.start..field.end]
     if field.is_quoted and is_one_path(text) {
       spans.push(Span { start: field.start, end: field.end })
