@@ -1,30 +1,15 @@
 // The references in a line of no known format, with a size if the line seems to give one.
-import html
 import ./columns
 import ./extensions
 import ./lone_names
 import ./numbers
-import ./references { Escaping, Lead, Reference, SizeClue }
+import ./references { Lead, Reference, SizeClue }
 import ./short_names
 import ./spans { Span }
 import ./tree { Tree }
+import ./web_pages
 
 const size_openers = ascii_set("([\{<>:")
-
-// Puts a space in place of each whole tag of a web page.
-fn without_tags(text: Str) -> Text {
-  pieces = text.split('<').list()
-  var plain = Text(pieces[0])
-  for piece in pieces[1..] {
-    if piece.bytes is ['/' | 'a'..='z' | 'A'..='Z', ..] and piece.cut('>') is (_, some(rest)) {
-      plain.add(" {rest}")
-    } else {
-      plain.add("<{piece}")
-    }
-  }
-
-  plain
-}
 
 fn size_before_bytes(text: Str) -> Int? {
   words = text.split_in(size_openers).list().flat_map(part => columns.words(part))
@@ -40,7 +25,7 @@ fn size_before_bytes(text: Str) -> Int? {
 
 // What the rest of a line says about the size of the one file that it names.
 fn size_clue(before: Str, after: Str) -> SizeClue {
-  (shown_before, shown_after) = (without_tags(before), without_tags(after))
+  (shown_before, shown_after) = (web_pages.without_tags(before), web_pages.without_tags(after))
   rest = "{before} {after}"
   if rest.lower_ascii().contains("byte")
       and (size_before_bytes("{shown_before} {shown_after}") else size_before_bytes(rest))
@@ -61,33 +46,6 @@ fn size_clue(before: Str, after: Str) -> SizeClue {
   } else {
     :unknown
   }
-}
-
-// Decodes &eacute; and &#233;. Unlike a browser it wants the semicolon, since the text may not be a
-// web page at all.
-fn without_entities(line: Str) -> Text {
-  pieces = line.split('&').list()
-  var plain = Text(pieces[0])
-  for piece in pieces[1..] {
-    if piece.cut(';') is (name, some(rest))
-        and (name.starts_with("#") or html.entity(name) is not none) {
-      plain.add("{html.unescape("&{name};")}{rest}")
-    } else {
-      plain.add("&{piece}")
-    }
-  }
-
-  plain
-}
-
-const attribute_marks = ascii_set(" =\"'")
-
-// A path is a URL if it's the target of a link or a picture.
-fn escaping_after(before: Str) -> Escaping {
-  end = before.bytes.find_last_where(byte => not attribute_marks.has(byte)) else return :unknown
-  attribute = before.bytes[..end + 1]
-  is_link = ["href", "src"].any(name => attribute.last_items(name.size).equals_no_case_ascii(name))
-  if is_link and before.bytes[end + 1..].has('=') { :url } else { :unknown }
 }
 
 // One guess at a path on the line. The guesses at the same path have the same end.
@@ -160,7 +118,7 @@ fn guesses_in(line: Str, is_binary: Bool) -> List<Guess> {
   paths = spans.find(line)
   var found = List<Guess>()
   for at, path in paths {
-    escaping = escaping_after(line[..path.start])
+    escaping = web_pages.escaping_after(line[..path.start])
     var reference = Reference.of_path(line[path.start..path.end], escaping: escaping) else continue
     if is_binary and extensions.may_have_stray_letters(reference.name) { continue }
     if lead_of(line, path, earlier: paths[..at]) is some(text) {
@@ -192,7 +150,7 @@ fn references_of(take guesses: List<Guess>) -> List<Reference> {
 
 pub fn references_in(original: Str, is_binary: Bool, tree: Tree) -> List<Reference> {
   if original.find_in(path_marks) is none { return [] }
-  decoded = without_entities(original)
+  decoded = web_pages.without_entities(original)
   line = columns.with_plain_marks(decoded)
   var guesses = guesses_in(line, is_binary)
   if is_binary or (guesses is [only] and only.span == Span { start: 0, end: line.size }) {
