@@ -65,7 +65,7 @@ pub fn Candidates.add(
   text_folder: EntryId,
   citation: Citation,
 ) {
-  path = reference.folders + [reference.name]
+  path = reference.names()
   if not path.any(name => tree.has_clipped(name)) { return }
 
   // "1996 Budget.xls" isn't about BUDGET~1.XLS if the tree has a 1996BU~1.XLS.

@@ -98,8 +98,11 @@ pub fn Reference.of_path(
   Reference { is_rooted, folders, name, kind: if ends_in_slash { :folder } else { kind } }
 }
 
+// Each folder on the path, and then the name at its end.
+pub fn Reference.names(self) -> List<Text> { @folders + [@name] }
+
 // The path with forward slashes and no drive.
 pub fn Reference.path(self) -> Text {
   root = if @is_rooted { "/" } else { "" }
-  "{root}{(@folders + [@name]).join("/")}"
+  "{root}{@names().join("/")}"
 }
