@@ -42,23 +42,6 @@ fn is_plausible(c: Char, before: [u8], after: [u8]) -> Bool {
   }
 }
 
-fn CodePage.count_plausible(self, bytes: [u8]) -> Int {
-  var count = 0
-  for at, byte in bytes {
-    if byte >= 0x80 and is_plausible(@char_for(byte), bytes[..at], bytes[at + 1..]) { count += 1 }
-  }
-
-  count
-}
-
-// Returns the code page in which a line reads better, or none if there's nothing to choose.
-pub fn guess(bytes: [u8]) -> CodePage? {
-  if bytes.has(0x93) and bytes.has(0x94) { return :windows_1252 }  // a pair of curly quotes
-  dos = CodePage.dos_850.count_plausible(bytes)
-  windows = CodePage.windows_1252.count_plausible(bytes)
-  if dos > windows { :dos_850 } else if windows > dos { :windows_1252 } else { none }
-}
-
 const consonants = ascii_set("bcdfghjklmnpqrstvwxzBCDFGHJKLMNPQRSTVWXZ")
 
 // Whether a name would hardly have this character between these bytes. Unlike `is_plausible`, it
@@ -82,27 +65,48 @@ fn is_out_of_place(c: Char, previous: u8, next: u8) -> Bool {
   }
 }
 
-fn CodePage.count_out_of_place(self, bytes: [u8]) -> Int {
-  var count = 0
+// What wrote a line. DIR wrote in the code page of DOS, so its lines are read in that unless they
+// show that they were saved again in Windows.
+pub type Writer = unknown | dir
+
+// Higher is better. Any text gains by what's plausible, but a DIR only loses by what's out of
+// place.
+fn CodePage.score(self, bytes: [u8], writer: Writer) -> Int {
+  var score = 0
   for at, byte in bytes {
-    (previous, next) = (bytes.get(at - 1) else ' ', bytes.get(at + 1) else ' ')
-    if byte >= 0x80 and is_out_of_place(@char_for(byte), previous, next) { count += 1 }
+    if byte < 0x80 { continue }
+    (c, before, after) = (@char_for(byte), bytes[..at], bytes[at + 1..])
+    match writer {
+      :unknown => if is_plausible(c, before, after) { score += 1 }
+      :dir => if is_out_of_place(c, before.last() else ' ', after.first() else ' ') { score -= 1 }
+    }
   }
 
-  count
+  score
 }
 
-// Returns the code page of a line that DIR wrote. That's the one of DOS, unless the line itself
-// shows that it was saved again in Windows.
-pub fn guess_for_dir(bytes: [u8]) -> CodePage {
-  // A note under a listing may have curly quotes, where no word would begin with ô.
-  if bytes.contains(concat([" ", [0x93]])) and bytes.has(0x94) { return :windows_1252 }
-  dos = CodePage.dos_850.count_out_of_place(bytes)
-  if CodePage.windows_1252.count_out_of_place(bytes) < dos { :windows_1252 } else { :dos_850 }
+// The curly quotes of Windows are ô and ö in DOS. In a DIR they're taken for those letters, unless
+// the first begins a word, as it may in a note under the listing.
+fn has_curly_quotes(bytes: [u8], writer: Writer) -> Bool {
+  bytes.has(0x94) and if writer == :dir { bytes.contains([' ', 0x93]) } else { bytes.has(0x93) }
 }
 
-expect guess_for_dir(concat(["See ", [0x93], "My notes.txt", [0x94]])) == :windows_1252
-expect guess_for_dir(concat([[0xe9], "ltimo"])) == :dos_850
+// Returns the code page in which a line reads better, or none if there's nothing to choose.
+pub fn guess(bytes: [u8], writer: Writer = :unknown) -> CodePage? {
+  if has_curly_quotes(bytes, writer) { return :windows_1252 }
+  dos = CodePage.dos_850.score(bytes, writer)
+  windows = CodePage.windows_1252.score(bytes, writer)
+  if windows > dos {
+    :windows_1252
+  } else if dos > windows or writer == :dir {
+    :dos_850
+  } else {
+    none
+  }
+}
+
+expect guess(concat(["See ", [0x93], "My notes.txt", [0x94]]), :dir) == :windows_1252
+expect guess(concat([[0xe9], "ltimo"]), :dir) == :dos_850
 expect guess(concat(["Caf", [0x82], " menu"])) == :dos_850
 expect guess(concat(["Caf", [0xe9], " menu"])) == :windows_1252
 expect guess(concat(["Bob", [0x92], "s tune"])) == :windows_1252

@@ -1,6 +1,6 @@
 // Finds the text in a file of any type, a chunk at a time. A text file gives its lines, and a
 // binary file gives the strings that are embedded in it, whether in single bytes or in UTF-16.
-import ./code_pages { CodePage }
+import ./code_pages { CodePage, Writer }
 import ./listings
 
 // Lines count from 1 and bytes from 0. Lines are used until the file's first zero byte.
@@ -133,12 +133,8 @@ fn Splitter.decode_narrow(edit self) -> Text {
   // Whatever follows the output of DIR is likely to be from DOS too.
   if @narrow.contains("<DIR>") or @narrow.contains("Directory of ") { @code_page = :dos_850 }
   if @narrow.utf8() is some(text) { return text.trim_prefix("\u{feff}") }
-  code_page = if @is_in_dir or looks_like_dir(@narrow) {
-    code_pages.guess_for_dir(@narrow)
-  } else {
-    code_pages.guess(@narrow) else @code_page
-  }
-
+  writer: Writer = if @is_in_dir or looks_like_dir(@narrow) { :dir } else { :unknown }
+  code_page = code_pages.guess(@narrow, writer) else @code_page
   if not @is_binary { @code_page = code_page }
   code_page.decode(@narrow)
 }
