@@ -2,8 +2,9 @@
 import cli
 import io
 import ./candidates { Candidates, Citation }
+import ./decoding { Decoder, Line }
 import ./file_types { FileType }
-import ./lines { Line, Splitter }
+import ./lines { Splitter }
 import ./reader { Reader }
 import ./source { Source }
 import ./tree { EntryId, Tree, top }
@@ -11,26 +12,35 @@ import ./tree { EntryId, Tree, top }
 pub data Survey { candidates: Candidates = Candidates(), types: Map<EntryId, FileType> = Map() }
 
 // The search of one file.
-type Search { file: Text, folder: EntryId, splitter: Splitter, reader: Reader, head: List<u8> = [] }
+type Search {
+  file: Text,
+  folder: EntryId,
+  splitter: Splitter,
+  decoder: Decoder,
+  reader: Reader,
+  head: List<u8> = [],
+}
 
 fn Search.new(file: Str, folder: EntryId) -> Search {
-  Search { file, folder, splitter: Splitter(), reader: Reader(file) }
+  Search { file, folder, splitter: Splitter(), decoder: Decoder(), reader: Reader(file) }
 }
 
 fn Search.add(edit self, chunk: [u8], tree: Tree, edit found: Candidates) {
   @head.extend(chunk.first_items(file_types.head_size - @head.size))
-  lines = @splitter.add(chunk)
+  var lines = List<Line>()
+  @splitter.add(chunk, raw => if @decoder.decode(raw) is some(line) { lines.push(line) })
   @read(lines, tree, edit found)
 }
 
 fn Search.finish(edit self, tree: Tree, edit found: Candidates) {
-  lines = @splitter.finish()
+  var lines = List<Line>()
+  @splitter.finish(raw => if @decoder.decode(raw) is some(line) { lines.push(line) })
   @read(lines, tree, edit found)
 }
 
 fn Search.read(edit self, lines: [Line], tree: Tree, edit found: Candidates) {
   for line in lines {
-    for reference in @reader.read(line.text, line.position, tree) {
+    for reference in @reader.read(line, tree) {
       found.add(tree, reference, @folder, Citation { file: @file, position: line.position })
     }
   }

@@ -1,9 +1,12 @@
+// These tests split a file into lines, and decode them.
+import ./decoding { Decoder, Line }
+
 fn split_in_two(bytes: [u8], at: Int) -> List<(Text, Position)> {
-  var splitter = Splitter.new()
-  var found = splitter.add(bytes[..at])
-  found.append(splitter.add(bytes[at..]))
-  found.append(splitter.finish())
-  found.map(line => (line.text, line.position))
+  var splitter = Splitter(), decoder = Decoder(), found = List<Line?>()
+  splitter.add(bytes[..at], raw => found.push(decoder.decode(raw)))
+  splitter.add(bytes[at..], raw => found.push(decoder.decode(raw)))
+  splitter.finish(raw => found.push(decoder.decode(raw)))
+  found.filter_map(line => line.map(kept => (kept.text, kept.position)))
 }
 
 fn split(bytes: [u8]) -> List<(Text, Position)> { split_in_two(bytes, 0) }
@@ -30,6 +33,18 @@ test "text is read as UTF-8, DOS or Windows" {
 test "a doubtful letter is read as DOS in the output of DIR" {
   expect texts(concat(["Directory of A:\nStra", [0xe1], "e"]))[1] == "Straße"
   expect texts(concat(["M", [0xe1], "laga"])) == ["Málaga"]
+}
+
+test "a line is read as DIR's from a heading in single bytes until its count" {
+  heading = `Verzeichnis von A:\`
+  (above, letter) = each(
+    (concat([heading]), "°"),
+    (concat([heading, "\n./WORK:"]), "°"),
+    (concat([heading, "\n1 Datei(en)"]), "ø"),
+    (concat([[0], widened(heading)]), "ø"),
+  )
+
+  expect texts(concat([above, "\nN", [0xf8], "12.doc"])).last() == "N{letter}12.doc"
 }
 
 test "a byte-order mark makes the whole file UTF-16" {

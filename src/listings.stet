@@ -114,7 +114,7 @@ pub fn parse_row(line: Str) -> Row? {
 }
 
 // A row of unzip -l is like one of DIR, but has only its size before the date.
-pub fn is_dir_row(line: Str) -> Bool {
+fn is_dir_row(line: Str) -> Bool {
   windows_nt_row(line) is not none
     or (windows_95_row(line) is not none and skip_timestamp(first_word(line).1) is none)
 }
@@ -128,7 +128,7 @@ table Language | heading: Str       | files: Str {
 }
 
 // Returns the folder whose listing by DIR this line begins.
-pub fn parse_dir_heading(line: Str) -> Str? {
+fn parse_dir_heading(line: Str) -> Str? {
   for language in Language.all {
     if line.strip_prefix(language.heading) is some(path) and path.has('\\') { return path }
   }
@@ -137,14 +137,27 @@ pub fn parse_dir_heading(line: Str) -> Str? {
 }
 
 // Whether this is the line that ends such a listing, as in "3 file(s)  58,368 bytes".
-pub fn is_file_count(line: Str) -> Bool {
+fn is_file_count(line: Str) -> Bool {
   if line.bytes is not ['0'..='9', ..] { return false }
   start = line.bytes.find_where(byte => byte.is_letter()) else return false
   (word, rest) = first_word(line[start..])
-  files = word.trim_suffix(",").lower_ascii()
+  files = word.trim_suffix(",")
   rest.bytes is [] | ['0'..='9', ..]
-    and Language.all.any(language => language.files.words().has(files))
+    and Language.all.any(
+      language => language.files.words().any(known => known.equals_no_case_ascii(files))
+    )
 }
+
+// The line that begins a folder's listing by DIR, or the one that ends it.
+pub type DirEdge = heading(folder: Text) | count
+
+pub fn parse_dir_edge(line: Str) -> DirEdge? {
+  if parse_dir_heading(line) is some(folder) { return :heading(folder) }
+  if is_file_count(line) { :count } else { none }
+}
+
+// Whether a line shows by itself that DIR wrote it.
+pub fn is_dir_line(line: Str) -> Bool { parse_dir_heading(line) is not none or is_dir_row(line) }
 
 // Returns the folder whose listing by ls this line begins.
 pub fn parse_ls_heading(line: Str) -> Str? {

@@ -1,6 +1,7 @@
 // These tests make up a disk whose true names are known, clip it, and see what comes back.
 import random
 import ./candidates { Citation }
+import ./decoding { Line }
 import ./reader { Reader }
 import ./report
 import ./tree { Kind }
@@ -66,7 +67,7 @@ fn survey_of(disk: Tree, catalog: Str) -> Survey {
   var survey = Survey {}, reader = Reader("LIST.TXT")
   for at, line in catalog.lines() {
     citation = Citation { file: "LIST.TXT", position: :line(at + 1) }
-    for reference in reader.read(line, citation.position, disk) {
+    for reference in reader.read(Line(line, citation.position), disk) {
       survey.candidates.add(disk, reference, top, citation)
     }
   }

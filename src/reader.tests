@@ -1,6 +1,6 @@
 fn read_all(file_name: Str, text: Str) -> List<Reference> {
   var reader = Reader.new(file_name), found = List<Reference>()
-  for at, line in text.lines() { found.append(reader.read(line, :line(at + 1), Tree())) }
+  for at, line in text.lines() { found.append(reader.read(Line(line, :line(at + 1)), Tree())) }
   found
 }
 
