@@ -63,9 +63,9 @@ fn expect_true_folders(files: [File]) {
   plan = Plan(disk, survey)
   paths = plan.new_paths(disk)
   for id, outcome in plan.outcomes {
-    :restored(_, :found(choice)) = outcome else continue
-    finding = choice.verdict.location else continue
-    mention = survey.candidates.all[choice.candidate].mentions[finding.mention]
+    :restored(_, :found(contender)) = outcome else continue
+    finding = contender.verdict.location else continue
+    mention = survey.candidates.all[contender.candidate].mentions[finding.mention]
     if finding.agreement == :folder and mention.citation.position is :line(number) {
       expect_same_folders(paths[id], files[number - 1].folders, paths)
     }

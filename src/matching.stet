@@ -16,10 +16,10 @@ pub spec fn has_lost(offer: Offer, taken: [Offer]) -> Bool {
   any better in taken { clash(better, offer) and better.score > offer.score }
 }
 
-// Whether every rival that's as good as `chosen` has lost.
-pub spec fn is_clear_winner(chosen: Offer, offers: [Offer], taken: [Offer]) -> Bool {
+// Whether every rival that's as good as `winner` has lost.
+pub spec fn is_clear_winner(winner: Offer, offers: [Offer], taken: [Offer]) -> Bool {
   every rival in offers {
-    if rival != chosen and clash(rival, chosen) and rival.score >= chosen.score {
+    if rival != winner and clash(rival, winner) and rival.score >= winner.score {
       has_lost(rival, taken)
     }
   }
@@ -89,7 +89,7 @@ fn still_open(offers: [Offer], taken: [Offer], score: Int) -> List<Offer> {
 // Returns the offers to take. It works from the best score down. Offers that tie are never taken,
 // and they stay in the way of every weaker offer that they clash with.
 pub fn settle(offers: [Offer]) -> List<Offer> {
-  claim every chosen in result { offers.has(chosen) }
+  claim every winner in result { offers.has(winner) }
 
   // No name is used twice, and no entry gets two names.
   claim every a in result {
@@ -97,7 +97,7 @@ pub fn settle(offers: [Offer]) -> List<Offer> {
   }
 
   // A tie is never broken, and a match without a tie is never missed.
-  claim every chosen in result { is_clear_winner(chosen, offers, result) }
+  claim every winner in result { is_clear_winner(winner, offers, result) }
   claim every offer in offers {
     if beats_all_rivals(offer, offers) { result.has(offer) }
   }
@@ -109,7 +109,7 @@ pub fn settle(offers: [Offer]) -> List<Offer> {
 
   var taken = List<Offer>()
   for score in reverse 0..max_score + 1 {
-    invariant every chosen in taken { offers.has(chosen) and chosen.score >= score }
+    invariant every winner in taken { offers.has(winner) and winner.score >= score }
 
     invariant every offer in offers {
       if offer.score >= score

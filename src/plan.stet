@@ -1,9 +1,9 @@
 // Decides what becomes of each clipped entry.
 import ./candidates { CandidateId, Candidates }
-import ./choosing { Choice }
 import ./decisions { Decisions, LineNumber }
 import ./evidence { Judge }
 import ./gather { Survey }
+import ./picking { Contender }
 import ./places { FolderNames }
 import ./short_names { UsableName }
 import ./tree { EntryId, Tree, are_neighbors, may_have, top }
@@ -23,11 +23,11 @@ pub table Reason | text: Str {
 }
 
 // Where a restored name comes from: a mention, or a line of the user's choices.
-pub type Origin = found(Choice) | chosen(LineNumber)
+pub type Origin = found(Contender) | chosen(LineNumber)
 
 pub type Outcome =
   | restored(name: UsableName, Origin)
-  | kept(Reason, shown: List<Choice>, not_shown: Size)
+  | kept(Reason, shown: List<Contender>, not_shown: Size)
   | kept_by_choice(LineNumber)
 
 pub type Plan { pub readonly outcomes: Map<EntryId, Outcome> }
@@ -36,7 +36,7 @@ pub type Plan { pub readonly outcomes: Map<EntryId, Outcome> }
 spec fn is_allowed(outcome: Outcome, id: EntryId, tree: Tree, candidates: Candidates) -> Bool {
   if outcome is :restored(name, origin) {
     may_have(tree, id, name)
-      and if origin is :found(choice) { name == spelling_of(choice, candidates) }
+      and if origin is :found(contender) { name == spelling_of(contender, candidates) }
   }
 }
 
@@ -289,23 +289,28 @@ fn add_all(edit outcomes: Map<EntryId, Outcome>, more: Map<EntryId, Outcome>, tr
 
 // Weighs every candidate that shortens to the entry's name. An entry that the user has settled has
 // none, so it's nobody's rival.
-fn choices_for(judge: Judge, decided: Decisions, id: EntryId, in_use: Set<Text>) -> List<Choice> {
+fn contenders_for(
+  judge: Judge,
+  decided: Decisions,
+  id: EntryId,
+  in_use: Set<Text>,
+) -> List<Contender> {
   proved require every other, entry in judge.tree.entries {
     if are_neighbors(judge.tree, id, other) { in_use.has(short_names.key(entry.name)) }
   }
 
-  claim every choice in result {
-    if choice.verdict.objection is none {
-      every mention in judge.survey.candidates.all[choice.candidate].mentions {
+  claim every contender in result {
+    if contender.verdict.objection is none {
+      every mention in judge.survey.candidates.all[contender.candidate].mentions {
         may_have(judge.tree, id, mention.clue.spelling)
       }
     }
   }
 
   claim if decided.settles(id) { result.is_empty() }
-  claim every choice in result {
-    if choice.verdict.objection is none {
-      key = judge.survey.candidates.all[choice.candidate].key
+  claim every contender in result {
+    if contender.verdict.objection is none {
+      key = judge.survey.candidates.all[contender.candidate].key
       decided.refusal(id, key) is none and not decided.gives(judge.tree.entries[id].parent, key)
     }
   }
@@ -324,7 +329,7 @@ fn choices_for(judge: Judge, decided: Decisions, id: EntryId, in_use: Set<Text>)
       verdict.objection = :name_given
     }
 
-    Choice { candidate, verdict }
+    Contender { candidate, verdict }
   })
 }
 
@@ -345,9 +350,9 @@ fn decide_folder(
 
   entries = judge.tree.entries
   in_use = Set.of(entries[folder].children.map(id => short_names.key(entries[id].name)))
-  choices = clipped.map(id => choices_for(judge, decided, id, in_use))
-  winners = choosing.choose(choices)
-  given = Set.of(winners.values().map(choice => choice.candidate))
+  contenders = clipped.map(id => contenders_for(judge, decided, id, in_use))
+  winners = picking.pick(contenders)
+  given = Set.of(winners.values().map(contender => contender.candidate))
   var outcomes = Map<EntryId, Outcome>()
   for at, id in clipped {
     invariant every done: EntryId { outcomes.has(done) == clipped[..at].has(done) }
@@ -357,10 +362,12 @@ fn decide_folder(
     }
 
     invariant every done, outcome in outcomes {
-      if outcome is :restored(name, :found(choice)) {
-        short_names.key(name) == judge.survey.candidates.all[choice.candidate].key
+      if outcome is :restored(name, :found(contender)) {
+        short_names.key(name) == judge.survey.candidates.all[contender.candidate].key
           and not decided.gives(folder, short_names.key(name))
-          and any place, winner in winners { clipped[place] == done and identical(winner, choice) }
+          and any place, winner in winners {
+            clipped[place] == done and identical(winner, contender)
+          }
       }
     }
 
@@ -368,10 +375,10 @@ fn decide_folder(
       :restored(chosen.name, :chosen(chosen.line))
     } else if decided.kept.get(id) is some(line) {
       :kept_by_choice(line)
-    } else if winners.get(at) is some(choice) {
-      :restored(spelling_of(choice, judge.survey.candidates), :found(choice))
+    } else if winners.get(at) is some(contender) {
+      :restored(spelling_of(contender, judge.survey.candidates), :found(contender))
     } else {
-      explain(choices[at], given, shortlist)
+      explain(contenders[at], given, shortlist)
     }
   }
 
@@ -403,35 +410,42 @@ fn decide_folder(
   outcomes
 }
 
-pub fn spelling_of(choice: Choice, candidates: Candidates) -> UsableName {
-  candidates.all[choice.candidate].mentions[choice.verdict.mention].clue.spelling
+pub fn spelling_of(contender: Contender, candidates: Candidates) -> UsableName {
+  candidates.all[contender.candidate].mentions[contender.verdict.mention].clue.spelling
 }
 
-// Says why an entry got none of its choices. `given` has the names that went to its neighbors.
-fn explain(take choices: List<Choice>, given: Set<CandidateId>, shortlist: Shortlist) -> Outcome {
+// Says why an entry got none of its contenders. `given` has the names that went to its neighbors.
+fn explain(
+  take contenders: List<Contender>,
+  given: Set<CandidateId>,
+  shortlist: Shortlist,
+) -> Outcome {
   claim result is :kept(_, _, _)
 
-  for edit choice in choices {
-    if choice.verdict.objection is none and given.has(choice.candidate) {
-      choice.verdict.objection = :name_given
+  for edit contender in contenders {
+    if contender.verdict.objection is none and given.has(contender.candidate) {
+      contender.verdict.objection = :name_given
     }
   }
 
-  choices.sort_by(choice => (choice.verdict.objection is not none, -choice.verdict.score()))
-  best_count = choices.count(choice => {
-    choice.verdict.objection is none and choice.verdict.score() == choices[0].verdict.score()
+  contenders.sort_by(
+    contender => (contender.verdict.objection is not none, -contender.verdict.score())
+  )
+  best_count = contenders.count(contender => {
+    contender.verdict.objection is none
+      and contender.verdict.score() == contenders[0].verdict.score()
   })
 
   reason: Reason = match best_count {
-    0 => if choices.is_empty() { :no_candidate } else { :ruled_out }
+    0 => if contenders.is_empty() { :no_candidate } else { :ruled_out }
     1 => :contested
     else => :tied
   }
 
   shown_count = match shortlist {
-    :first_few => min(choices.size, max_shown)
-    :all_open => choices.count(choice => choice.verdict.objection is none)
+    :first_few => min(contenders.size, max_shown)
+    :all_open => contenders.count(contender => contender.verdict.objection is none)
   }
 
-  :kept(reason, copy choices[..shown_count], choices.size - shown_count)
+  :kept(reason, copy contenders[..shown_count], contenders.size - shown_count)
 }

@@ -2,8 +2,8 @@
 import printf
 import ./candidates { Candidates, Citation }
 import ./choices_file
-import ./choosing { Choice }
 import ./decisions { Decisions }
+import ./picking { Contender }
 import ./plan { Plan, spelling_of }
 import ./tree { EntryId, Tree }
 
@@ -15,11 +15,11 @@ fn cite(citation: Citation) -> Text {
 }
 
 // A line for each place that supports the name, with what it agrees on.
-fn source_lines(choice: Choice, candidates: Candidates) -> List<Text> {
-  mentions = candidates.all[choice.candidate].mentions
+fn source_lines(contender: Contender, candidates: Candidates) -> List<Text> {
+  mentions = candidates.all[contender.candidate].mentions
   var by_place = Map<Text, List<Text>>()
-  by_place[cite(mentions[choice.verdict.mention].citation)] = ["name"]
-  for found in [choice.verdict.identity, choice.verdict.location] {
+  by_place[cite(mentions[contender.verdict.mention].citation)] = ["name"]
+  for found in [contender.verdict.identity, contender.verdict.location] {
     finding = found else continue
     mention = mentions[finding.mention]
     var citation = copy mention.citation
@@ -27,14 +27,19 @@ fn source_lines(choice: Choice, candidates: Candidates) -> List<Text> {
     by_place.get_or_insert(cite(citation), []).push(finding.agreement.text)
   }
 
-  if choice.verdict.has_right_type { by_place["its own first bytes"] = ["type"] }
+  if contender.verdict.has_right_type { by_place["its own first bytes"] = ["type"] }
   by_place.map((place, agreements) => "    {place}: {agreements.join(", ")}")
 }
 
-fn unused_line(id: EntryId, choice: Choice, candidates: Candidates, decided: Decisions) -> Text {
-  candidate = candidates.all[choice.candidate]
-  mention = candidate.mentions[choice.verdict.mention]
-  var objection: Text = if choice.verdict.objection is some(why) { ": {why.text}" } else { "" }
+fn unused_line(
+  id: EntryId,
+  contender: Contender,
+  candidates: Candidates,
+  decided: Decisions,
+) -> Text {
+  candidate = candidates.all[contender.candidate]
+  mention = candidate.mentions[contender.verdict.mention]
+  var objection: Text = if contender.verdict.objection is some(why) { ": {why.text}" } else { "" }
   if decided.refusal(id, candidate.key) is some(line) {
     objection.add(" in {choices_file.cite(decided.file, line)}")
   }
@@ -55,13 +60,13 @@ pub fn write(
       :restored(name, origin) => {
         lines.push("restored {entry.path} -> {name}")
         match origin {
-          :found(choice) => lines.append(source_lines(choice, candidates))
+          :found(contender) => lines.append(source_lines(contender, candidates))
           :chosen(line) => lines.push("    {choices_file.cite(decided.file, line)}: chosen")
         }
       }
       :kept(reason, shown, not_shown) => {
         lines.push("kept {entry.path}: {reason.text}")
-        for choice in shown { lines.push(unused_line(id, choice, candidates, decided)) }
+        for contender in shown { lines.push(unused_line(id, contender, candidates, decided)) }
         if not_shown > 0 { lines.push("    and {not_shown} more") }
       }
       :kept_by_choice(line) => {
@@ -88,9 +93,9 @@ pub fn questions(tree: Tree, candidates: Candidates, plan: Plan) -> Text {
   var text = ""
   for id, _ in tree.entries {
     some(:kept(_, open, _)) = plan.outcomes.get(id) else continue
-    for choice in open {
+    for contender in open {
       line =
-        choices_file.naming_line(id, spelling_of(choice, candidates), tree, paths) else continue
+        choices_file.naming_line(id, spelling_of(contender, candidates), tree, paths) else continue
       text.add("#{line}\n")
     }
   }

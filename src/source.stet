@@ -38,7 +38,7 @@ pub fn Source.open(path: Path) -> Source {
 
 pub fn Source.open_file(self, id: EntryId) -> io.File { @folder.open(@tree.entries[id].disk_path) }
 
-// Fails unless `file` is still as it was listed, since its name was chosen by what it held then.
+// Fails unless `file` is still as it was listed, since its name was matched by what it held then.
 pub fn Source.check_unchanged(self, id: EntryId, file: io.File) {
   if @stats.get(id) != file.stat() { fail file.error(:changed) }
 }
