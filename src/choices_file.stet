@@ -3,7 +3,7 @@ import error
 import io
 import printf
 import unicode
-import ./decisions { Decision, Decisions, LineNumber, Mistake, NamesInUse }
+import ./choices { Choice, Choices, LineNumber, Mistake, NamesInUse }
 import ./tree { EntryId, Tree }
 
 // The clipped entries, by their paths as the report prints them. A path that several share has
@@ -33,14 +33,14 @@ fn cut_arrow(text: Str) -> (Str, Str)? {
 }
 
 // Returns none for a blank line or a comment.
-fn parse(line: [u8], paths: Paths) -> Decision? {
+fn parse(line: [u8], paths: Paths) -> Choice? {
   text = unicode.trim(line.utf8() else fail Mistake.not_utf8)
   if text.is_empty() or text.starts_with("#") { return none }
   (verb, some(rest)) = text.cut(' ') else fail Mistake.no_form
   match (verb, cut_arrow(rest)) {
-    ("name", some((path, name))) => Decision { entry: paths.find(path), action: :give(name) }
-    ("not", some((path, name))) => Decision { entry: paths.find(path), action: :refuse(name) }
-    ("keep", _) => Decision { entry: paths.find(rest), action: :keep }
+    ("name", some((path, name))) => Choice { entry: paths.find(path), action: :give(name) }
+    ("not", some((path, name))) => Choice { entry: paths.find(path), action: :refuse(name) }
+    ("keep", _) => Choice { entry: paths.find(rest), action: :keep }
     else => fail Mistake.no_form
   }
 }
@@ -50,7 +50,7 @@ fn parse(line: [u8], paths: Paths) -> Decision? {
 pub fn naming_line(id: EntryId, name: Str, tree: Tree, paths: Paths) -> Text? {
   line = "name {printf.replace_control_chars(tree.entries[id].path)} -> {name}"
   read_back = parse(line, paths) catch _ { return none }
-  if read_back == (Decision { entry: id, action: :give(name) }) { line } else { none }
+  if read_back == (Choice { entry: id, action: :give(name) }) { line } else { none }
 }
 
 fn reason_for(mistake: Mistake) -> Text {
@@ -80,12 +80,12 @@ fn split_lines(bytes: [u8]) -> List<List<u8>> {
   unmarked.replace("\r\n", "\n").replace("\r", "\n").split('\n').map(line => copy line)
 }
 
-spec fn is_recorded(line: [u8], paths: Paths, decided: Decisions) -> Bool {
+spec fn is_recorded(line: [u8], paths: Paths, choices: Choices) -> Bool {
   parsed = parse(line, paths) catch _ { return false }
-  if parsed is some(decision) { decided.has(decision.entry, decision.action) }
+  if parsed is some(choice) { choices.has(choice.entry, choice.action) }
 }
 
-fn read_lines(file: Str, lines: [List<u8>], tree: Tree, paths: Paths) -> Decisions {
+fn read_lines(file: Str, lines: [List<u8>], tree: Tree, paths: Paths) -> Choices {
   claim if succeeds { result.suit(tree) }
 
   // Unless the run is to fail, no line is passed over.
@@ -94,21 +94,21 @@ fn read_lines(file: Str, lines: [List<u8>], tree: Tree, paths: Paths) -> Decisio
   }
 
   in_use = NamesInUse(tree)
-  var decided = Decisions(file), messages = List<Text>()
+  var choices = Choices(file), messages = List<Text>()
   for at, line in lines {
     invariant if messages.is_empty() {
-      every done in lines[..at] { is_recorded(done, paths, decided) }
+      every done in lines[..at] { is_recorded(done, paths, choices) }
     }
 
     {
-      if parse(line, paths) is some(decision) { decided.add(decision, at + 1, tree, in_use) }
+      if parse(line, paths) is some(choice) { choices.add(choice, at + 1, tree, in_use) }
     } catch mistake {
       messages.push("{cite(file, at + 1)}: {reason_for(mistake)}")
     }
   }
 
   if not messages.is_empty() { fail BadLines { messages } }
-  decided
+  choices
 }
 
 // A shell's pipe, as in <(cat a b), can be read, but has no place that we may look up.
@@ -120,7 +120,7 @@ fn lies_within(path: Path, folder: Path) -> Bool {
 }
 
 // `file` is how `path` is cited, and `tree` is what `folder` holds.
-pub fn load(file: Str, path: Path, folder: Path, tree: Tree) -> Decisions {
+pub fn load(file: Str, path: Path, folder: Path, tree: Tree) -> Choices {
   claim if succeeds { result.suit(tree) }
 
   // There it would be searched as a catalog, and copied.

@@ -3,8 +3,8 @@ import cli
 import io
 import sockets
 import system
+import ./choices { Choices }
 import ./choices_file
-import ./decisions { Decisions }
 import ./gather
 import ./plan { Plan }
 import ./renamed_copy
@@ -77,23 +77,23 @@ fn run(options: Options) -> u8 {
     renamed_copy.check_destination(options.folder.path(), to.path())
   }
 
-  decided = if options.choices is some(file) {
+  choices = if options.choices is some(file) {
     choices_file.load(file.text(), file.path(), options.folder.path(), source.tree)
   } else {
-    Decisions()
+    Choices()
   }
 
   survey = gather.gather(source, options.catalogs)
   if options.questions {
-    plan = Plan(source.tree, survey, decided, :all_open)
+    plan = Plan(source.tree, survey, choices, :all_open)
     io.write_stdout(report.questions(source.tree, survey.candidates, plan))
   } else {
-    plan = Plan(source.tree, survey, decided)
+    plan = Plan(source.tree, survey, choices)
     if options.save_report {
       renamed_copy.check_report_name(source.tree, plan.new_paths(source.tree))
     }
 
-    text = report.write(source.tree, survey.candidates, plan, source.left_out, decided)
+    text = report.write(source.tree, survey.candidates, plan, source.left_out, choices)
     io.write_stdout(text)
     saved_report: Str? = if options.save_report { text } else { none }
     if options.destination is some(to) and not save_copy(source, plan, to.path(), saved_report) {
@@ -105,7 +105,7 @@ fn run(options: Options) -> u8 {
 }
 
 fn main() -> u8 {
-  // A second --choices would otherwise replace the first, whose decisions wouldn't be obeyed.
+  // A second --choices would otherwise replace the first, whose choices wouldn't be obeyed.
   options = cli.read<Options>("longnames", reject_repeats: true) catch e { return cli.report(e) }
   run(options) catch e {
     if e is choices_file.BadLines(bad) {

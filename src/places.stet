@@ -1,5 +1,5 @@
 // Compares the folder that a text puts a name in with the folders of the tree.
-import ./decisions { Decisions }
+import ./choices { Choices }
 import ./short_names
 import ./tree { EntryId, LabelId, Tree, top }
 
@@ -33,18 +33,18 @@ pub fn Place.new(tree: Tree, text_folder: EntryId, is_rooted: Bool, folders: [Te
 pub type FolderNames {
   by_folder: Map<EntryId, Text> = Map(),
   by_parent: Map<EntryId, Set<Text>> = Map(),
-  decided: Decisions,
+  choices: Choices,
 }
 
 // `given` has the names that clipped folders have been given. A chosen name is known without it.
 pub fn FolderNames.new(
   tree: Tree,
   given: Map<EntryId, Text>,
-  decided: Decisions = Decisions(),
+  choices: Choices = Choices(),
 ) -> FolderNames {
-  var names = FolderNames { decided }
+  var names = FolderNames { choices }
   for id, entry in tree.entries {
-    name = decided.named.get(id)?.name else given.get(id) else entry.name
+    name = choices.named.get(id)?.name else given.get(id) else entry.name
     if entry.kind != :folder or not short_names.is_long_name(name) { continue }
     key = short_names.key(name)
     names.by_folder[id] = key
@@ -61,7 +61,7 @@ fn Step.fits(self, tree: Tree, folder: EntryId, known: FolderNames) -> Bool {
   if not @labels.has(entry.label) { return false }
   key = @long_key else return true
   if known.by_folder.get(folder) is some(own) { return key == own }
-  if known.decided.refusal(folder, key) is not none { return false }
+  if known.choices.refusal(folder, key) is not none { return false }
   not (known.by_parent.get(entry.parent) is some(taken) and taken.has(key))
 }
 

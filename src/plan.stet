@@ -1,6 +1,6 @@
 // Decides what becomes of each clipped entry.
 import ./candidates { CandidateId, Candidates }
-import ./decisions { Decisions, LineNumber }
+import ./choices { Choices, LineNumber }
 import ./evidence { Judge }
 import ./gather { Survey }
 import ./picking { Contender }
@@ -40,17 +40,17 @@ spec fn is_allowed(outcome: Outcome, id: EntryId, tree: Tree, candidates: Candid
   }
 }
 
-// Whether an outcome does all that the user decided for its entry, and cites only such a decision.
-spec fn obeys(outcome: Outcome, id: EntryId, decided: Decisions) -> Bool {
+// Whether an outcome does all that the user chose for its entry, and cites only such a choice.
+spec fn obeys(outcome: Outcome, id: EntryId, choices: Choices) -> Bool {
   match outcome {
     :restored(name, :chosen(line)) => {
-      decided.named.get(id) is some(chosen) and chosen.name == name and chosen.line == line
+      choices.named.get(id) is some(chosen) and chosen.name == name and chosen.line == line
     }
     :restored(name, :found(_)) => {
-      not decided.settles(id) and decided.refusal(id, short_names.key(name)) is none
+      not choices.settles(id) and choices.refusal(id, short_names.key(name)) is none
     }
-    :kept_by_choice(line) => decided.kept.get(id) == line and not decided.named.has(id)
-    :kept(_, _, _) => not decided.settles(id)
+    :kept_by_choice(line) => choices.kept.get(id) == line and not choices.named.has(id)
+    :kept(_, _, _) => not choices.settles(id)
   }
 }
 
@@ -72,19 +72,19 @@ spec fn repeats_no_name(outcomes: Map<EntryId, Outcome>, tree: Tree) -> Bool {
 pub fn Plan.new(
   tree: Tree,
   survey: Survey,
-  decided: Decisions = Decisions(),
+  choices: Choices = Choices(),
   shortlist: Shortlist = :first_few,
 ) -> Plan {
-  proved require decided.suit(tree)
+  proved require choices.suit(tree)
   claim every id, outcome in result.outcomes { is_allowed(outcome, id, tree, survey.candidates) }
   claim repeats_no_name(result.outcomes, tree)
-  claim every id, outcome in result.outcomes { obeys(outcome, id, decided) }
+  claim every id, outcome in result.outcomes { obeys(outcome, id, choices) }
 
   // No entry ever gets a name that the user refused it, from a mention or from another line.
   claim every id, outcome in result.outcomes {
     if outcome is :restored(name, _) {
-      not decided.has(id, :keep) and every refused: Text {
-        if decided.has(id, :refuse(refused)) { short_names.key(refused) != short_names.key(name) }
+      not choices.has(id, :keep) and every refused: Text {
+        if choices.has(id, :refuse(refused)) { short_names.key(refused) != short_names.key(name) }
       }
     }
   }
@@ -98,25 +98,25 @@ pub fn Plan.new(
   first = decide(
     tree,
     survey,
-    decided,
+    choices,
     :first_few,
-    FolderNames(tree, Map(), decided),
+    FolderNames(tree, Map(), choices),
     id => tree.entries[id].kind == :folder,
   )
   var given = folders_named(first, tree)
   var outcomes =
-    decide(tree, survey, decided, shortlist, FolderNames(tree, given, decided), _ => true)
+    decide(tree, survey, choices, shortlist, FolderNames(tree, given, choices), _ => true)
 
   // Those names can settle the folders below them, and so on down. Each round leaves one more level
   // as it is, so every entry ends up judged by the names that the folders above it really get.
   for depth in 0..(tree.entries.map(entry => entry.depth).max() else 0) {
     invariant every id, outcome in outcomes { is_allowed(outcome, id, tree, survey.candidates) }
-    invariant every id, outcome in outcomes { obeys(outcome, id, decided) }
+    invariant every id, outcome in outcomes { obeys(outcome, id, choices) }
 
     latest = folders_named(outcomes, tree)
     if latest == given { break }
     given = latest
-    revised = decide(tree, survey, decided, shortlist, FolderNames(tree, given, decided), _ => true)
+    revised = decide(tree, survey, choices, shortlist, FolderNames(tree, given, choices), _ => true)
     revise_below(depth, edit outcomes, revised, tree)
   }
 
@@ -213,14 +213,14 @@ pub fn Plan.new_paths(self, tree: Tree) -> List<Text> {
 fn decide(
   tree: Tree,
   survey: Survey,
-  decided: Decisions,
+  choices: Choices,
   shortlist: Shortlist,
   known: FolderNames,
   is_judged: fn(EntryId) -> Bool,
 ) -> Map<EntryId, Outcome> {
-  proved require decided.suit(tree)
+  proved require choices.suit(tree)
   claim every id, outcome in result { is_allowed(outcome, id, tree, survey.candidates) }
-  claim every id, outcome in result { obeys(outcome, id, decided) }
+  claim every id, outcome in result { obeys(outcome, id, choices) }
   claim repeats_no_name(result, tree)
   claim every id, entry in tree.entries {
     id == top or result.has(id) == (entry.clipped is not none and is_judged(id))
@@ -230,7 +230,7 @@ fn decide(
   var outcomes = Map<EntryId, Outcome>()
   for folder_id, folder in tree.entries {
     invariant every id, outcome in outcomes { is_allowed(outcome, id, tree, survey.candidates) }
-    invariant every id, outcome in outcomes { obeys(outcome, id, decided) }
+    invariant every id, outcome in outcomes { obeys(outcome, id, choices) }
     invariant repeats_no_name(outcomes, tree)
     invariant every id, _ in outcomes {
       id < tree.entries.size
@@ -247,7 +247,7 @@ fn decide(
 
     clipped = folder.children.filter(id => tree.entries[id].clipped is not none and is_judged(id))
     if clipped.is_empty() { continue }
-    add_all(edit outcomes, decide_folder(judge, decided, shortlist, folder_id, clipped), tree)
+    add_all(edit outcomes, decide_folder(judge, choices, shortlist, folder_id, clipped), tree)
   }
 
   outcomes
@@ -291,7 +291,7 @@ fn add_all(edit outcomes: Map<EntryId, Outcome>, more: Map<EntryId, Outcome>, tr
 // none, so it's nobody's rival.
 fn contenders_for(
   judge: Judge,
-  decided: Decisions,
+  choices: Choices,
   id: EntryId,
   in_use: Set<Text>,
 ) -> List<Contender> {
@@ -307,25 +307,25 @@ fn contenders_for(
     }
   }
 
-  claim if decided.settles(id) { result.is_empty() }
+  claim if choices.settles(id) { result.is_empty() }
   claim every contender in result {
     if contender.verdict.objection is none {
       key = judge.survey.candidates.all[contender.candidate].key
-      decided.refusal(id, key) is none and not decided.gives(judge.tree.entries[id].parent, key)
+      choices.refusal(id, key) is none and not choices.gives(judge.tree.entries[id].parent, key)
     }
   }
 
-  if decided.settles(id) { return [] }
+  if choices.settles(id) { return [] }
   entry = judge.tree.entries[id]
   form = entry.clipped else return []
   judge.survey.candidates.shortening_to(form).map(candidate => {
     var verdict = judge.weigh(id, candidate)
     key = judge.survey.candidates.all[candidate].key
-    if decided.refusal(id, key) is not none {
+    if choices.refusal(id, key) is not none {
       verdict.objection = :refused
     } else if in_use.has(key) {
       verdict.objection = :name_in_use
-    } else if verdict.objection is none and decided.gives(entry.parent, key) {
+    } else if verdict.objection is none and choices.gives(entry.parent, key) {
       verdict.objection = :name_given
     }
 
@@ -335,28 +335,28 @@ fn contenders_for(
 
 fn decide_folder(
   judge: Judge,
-  decided: Decisions,
+  choices: Choices,
   shortlist: Shortlist,
   folder: EntryId,
   clipped: [EntryId],
 ) -> Map<EntryId, Outcome> {
-  proved require decided.suit(judge.tree)
+  proved require choices.suit(judge.tree)
   proved require folder < judge.tree.entries.size
   proved require every id in clipped { judge.tree.entries[folder].children.has(id) }
   claim every id: EntryId { result.has(id) == clipped.has(id) }
   claim every id, outcome in result { is_allowed(outcome, id, judge.tree, judge.survey.candidates) }
   claim repeats_no_name(result, judge.tree)
-  claim every id, outcome in result { obeys(outcome, id, decided) }
+  claim every id, outcome in result { obeys(outcome, id, choices) }
 
   entries = judge.tree.entries
   in_use = Set.of(entries[folder].children.map(id => short_names.key(entries[id].name)))
-  contenders = clipped.map(id => contenders_for(judge, decided, id, in_use))
+  contenders = clipped.map(id => contenders_for(judge, choices, id, in_use))
   winners = picking.pick(contenders)
   given = Set.of(winners.values().map(contender => contender.candidate))
   var outcomes = Map<EntryId, Outcome>()
   for at, id in clipped {
     invariant every done: EntryId { outcomes.has(done) == clipped[..at].has(done) }
-    invariant every done, outcome in outcomes { obeys(outcome, done, decided) }
+    invariant every done, outcome in outcomes { obeys(outcome, done, choices) }
     invariant every done, outcome in outcomes {
       is_allowed(outcome, done, judge.tree, judge.survey.candidates)
     }
@@ -364,16 +364,16 @@ fn decide_folder(
     invariant every done, outcome in outcomes {
       if outcome is :restored(name, :found(contender)) {
         short_names.key(name) == judge.survey.candidates.all[contender.candidate].key
-          and not decided.gives(folder, short_names.key(name))
+          and not choices.gives(folder, short_names.key(name))
           and any place, winner in winners {
             clipped[place] == done and identical(winner, contender)
           }
       }
     }
 
-    outcomes[id] = if decided.named.get(id) is some(chosen) {
+    outcomes[id] = if choices.named.get(id) is some(chosen) {
       :restored(chosen.name, :chosen(chosen.line))
-    } else if decided.kept.get(id) is some(line) {
+    } else if choices.kept.get(id) is some(line) {
       :kept_by_choice(line)
     } else if winners.get(at) is some(contender) {
       :restored(spelling_of(contender, judge.survey.candidates), :found(contender))
@@ -403,7 +403,7 @@ fn decide_folder(
 
   prove every _, outcome in outcomes {
     if outcome is :restored(name, origin) {
-      decided.gives(folder, short_names.key(name)) == (origin is :chosen(_))
+      choices.gives(folder, short_names.key(name)) == (origin is :chosen(_))
     }
   }
 

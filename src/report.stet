@@ -1,8 +1,8 @@
 // Says what became of each clipped entry, and where each name was found.
 import printf
 import ./candidates { Candidates, Citation }
+import ./choices { Choices }
 import ./choices_file
-import ./decisions { Decisions }
 import ./picking { Contender }
 import ./plan { Plan, spelling_of }
 import ./tree { EntryId, Tree }
@@ -35,13 +35,13 @@ fn unused_line(
   id: EntryId,
   contender: Contender,
   candidates: Candidates,
-  decided: Decisions,
+  choices: Choices,
 ) -> Text {
   candidate = candidates.all[contender.candidate]
   mention = candidate.mentions[contender.verdict.mention]
   var objection: Text = if contender.verdict.objection is some(why) { ": {why.text}" } else { "" }
-  if decided.refusal(id, candidate.key) is some(line) {
-    objection.add(" in {choices_file.cite(decided.file, line)}")
+  if choices.refusal(id, candidate.key) is some(line) {
+    objection.add(" in {choices_file.cite(choices.file, line)}")
   }
 
   "    {mention.clue.spelling} ({cite(mention.citation)}){objection}"
@@ -52,7 +52,7 @@ pub fn write(
   candidates: Candidates,
   plan: Plan,
   left_out: [Text],
-  decided: Decisions = Decisions(),
+  choices: Choices = Choices(),
 ) -> Text {
   var lines = List<Text>()
   for id, entry in tree.entries {
@@ -61,17 +61,17 @@ pub fn write(
         lines.push("restored {entry.path} -> {name}")
         match origin {
           :found(contender) => lines.append(source_lines(contender, candidates))
-          :chosen(line) => lines.push("    {choices_file.cite(decided.file, line)}: chosen")
+          :chosen(line) => lines.push("    {choices_file.cite(choices.file, line)}: chosen")
         }
       }
       :kept(reason, shown, not_shown) => {
         lines.push("kept {entry.path}: {reason.text}")
-        for contender in shown { lines.push(unused_line(id, contender, candidates, decided)) }
+        for contender in shown { lines.push(unused_line(id, contender, candidates, choices)) }
         if not_shown > 0 { lines.push("    and {not_shown} more") }
       }
       :kept_by_choice(line) => {
         lines.push("kept {entry.path}: by choice")
-        lines.push("    {choices_file.cite(decided.file, line)}")
+        lines.push("    {choices_file.cite(choices.file, line)}")
       }
     }
   }

@@ -1,4 +1,4 @@
-// What the user has decided about clipped entries. A decision that can't be obeyed never gets in.
+// The user's choices about clipped entries. A choice that can't be obeyed never gets in.
 import ./candidates
 import ./short_names { UsableName }
 import ./tree { EntryId, Tree, are_neighbors, may_have }
@@ -7,7 +7,7 @@ pub type LineNumber = Size
 
 pub type Action = give(Text) | refuse(Text) | keep
 
-pub data Decision { entry: EntryId, action: Action }
+pub data Choice { entry: EntryId, action: Action }
 
 // Why a line is bad.
 pub type Mistake =
@@ -28,7 +28,7 @@ pub data Chosen { name: UsableName, line: LineNumber }
 // A name in a folder, in any mix of capitals.
 data Slot { folder: EntryId, key: Text }
 
-pub type Decisions {
+pub type Choices {
   pub readonly file: Text,  // as it's cited
   pub readonly named: Map<EntryId, Chosen> = Map(),
   pub readonly kept: Map<EntryId, LineNumber> = Map(),
@@ -41,8 +41,8 @@ pub type Decisions {
       and not (@refused.get(id) is some(lines) and lines.has(short_names.key(chosen.name)))
   }
 
-// Whether this has been decided for the entry.
-pub spec fn Decisions.has(self, id: EntryId, action: Action) -> Bool {
+// Whether this has been chosen for the entry.
+pub spec fn Choices.has(self, id: EntryId, action: Action) -> Bool {
   match action {
     :give(name) => @named.get(id) is some(chosen) and chosen.name == name
     :refuse(name) => @refused.get(id) is some(lines) and lines.has(short_names.key(name))
@@ -51,7 +51,7 @@ pub spec fn Decisions.has(self, id: EntryId, action: Action) -> Bool {
 }
 
 // Whether each chosen name may be used in this tree, and is chosen just once in its folder.
-pub spec fn Decisions.suit(self, tree: Tree) -> Bool {
+pub spec fn Choices.suit(self, tree: Tree) -> Bool {
   every id, chosen in @named {
     id < tree.entries.size
       and may_have(tree, id, chosen.name)
@@ -64,7 +64,7 @@ pub spec fn Decisions.suit(self, tree: Tree) -> Bool {
   }
 }
 
-pub fn Decisions.new(file: Str = "") -> Decisions { Decisions { file } }
+pub fn Choices.new(file: Str = "") -> Choices { Choices { file } }
 
 // The names that a tree's folders have already.
 pub type NamesInUse { slots: Set<Slot> }
@@ -82,29 +82,23 @@ pub fn NamesInUse.new(tree: Tree) -> NamesInUse {
 fn slot_of(folder: EntryId, name: Str) -> Slot { Slot { folder, key: short_names.key(name) } }
 
 // Whether the name with this key was chosen for an entry of `folder`.
-pub fn Decisions.gives(self, folder: EntryId, key: Str) -> Bool { @given.has(Slot { folder, key }) }
+pub fn Choices.gives(self, folder: EntryId, key: Str) -> Bool { @given.has(Slot { folder, key }) }
 
 // Whether the entry is named or kept, so that no candidate matters to it.
-pub fn Decisions.settles(self, id: EntryId) -> Bool { @named.has(id) or @kept.has(id) }
+pub fn Choices.settles(self, id: EntryId) -> Bool { @named.has(id) or @kept.has(id) }
 
 // The line that refuses an entry the name with this key, or else every name.
-pub fn Decisions.refusal(self, id: EntryId, key: Str) -> LineNumber? {
+pub fn Choices.refusal(self, id: EntryId, key: Str) -> LineNumber? {
   if @refused.get(id) is some(lines) and lines.get(key) is some(line) { return line }
   @kept.get(id)
 }
 
-// Fails with a Mistake, and changes nothing, if the decision can't be obeyed with those before it.
+// Fails with a Mistake, and changes nothing, if the choice can't be obeyed with those before it.
 // One that's repeated keeps its first line.
-pub fn Decisions.add(
-  edit self,
-  decision: Decision,
-  line: LineNumber,
-  tree: Tree,
-  in_use: NamesInUse,
-) {
+pub fn Choices.add(edit self, choice: Choice, line: LineNumber, tree: Tree, in_use: NamesInUse) {
   proved require @suit(tree) and in_use.cover(tree)
   claim @suit(tree)
-  claim if fails { identical(self, old self) } else { @has(decision.entry, decision.action) }
+  claim if fails { identical(self, old self) } else { @has(choice.entry, choice.action) }
 
   // No later line undoes an earlier one.
   claim every id: EntryId {
@@ -113,10 +107,10 @@ pub fn Decisions.add(
     }
   }
 
-  match decision.action {
-    :give(name) => @give(decision.entry, name, line, tree, in_use)
-    :refuse(name) => @refuse(decision.entry, name, line, tree)
-    :keep => @keep(decision.entry, line)
+  match choice.action {
+    :give(name) => @give(choice.entry, name, line, tree, in_use)
+    :refuse(name) => @refuse(choice.entry, name, line, tree)
+    :keep => @keep(choice.entry, line)
   }
 }
 
@@ -128,7 +122,7 @@ fn check_name(name: Str, id: EntryId, tree: Tree) {
   if not short_names.shortens_to(name, tree.entries[id].name) { fail Mistake.other_short_name }
 }
 
-fn Decisions.give(
+fn Choices.give(
   edit self,
   id: EntryId,
   name: Str,
@@ -150,7 +144,7 @@ fn Decisions.give(
   @named[id] = Chosen { name, line }
 }
 
-fn Decisions.refuse(edit self, id: EntryId, name: Str, line: LineNumber, tree: Tree) {
+fn Choices.refuse(edit self, id: EntryId, name: Str, line: LineNumber, tree: Tree) {
   check_name(name, id, tree)
   key = short_names.key(name)
   if @named.get(id) is some(earlier) and short_names.key(earlier.name) == key {
@@ -161,7 +155,7 @@ fn Decisions.refuse(edit self, id: EntryId, name: Str, line: LineNumber, tree: T
   if not lines.has(key) { lines[key] = line }
 }
 
-fn Decisions.keep(edit self, id: EntryId, line: LineNumber) {
+fn Choices.keep(edit self, id: EntryId, line: LineNumber) {
   if @named.get(id) is some(earlier) { fail Mistake.was_given(earlier.line) }
   if not @kept.has(id) { @kept[id] = line }
 }
