@@ -64,7 +64,10 @@ pub spec fn Choices.suit(self, tree: Tree) -> Bool {
   }
 }
 
-pub fn Choices.new(file: Str = "") -> Choices { Choices { file } }
+pub fn Choices.new(file: Str) -> Choices { Choices { file } }
+
+// For a run with no file of choices.
+pub fn Choices.empty() -> Choices { Choices("") }
 
 // The names that a tree's folders have already.
 pub type NamesInUse { slots: Set<Slot> }

@@ -3,6 +3,7 @@
 import io
 import random
 import system { FakeDisk }
+import ./choices { Choices }
 import ./gather
 import ./plan { Plan }
 import ./source { Source }
@@ -110,7 +111,7 @@ fn restore(files: [File], on_disk: Numbering, in_catalogs: Numbering) -> Map<Tex
   }
 
   source = Source.open("in")
-  plan = Plan(source.tree, gather.gather(source, []))
+  plan = Plan(source.tree, gather.gather(source, []), Choices.empty())
   var names = Map<Text, Text>()
   for id, outcome in plan.outcomes {
     if outcome is :restored(name, _) {

@@ -1,6 +1,7 @@
 // A report never says that a folder agrees if the copy shows that it doesn't. These tests make up
 // trees of look-alike folders, with a catalog that lists only some of their files.
 import ./candidates { Citation }
+import ./choices { Choices }
 import ./gather { Survey }
 import ./plan { Plan }
 import ./references { Reference }
@@ -60,7 +61,7 @@ fn expect_true_folders(files: [File]) {
     survey.candidates.add(disk, reference, top, Citation { file: "LIST", position: :line(at + 1) })
   }
 
-  plan = Plan(disk, survey)
+  plan = Plan(disk, survey, Choices.empty())
   paths = plan.new_paths(disk)
   for id, outcome in plan.outcomes {
     :restored(_, :found(contender)) = outcome else continue

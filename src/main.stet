@@ -80,7 +80,7 @@ fn run(options: Options) -> u8 {
   choices = if options.choices is some(file) {
     choices_file.load(file.text(), file.path(), options.folder.path(), source.tree)
   } else {
-    Choices()
+    Choices.empty()
   }
 
   survey = gather.gather(source, options.catalogs)

@@ -37,11 +37,7 @@ pub type FolderNames {
 }
 
 // `given` has the names that clipped folders have been given. A chosen name is known without it.
-pub fn FolderNames.new(
-  tree: Tree,
-  given: Map<EntryId, Text>,
-  choices: Choices = Choices(),
-) -> FolderNames {
+pub fn FolderNames.new(tree: Tree, given: Map<EntryId, Text>, choices: Choices) -> FolderNames {
   var names = FolderNames { choices }
   for id, entry in tree.entries {
     name = choices.named.get(id)?.name else given.get(id) else entry.name

@@ -15,7 +15,7 @@ fn nearness_of(path: Str, folder: Str, given: Map<EntryId, Text> = Map()) -> Nea
   reference = Reference.of_path(path) else panic("not a path")
   id = tree.entries.find_where(entry => entry.path == folder) else panic("no such folder")
   Place(tree, 2, reference.is_rooted, reference.folders)
-    .nearness(tree, id, FolderNames(tree, given))
+    .nearness(tree, id, FolderNames(tree, given, Choices.empty()))
 }
 
 test "a path leads from the text's folder, or from a disk's top" {

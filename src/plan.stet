@@ -72,7 +72,7 @@ spec fn repeats_no_name(outcomes: Map<EntryId, Outcome>, tree: Tree) -> Bool {
 pub fn Plan.new(
   tree: Tree,
   survey: Survey,
-  choices: Choices = Choices(),
+  choices: Choices,
   shortlist: Shortlist = :first_few,
 ) -> Plan {
   proved require choices.suit(tree)

@@ -81,7 +81,7 @@ fn restore(files: [File], seed: u8) -> Map<Text, Text> {
   var disk = Tree.new()
   for truth in truths { disk.add(truth.clipped, truth.kind, truth.size) }
   survey = survey_of(disk, files.map(catalog_line).join("\n"))
-  paths = Plan(disk, survey).new_paths(disk)
+  paths = Plan(disk, survey, Choices.empty()).new_paths(disk)
   expect Set.of(paths.map(path => path.lower_ascii())).size == paths.size
   var names = Map<Text, Text>()
   for at, truth in truths {
@@ -162,7 +162,8 @@ fn report_for(catalog: Str) -> Text {
   }
 
   survey = survey_of(disk, catalog)
-  report.write(disk, survey.candidates, Plan(disk, survey), [])
+  choices = Choices.empty()
+  report.write(disk, survey.candidates, Plan(disk, survey, choices), [], choices)
 }
 
 test "each source offers a plain name" {

@@ -52,7 +52,7 @@ pub fn write(
   candidates: Candidates,
   plan: Plan,
   left_out: [Text],
-  choices: Choices = Choices(),
+  choices: Choices,
 ) -> Text {
   var lines = List<Text>()
   for id, entry in tree.entries {

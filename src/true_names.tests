@@ -2,6 +2,7 @@
 // people and programs did, and expect just those names back.
 import io
 import system { FakeDisk }
+import ./choices { Choices }
 import ./code_pages { CodePage }
 import ./gather
 import ./plan { Plan }
@@ -24,7 +25,7 @@ fn disk_with(files: [Str], catalog_name: Str, catalog: [u8]) -> Source {
 fn restore(files: [Str], catalog: [u8]) -> Map<Text, Text> {
   source = disk_with(files, "LIST.TXT", catalog)
   var names = Map<Text, Text>()
-  for id, outcome in Plan(source.tree, gather.gather(source, [])).outcomes {
+  for id, outcome in Plan(source.tree, gather.gather(source, []), Choices.empty()).outcomes {
     if outcome is :restored(name, _) { names[source.tree.entries[id].path] = name }
   }
 
@@ -429,7 +430,9 @@ type Middles = List<Middle> where it.size <= 4
 fn report_for(files: [Str], list_name: Str, list: Str) -> Text {
   source = disk_with(files, list_name, list)
   survey = gather.gather(source, [])
-  report.write(source.tree, survey.candidates, Plan(source.tree, survey), []).replace(list_name, "")
+  choices = Choices.empty()
+  plan = Plan(source.tree, survey, choices)
+  report.write(source.tree, survey.candidates, plan, [], choices).replace(list_name, "")
 }
 
 test "a name alone on its line competes as it would in a playlist" (first: Middles, last: Middles) {
