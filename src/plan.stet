@@ -116,54 +116,16 @@ pub fn Plan.new(
     latest = folders_named(outcomes, tree)
     if latest == given { break }
     given = latest
-    revised = decide(tree, survey, choices, shortlist, FolderNames(tree, given, choices), _ => true)
-    revise_below(depth, edit outcomes, revised, tree)
+    var revised =
+      decide(tree, survey, choices, shortlist, FolderNames(tree, given, choices), _ => true)
+    revised.retain((id, _) => is_below(depth, id, tree))
+    put_folders(edit outcomes, revised, tree)
   }
 
   Plan { outcomes }
 }
 
-spec fn decides_all(outcomes: Map<EntryId, Outcome>, tree: Tree) -> Bool {
-  every id, entry in tree.entries { id == top or outcomes.has(id) == (entry.clipped is not none) }
-}
-
-// Takes the revised outcome of each entry whose folder lies deeper than `depth`.
-fn revise_below(
-  depth: Size,
-  edit outcomes: Map<EntryId, Outcome>,
-  revised: Map<EntryId, Outcome>,
-  tree: Tree,
-) {
-  proved require decides_all(outcomes, tree) and decides_all(revised, tree)
-  proved require repeats_no_name(outcomes, tree) and repeats_no_name(revised, tree)
-  claim decides_all(outcomes, tree) and repeats_no_name(outcomes, tree)
-  claim every id, outcome in outcomes {
-    identical(revised.get(id), some(outcome)) or identical((old outcomes).get(id), some(outcome))
-  }
-
-  for id, outcome in revised {
-    invariant every other: EntryId {
-      is_revised = revised.has(other) and not _rest.has(other) and is_below(depth, other, tree)
-      identical(
-        outcomes.get(other),
-        if is_revised { revised.get(other) } else { (old outcomes).get(other) },
-      )
-    }
-
-    if is_below(depth, id, tree) { outcomes[id] = outcome }
-  }
-
-  // Neighbors are revised together or not at all.
-  prove every a, first in outcomes {
-    every b, second in outcomes {
-      if are_neighbors(tree, a, b) {
-        from = if is_below(depth, a, tree) { revised } else { old outcomes }
-        identical(from.get(a), some(first)) and identical(from.get(b), some(second))
-      }
-    }
-  }
-}
-
+// Whether an entry's folder lies deeper than `depth`.
 fn is_below(depth: Size, id: EntryId, tree: Tree) -> Bool {
   tree.entries[tree.entries[id].parent].depth > depth
 }
@@ -247,16 +209,17 @@ fn decide(
 
     clipped = folder.children.filter(id => tree.entries[id].clipped is not none and is_judged(id))
     if clipped.is_empty() { continue }
-    add_all(edit outcomes, decide_folder(judge, choices, shortlist, folder_id, clipped), tree)
+    put_folders(edit outcomes, decide_folder(judge, choices, shortlist, folder_id, clipped), tree)
   }
 
   outcomes
 }
 
-fn add_all(edit outcomes: Map<EntryId, Outcome>, more: Map<EntryId, Outcome>, tree: Tree) {
+// Puts in the outcomes of some whole folders, in place of any that their entries had.
+fn put_folders(edit outcomes: Map<EntryId, Outcome>, more: Map<EntryId, Outcome>, tree: Tree) {
   proved require repeats_no_name(outcomes, tree) and repeats_no_name(more, tree)
   proved require every a, _ in outcomes {
-    every b, _ in more { not are_neighbors(tree, a, b) }
+    every b, _ in more { more.has(a) or not are_neighbors(tree, a, b) }
   }
 
   claim repeats_no_name(outcomes, tree)
