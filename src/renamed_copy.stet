@@ -3,6 +3,7 @@ import error
 import file_trees
 import io
 import system
+import ./access
 import ./short_names
 import ./source { Source }
 import ./tree { EntryId, Tree, top }
@@ -66,10 +67,7 @@ fn Progress.step(
   match @report {
     :to_make(text) => {
       @report = :to_fill(text)
-
-      // With no mode of its own it gets COPY's, which can be entered by whoever may read it. But
-      // the report quotes files that are hidden from those who can't enter FOLDER.
-      mode: Int? = if source.is_half_open() { 0o600 } else { none }
+      mode = access.report_mode(source.top_mode())
       return :file(report_name, system.EntryMetadata { mode })
     }
     :to_fill(text) => {
@@ -108,7 +106,7 @@ pub fn save(source: Source, paths: [Text], to: Path, report: Str? = none) -> Lis
     max_name_bytes: Size.largest(),
     max_depth: Size.largest(),
     allow_control_chars: true,
-    mode: source.shared_bits() | 0o600,  // This is the only way to set the top folder's mode.
+    mode: access.tree_mode(source.top_mode()),  // This is the only way to set COPY's own mode.
   }
 
   var progress = Progress { report: if report is some(text) { :to_make(text) } else { :nothing } }

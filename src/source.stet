@@ -50,16 +50,4 @@ pub fn Source.metadata(self, id: EntryId) -> system.EntryMetadata {
   system.EntryMetadata { mode: found.mode & 0o777, modified: found.modified.seconds }
 }
 
-// What the top folder lets the group and others read and write. Whoever may read a new tree's top
-// may enter it too, so reading only counts for those who may enter this one.
-pub fn Source.shared_bits(self) -> Int {
-  mode = file_details.metadata_of(@folder).mode
-  may_enter = mode & 0o011
-  mode & (0o022 | (may_enter << 2))
-}
-
-// Whether the group or others may read or write the top folder, and yet not enter it.
-pub fn Source.is_half_open(self) -> Bool {
-  mode = file_details.metadata_of(@folder).mode
-  [mode >> 3, mode].any(bits => bits & 0o6 != 0 and bits & 0o1 == 0)
-}
+pub fn Source.top_mode(self) -> Int { file_details.metadata_of(@folder).mode }
