@@ -1,7 +1,7 @@
 // Turns a file's raw lines into text. A line's code page depends on whether DIR wrote it, so this
 // is also where the start and the end of a DIR are noticed.
 import ./code_pages { CodePage, Writer }
-import ./lines { Position, RawLine }
+import ./lines { Position, RawLine, Sink }
 import ./listings { DirEdge }
 
 // Most strings in a binary file have none of these, and so can't be part of a path or a list.
@@ -32,12 +32,22 @@ pub type Decoder {
   // Between a heading of DIR and its count of files, both in single bytes. This goes by how the
   // lines are written, so it holds in a playlist too, and under a heading of ls.
   is_in_dir: Bool = false,
+  decoded: List<Line> = [],
 }
 
 pub fn Decoder.new() -> Decoder { Decoder {} }
 
+pub Decoder is Sink {
+  fn add(edit self, raw: RawLine) {
+    if @decode(raw) is some(line) { @decoded.push(line) }
+  }
+}
+
+// Returns the lines that were added since the last call.
+pub fn Decoder.take_lines(edit self) -> List<Line> { replace(edit @decoded, []) }
+
 // Returns none for a string that isn't worth reading.
-pub fn Decoder.decode(edit self, raw: RawLine) -> Line? {
+fn Decoder.decode(edit self, raw: RawLine) -> Line? {
   match raw.units {
     :wide(units) => Line(Text.from_utf16(units), raw.position).without_length(unit_size: 2)
     :narrow(bytes) => {

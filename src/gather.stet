@@ -2,7 +2,7 @@
 import cli
 import io
 import ./candidates { Candidates, Citation }
-import ./decoding { Decoder, Line }
+import ./decoding { Decoder }
 import ./file_types { FileType }
 import ./lines { Splitter }
 import ./reader { Reader }
@@ -27,18 +27,17 @@ fn Search.new(file: Str, folder: EntryId) -> Search {
 
 fn Search.add(edit self, chunk: [u8], tree: Tree, edit found: Candidates) {
   @head.extend(chunk.first_items(file_types.head_size - @head.size))
-  var lines = List<Line>()
-  @splitter.add(chunk, raw => if @decoder.decode(raw) is some(line) { lines.push(line) })
-  @read(lines, tree, edit found)
+  @splitter.add(chunk, edit @decoder)
+  @read(tree, edit found)
 }
 
 fn Search.finish(edit self, tree: Tree, edit found: Candidates) {
-  var lines = List<Line>()
-  @splitter.finish(raw => if @decoder.decode(raw) is some(line) { lines.push(line) })
-  @read(lines, tree, edit found)
+  @splitter.finish(edit @decoder)
+  @read(tree, edit found)
 }
 
-fn Search.read(edit self, lines: [Line], tree: Tree, edit found: Candidates) {
+fn Search.read(edit self, tree: Tree, edit found: Candidates) {
+  lines = @decoder.take_lines()
   for line in lines {
     for reference in @reader.read(line, tree) {
       found.add(tree, reference, @folder, Citation { file: @file, position: line.position })

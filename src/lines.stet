@@ -9,6 +9,9 @@ pub type Units = narrow([u8]) | wide([u16])
 
 pub data RawLine { units: Units, position: Position }
 
+// What the lines are given to. Each is only lent, since most of a binary file's are dropped.
+pub trait Sink { add(edit self, line: RawLine) }
+
 // A shorter string in a binary file is more likely to be chance than text.
 const min_string_size = 4
 
@@ -31,31 +34,51 @@ pub fn Splitter.new() -> Splitter { Splitter {} }
 
 fn is_printable(unit: Int) -> Bool { unit == '\t' or (unit >= ' ' and unit != 0x7f) }
 
-// Calls `found` with each line that this chunk completes.
-pub fn Splitter.add(edit self, chunk: [u8], found: fn(RawLine)) {
-  for byte in chunk {
-    if @offset == 1 and (@previous, byte) is (0xff, 0xfe) | (0xfe, 0xff) {
+// Gives `sink` each line that this chunk completes.
+pub fn Splitter.add(edit self, chunk: [u8], edit sink: any Sink) {
+  // Only a file's first two bytes can be a mark, so the loops for the rest needn't look for one.
+  head = chunk.first_items(max(2 - @offset, 0))
+  for byte in head {
+    if (@previous, byte) is (0xff, 0xfe) | (0xfe, 0xff) {
       @encoding = if byte == 0xfe { :utf16_le } else { :utf16_be }
       @narrow.clear()
-    } else if @encoding == :bytes {
-      @add_byte(byte, found)
-    } else if @offset % 2 == 1 {
-      (low, high) = if @encoding == :utf16_le { (@previous, byte) } else { (byte, @previous) }
-      @add_unit(u16(high) * 256 + u16(low), found)
+    } else {
+      @add_byte(byte, edit sink)
     }
 
-    @previous = byte
-    @offset += 1
+    @pass(byte)
+  }
+
+  if @encoding == :bytes {
+    for byte in chunk[head.size..] {
+      @add_byte(byte, edit sink)
+      @pass(byte)
+    }
+  } else {
+    for byte in chunk[head.size..] {
+      if @offset % 2 == 1 { @add_unit(@unit_ending_in(byte), edit sink) }
+      @pass(byte)
+    }
   }
 }
 
-// Calls `found` with each line that the end of the file completes.
-pub fn Splitter.finish(edit self, found: fn(RawLine)) {
-  @end_wide(found)
-  @end_narrow(found)
+// Gives `sink` each line that the end of the file completes.
+pub fn Splitter.finish(edit self, edit sink: any Sink) {
+  @end_wide(edit sink)
+  @end_narrow(edit sink)
 }
 
-fn Splitter.add_byte(edit self, byte: u8, found: fn(RawLine)) {
+fn Splitter.pass(edit self, byte: u8) {
+  @previous = byte
+  @offset += 1
+}
+
+fn Splitter.unit_ending_in(self, byte: u8) -> u16 {
+  (low, high) = if @encoding == :utf16_le { (@previous, byte) } else { (byte, @previous) }
+  u16(high) * 256 + u16(low)
+}
+
+inline fn Splitter.add_byte(edit self, byte: u8, edit sink: any Sink) {
   // In a binary file, 0xff is padding far more often than it's a letter.
   if is_printable(byte) and not (byte == 0xff and @is_binary) {
     @narrow.push(byte)
@@ -68,18 +91,24 @@ fn Splitter.add_byte(edit self, byte: u8, found: fn(RawLine)) {
 
     // A character and a zero are Latin-1 in UTF-16, unless they end a string of single bytes.
     if 0 < @narrow.size < min_string_size {
-      if @wide_end != @offset - 1 { @end_wide(found) }
+      if @wide_end != @offset - 1 { @end_wide(edit sink) }
       @wide.push(@previous)
       @wide_end = @offset + 1
     }
   }
 
-  @end_narrow(found)
+  @end_narrow(edit sink)
   @count_line(byte)
 }
 
-fn Splitter.add_unit(edit self, unit: u16, found: fn(RawLine)) {
-  if is_printable(unit) { @wide.push(unit) } else { @end_wide(found) }
+fn Splitter.add_unit(edit self, unit: u16, edit sink: any Sink) {
+  if is_printable(unit) {
+    @wide.push(unit)
+    @is_after_return = false
+    return
+  }
+
+  @end_wide(edit sink)
   @count_line(unit)
 }
 
@@ -89,17 +118,24 @@ fn Splitter.count_line(edit self, unit: Int) {
   @is_after_return = unit == '\r'
 }
 
-fn Splitter.end_narrow(edit self, found: fn(RawLine)) {
+fn Splitter.end_narrow(edit self, edit sink: any Sink) {
+  if @narrow.is_empty() { return }
   if @narrow.size >= @min_size() {
-    found(RawLine { units: :narrow(@narrow), position: @position(start: @offset - @narrow.size) })
+    sink.add(RawLine {
+      units: :narrow(@narrow),
+      position: @position(start: @offset - @narrow.size),
+    })
   }
 
   @narrow.clear()
 }
 
-fn Splitter.end_wide(edit self, found: fn(RawLine)) {
+fn Splitter.end_wide(edit self, edit sink: any Sink) {
   if @wide.size >= @min_size() {
-    found(RawLine { units: :wide(@wide), position: @position(start: @wide_end - 2 * @wide.size) })
+    sink.add(RawLine {
+      units: :wide(@wide),
+      position: @position(start: @wide_end - 2 * @wide.size),
+    })
   }
 
   @wide.clear()

@@ -1,12 +1,12 @@
 // These tests split a file into lines, and decode them.
-import ./decoding { Decoder, Line }
+import ./decoding { Decoder }
 
 fn split_in_two(bytes: [u8], at: Int) -> List<(Text, Position)> {
-  var splitter = Splitter(), decoder = Decoder(), found = List<Line?>()
-  splitter.add(bytes[..at], raw => found.push(decoder.decode(raw)))
-  splitter.add(bytes[at..], raw => found.push(decoder.decode(raw)))
-  splitter.finish(raw => found.push(decoder.decode(raw)))
-  found.filter_map(line => line.map(kept => (kept.text, kept.position)))
+  var splitter = Splitter(), decoder = Decoder()
+  splitter.add(bytes[..at], edit decoder)
+  splitter.add(bytes[at..], edit decoder)
+  splitter.finish(edit decoder)
+  decoder.take_lines().map(line => (line.text, line.position))
 }
 
 fn split(bytes: [u8]) -> List<(Text, Position)> { split_in_two(bytes, 0) }
